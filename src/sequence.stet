@@ -1,0 +1,163 @@
+// The characters of one copy of the manuscript, in reading order.
+//
+// The order is that of a replicated growable array (RGA): a character goes right after its anchor,
+// except that it lets newer characters stay in front of it. A deleted character keeps its place,
+// since a coauthor may still use it as an anchor.
+import ./identity { Id }
+
+// The anchor is the character that this one was typed after, or none at the start of the text.
+pub data Character { id: Id, anchor: Id?, symbol: Char } where id.can_refer_to(anchor)
+
+type Cell { character: Character, next: Size?, is_deleted: Bool = false }
+
+// A linked list, so that placing a character doesn't move the rest of the manuscript.
+pub type Sequence {
+  cells: List<Cell> = [],
+  slots: Map<Id, Size> = Map(),
+  first: Size? = none,
+  // Every character in reading order, including the deleted ones.
+  pub readonly order: ProofOnly<List<Character>> = proof_only([]),
+}
+  claim is_arranged(@order)
+  // The links agree with the order.
+  claim @first == slot_at(@slots, @order, 0)
+  claim every i, character in @order {
+    @slots.get(character.id) is some(slot)
+      and slot < @cells.size
+      and @cells[slot].character == character
+      and @cells[slot].next == slot_at(@slots, @order, i + 1)
+  }
+  claim every id, _ in @slots { includes(@order, id) }
+
+spec fn slot_at(slots: Map<Id, Size>, order: [Character], i: Int) -> Size? {
+  if 0 <= i < order.size { slots.get(order[i].id) } else { none }
+}
+
+pub spec fn includes(order: [Character], id: Id) -> Bool {
+  any character in order { character.id == id }
+}
+
+// No identity is there twice, each character comes after its anchor, and only newer characters are
+// between the two.
+pub spec fn is_arranged(order: [Character]) -> Bool {
+  (every j in 0..order.size {
+    every i in 0..j { order[i].id != order[j].id }
+  })
+    and every j in 0..order.size {
+      any start in 0..=j { is_placed_from(order, start, j) }
+    }
+}
+
+// The anchor of the character at `j` is just before `start`, and all from there to `j` are newer.
+spec fn is_placed_from(order: [Character], start: Int, j: Int) -> Bool {
+  0 <= start <= j < order.size
+    and order[j].anchor == (if start == 0 { none } else { some(order[start - 1].id) })
+    and every i in start..j { order[i].id.is_newer_than(order[j].id) }
+}
+
+pub fn Sequence.new() -> Sequence {
+  claim result.order.size == 0
+
+  Sequence {}
+}
+
+// Returns whether the character has a place here, even if it's deleted.
+pub fn Sequence.has(self, id: Id) -> Bool {
+  claim result == includes(@order, id)
+
+  @slots.has(id)
+}
+
+pub fn Sequence.is_deleted(self, id: Id) -> Bool {
+  @slots.get(id) is some(slot) and @cells.get(slot) is some(cell) and cell.is_deleted
+}
+
+pub fn Sequence.insert(edit self, character: Character) {
+  proved require not @has(character.id)
+  proved require if character.anchor is some(anchor) { @has(anchor) }
+
+  // The other characters keep their order.
+  claim any at in 0..=(old @order).size {
+    @order == (old @order)[..at] + [character] + (old @order)[at..]
+  }
+
+  claim every id: Id { @is_deleted(id) == (old self).is_deleted(id) }
+
+  var previous: Size? = if character.anchor is some(anchor) { @slots[anchor] } else { none }
+  var next = if previous is some(slot) { @cells[slot].next } else { @first }
+  spec start = (@order.find_where(each => each.id == character.anchor) else -1) + 1
+  spec var at = start
+  while next is some(slot) and @cells[slot].character.id.is_newer_than(character.id) {
+    invariant start <= at <= @order.size
+    invariant previous == slot_at(@slots, @order, at - 1) and next == slot_at(@slots, @order, at)
+    invariant every i in start..at { @order[i].id.is_newer_than(character.id) }
+
+    previous = slot
+    next = @cells[slot].next
+    spec at += 1
+  }
+
+  proof stays_arranged(@order, character, start, at)
+  new_slot = @cells.size
+  @cells.push(Cell { character, next })
+  @slots[character.id] = new_slot
+  if previous is some(slot) { @cells[slot].next = new_slot } else { @first = new_slot }
+  @order = proof_only(@order[..at] + [character] + @order[at..])
+}
+
+proof fn stays_arranged(order: [Character], character: Character, start: Int, at: Int) {
+  require is_arranged(order), not includes(order, character.id), 0 <= start <= at <= order.size
+  require character.anchor == (if start == 0 { none } else { some(order[start - 1].id) })
+  require every i in start..at { order[i].id.is_newer_than(character.id) }
+  require at == order.size or character.id.is_newer_than(order[at].id)
+  claim is_arranged(order[..at] + [character] + order[at..])
+
+  after = order[..at] + [character] + order[at..]
+  prove is_placed_from(after, start, at)
+  prove every j in 0..order.size {
+    every from in 0..=j {
+      if is_placed_from(order, from, j) {
+        is_placed_from(
+          after,
+          if from <= at { from } else { from + 1 },
+          if j < at { j } else { j + 1 },
+        )
+      }
+    }
+  }
+}
+
+pub fn Sequence.delete(edit self, target: Id) {
+  proved require @has(target)
+  claim @order == old @order
+  claim every id: Id {
+    @is_deleted(id) == (id == target or (old self).is_deleted(id))
+  }
+
+  @cells[@slots[target]].is_deleted = true
+}
+
+// Returns the characters that a reader sees.
+pub fn Sequence.visible(self) -> List<Character> {
+  claim result == @order.filter(character => not @is_deleted(character.id))
+
+  var visible = List<Character>(), next = @first
+  spec var at = 0
+  while next is some(slot) {
+    invariant 0 <= at <= @order.size and next == slot_at(@slots, @order, at)
+    invariant visible == @order[..at].filter(character => not @is_deleted(character.id))
+
+    cell = @cells[slot]
+    if not cell.is_deleted { visible.push(cell.character) }
+    next = cell.next
+    spec at += 1
+  }
+
+  visible
+}
+
+pub fn text_of(characters: [Character]) -> Text {
+  var text = ""
+  for character in characters { text.push_char(character.symbol) }
+  text
+}

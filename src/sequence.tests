@@ -1,0 +1,40 @@
+const ann = 0
+const bo = 1
+
+// Types `text` after `anchor`, with clocks that count up from `clock`.
+fn Sequence.type_after(edit self, anchor: Id?, clock: Size, author: Size, text: Str) {
+  var previous = anchor
+  for offset, symbol in text.char_list() {
+    id = Id { clock: clock + offset, author }
+    @insert(Character { id, anchor: previous, symbol })
+    previous = id
+  }
+}
+
+test "a later insertion goes right after its anchor" {
+  var sequence = Sequence.new()
+  sequence.type_after(none, 1, ann, "ct")
+  sequence.type_after(Id { clock: 1, author: ann }, 3, ann, "a")
+  sequence.type_after(none, 4, ann, "a ")
+  expect text_of(sequence.visible()) == "a cat"
+}
+
+test "words typed at the same spot stay whole, whichever is placed first" {
+  var sequence = Sequence.new()
+  sequence.type_after(none, 1, ann, "[]")
+  for author in each([ann, bo], [bo, ann]) {
+    word = if author == ann { "red" } else { "blue" }
+    sequence.type_after(Id { clock: 1, author: ann }, 3, author, word)
+  }
+
+  expect text_of(sequence.visible()) == "[bluered]"
+}
+
+test "a deleted character is hidden, and still serves as an anchor" {
+  var sequence = Sequence.new()
+  sequence.type_after(none, 1, ann, "abc")
+  sequence.delete(Id { clock: 2, author: ann })
+  expect text_of(sequence.visible()) == "ac"
+  sequence.type_after(Id { clock: 2, author: ann }, 4, bo, "é")
+  expect text_of(sequence.visible()) == "aéc"
+}
