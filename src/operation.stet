@@ -1,0 +1,15 @@
+// The unit of editing that laptops exchange: one character inserted, or one deleted.
+import ./identity { Id }
+
+pub type Change = insert(anchor: Id?, symbol: Char) | delete(target: Id)
+
+// An insertion's identity is also that of its character.
+pub data Operation { id: Id, change: Change } where id.can_refer_to(change.needs())
+
+// Returns the character that has to appear before this change can apply.
+pub fn Change.needs(self) -> Id? {
+  match self {
+    :insert(anchor, _) => anchor
+    :delete(target) => target
+  }
+}

@@ -1,0 +1,113 @@
+// One copy of the manuscript: the operations that it holds, and the prose that they add up to.
+import ./identity { Id }
+import ./operation { Operation }
+import ./sequence { Character, Sequence, includes, text_of }
+
+pub type Replica {
+  pub readonly held: Map<Id, Operation> = Map(),
+  pub readonly sequence: Sequence = Sequence.new(),
+  // The operations that can't apply yet, under the character that each one needs.
+  pub readonly waiting: Map<Id, List<Operation>> = Map(),
+  // The latest clock of any operation that's held.
+  pub readonly clock: Size = 0,
+}
+  claim every id, operation in @held { operation.id == id and id.clock <= @clock }
+  claim comes_from(@sequence, @held)
+  claim are_waiting(@waiting, @sequence, @held)
+  // Every operation has either taken effect or is waiting.
+  claim every _, operation in @held {
+    is_applied(@sequence, operation) or waits(@waiting, operation)
+  }
+
+// Nothing is inserted or deleted except by an operation that's held.
+spec fn comes_from(sequence: Sequence, held: Map<Id, Operation>) -> Bool {
+  (every character in sequence.order {
+    held.get(character.id) is some(operation)
+      and operation.change == :insert(character.anchor, character.symbol)
+  })
+    and every id: Id {
+      if sequence.is_deleted(id) { is_named_by_deletion(held, id) }
+    }
+}
+
+pub spec fn is_named_by_deletion(held: Map<Id, Operation>, id: Id) -> Bool {
+  any _, operation in held { operation.change == :delete(id) }
+}
+
+// An operation only waits for the character that it needs, and only while that's missing.
+spec fn are_waiting(
+  waiting: Map<Id, List<Operation>>,
+  sequence: Sequence,
+  held: Map<Id, Operation>,
+) -> Bool {
+  every needed, operations in waiting {
+    not sequence.has(needed) and every operation in operations {
+      held.get(operation.id) == operation and operation.change.needs() == needed
+    }
+  }
+}
+
+pub spec fn is_applied(sequence: Sequence, operation: Operation) -> Bool {
+  match operation.change {
+    :insert(_, _) => sequence.has(operation.id)
+    :delete(target) => sequence.is_deleted(target)
+  }
+}
+
+spec fn waits(waiting: Map<Id, List<Operation>>, operation: Operation) -> Bool {
+  operation.change.needs() is some(needed)
+    and waiting.get(needed) is some(operations)
+    and operations.has(operation)
+}
+
+pub fn Replica.new() -> Replica {
+  claim result.held.size == 0
+
+  Replica {}
+}
+
+// Takes an operation from anywhere, in any order and any number of times.
+pub fn Replica.receive(edit self, operation: Operation) {
+  claim if (old @held).has(operation.id) {
+    identical(self, old self)
+  } else {
+    @held.get(operation.id) == operation
+  }
+
+  claim every other: Id {
+    other == operation.id or @held.get(other) == (old @held).get(other)
+  }
+
+  if @held.has(operation.id) { return }
+  @held[operation.id] = operation
+  @clock = max(@clock, operation.id.clock)
+  if operation.change.needs() is some(needed) and not @sequence.has(needed) {
+    @waiting.get_or_insert(needed, []).push(operation)
+    return
+  }
+
+  // One character can release a whole chapter, each letter of which waited for the one before.
+  var ready: List<Operation> = [operation]
+  while ready.size > 0 {
+    invariant comes_from(@sequence, @held) and are_waiting(@waiting, @sequence, @held)
+    invariant every each in ready {
+      @held.get(each.id) == each
+        and if each.change.needs() is some(needed) { @sequence.has(needed) } else { true }
+    }
+
+    invariant every _, each in @held {
+      is_applied(@sequence, each) or waits(@waiting, each) or ready.has(each)
+    }
+
+    next = ready.remove(ready.size - 1)
+    match next.change {
+      :delete(target) => @sequence.delete(target)
+      :insert(anchor, symbol) => if not @sequence.has(next.id) {
+        @sequence.insert(Character { id: next.id, anchor, symbol })
+        if @waiting.swap_remove(next.id) is some(released) { ready.extend(released) }
+      }
+    }
+  }
+}
+
+pub fn Replica.text(self) -> Text { text_of(@sequence.visible()) }

@@ -1,0 +1,89 @@
+import random
+
+const ann = 0
+const bo = 1
+
+fn id(clock: Size, author: Size) -> Id { Id { clock, author } }
+
+fn insertion(own: Id, anchor: Id?, symbol: Char) -> Operation {
+  Operation { id: own, change: :insert(anchor, symbol) }
+}
+
+fn deletion(own: Id, target: Id) -> Operation { Operation { id: own, change: :delete(target) } }
+
+fn replica_of(operations: [Operation]) -> Replica {
+  var replica = Replica.new()
+  for operation in operations { replica.receive(operation) }
+  replica
+}
+
+test "insertions wait for their anchor, and all apply once it appears" {
+  var replica =
+    replica_of([insertion(id(3, bo), id(2, bo), 'c'), insertion(id(2, bo), id(1, ann), 'b')])
+
+  expect replica.text() == "" and replica.waiting.size == 2
+  replica.receive(insertion(id(1, ann), none, 'a'))
+  expect replica.text() == "abc" and replica.waiting.is_empty()
+}
+
+test "a deletion waits for its character, which is then never shown" {
+  var replica = replica_of([deletion(id(2, bo), id(1, ann))])
+  expect replica.waiting.keys() == [id(1, ann)]
+  replica.receive(insertion(id(1, ann), none, 'a'))
+  expect replica.text() == "" and replica.waiting.is_empty()
+}
+
+test "a repeated insertion doesn't bring a deleted character back" {
+  typed = insertion(id(1, ann), none, 'a')
+  expect replica_of([typed, deletion(id(2, bo), id(1, ann)), typed]).text() == ""
+}
+
+// The textbook definition: each character is followed by those that were typed after it, newest
+// first, along with all that follows them.
+fn model_text(operations: [Operation], anchor: Id?) -> Text {
+  var text = ""
+  for operation in operations.sorted_by(each => (-each.id.clock, -each.id.author)) {
+    if operation.change is :insert(after, symbol) and after == anchor {
+      if not operations.any(each => each.change == :delete(operation.id)) { text.push_char(symbol) }
+      text += model_text(operations, operation.id)
+    }
+  }
+
+  text
+}
+
+// Three authors make an operation at each clock, so there are many ties and shared anchors.
+fn random_history(edit rng: random.Rng) -> List<Operation> {
+  var operations = List<Operation>()
+  for clock in 1..=6 {
+    earlier = operations.filter(each => each.change is :insert(_, _)).map(each => each.id)
+    for author in 0..3 {
+      own = id(clock, author)
+      other = if rng.below(5) == 0 { none } else { rng.choice(earlier) }
+      operations.push(
+        if other is some(target) and rng.below(4) == 0 {
+          deletion(own, target)
+        } else {
+          insertion(own, other, Char(u8(65 + operations.size)))
+        }
+      )
+    }
+  }
+
+  operations
+}
+
+test "whatever has arrived, in any order and with repeats, reads as the model says" (seed: u64) {
+  var rng = random.new(seed)
+  history = random_history(edit rng)
+  var arrivals = history + rng.sample(history, 6)
+  rng.shuffle(edit arrivals)
+  var replica = Replica.new(), arrived = List<Operation>()
+  for operation in arrivals {
+    replica.receive(operation)
+    arrived.push_unique(operation)
+    expect replica.text() == model_text(arrived, none)
+  }
+
+  expect replica.waiting.is_empty()
+}
