@@ -78,6 +78,11 @@ pub fn Replica.receive(edit self, operation: Operation) {
     other == operation.id or @held.get(other) == (old @held).get(other)
   }
 
+  // The characters that were already here keep their order.
+  claim @sequence.order.filter(each => (old @sequence).has(each.id)) == old @sequence.order
+
+  spec before = @sequence
+  proof filter_all(before.order, each => before.has(each.id))
   if @held.has(operation.id) { return }
   @held[operation.id] = operation
   @clock = max(@clock, operation.id.clock)
@@ -97,6 +102,11 @@ pub fn Replica.receive(edit self, operation: Operation) {
 
     invariant every _, each in @held {
       is_applied(@sequence, each) or waits(@waiting, each) or ready.has(each)
+    }
+
+    invariant @sequence.order.filter(each => before.has(each.id)) == before.order
+    invariant every id: Id {
+      if before.has(id) { @sequence.has(id) }
     }
 
     next = ready.remove(ready.size - 1)

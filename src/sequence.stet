@@ -137,9 +137,13 @@ pub fn Sequence.delete(edit self, target: Id) {
   @cells[@slots[target]].is_deleted = true
 }
 
+pub spec fn Sequence.shown(self) -> [Character] {
+  @order.filter(character => not @is_deleted(character.id))
+}
+
 // Returns the characters that a reader sees.
 pub fn Sequence.visible(self) -> List<Character> {
-  claim result == @order.filter(character => not @is_deleted(character.id))
+  claim result == @shown()
 
   var visible = List<Character>(), next = @first
   spec var at = 0

@@ -1,0 +1,92 @@
+// What the merge rules promise to authors, proved for every replica that can exist.
+import ./identity { Id }
+import ./operation { Operation }
+import ./replica { Replica, is_applied, is_named_by_deletion }
+import ./sequence { Character, is_arranged }
+
+// Two copies that hold the same operations show the same prose.
+pub proof fn same_operations_same_text(a: Replica, b: Replica) {
+  require a.held == b.held
+  claim a.sequence.shown() == b.sequence.shown()
+  claim if a.text() returns text_a and b.text() returns text_b { text_a == text_b }
+
+  places_the_same(a, b, a.sequence.order.size)
+  places_the_same(b, a, b.sequence.order.size)
+  only_one_arrangement(a.sequence.order, b.sequence.order)
+  prove every character in a.sequence.order {
+    a.sequence.is_deleted(character.id) == b.sequence.is_deleted(character.id)
+  } by {
+    hidden_only_if_named(a, character.id)
+    hidden_only_if_named(b, character.id)
+  }
+
+  filter_same(
+    a.sequence.order,
+    each => not a.sequence.is_deleted(each.id),
+    each => not b.sequence.is_deleted(each.id),
+  )
+}
+
+// An operation that's held has taken effect exactly if the character that it needs has appeared.
+pub proof fn waits_only_for_its_character(replica: Replica, operation: Operation) {
+  require replica.held.get(operation.id) == operation
+  claim is_applied(replica.sequence, operation)
+    == if operation.change.needs() is some(needed) { replica.sequence.has(needed) } else { true }
+}
+
+// A character is hidden exactly if a deletion names it. What happens to its anchor or its
+// neighbors makes no difference.
+pub proof fn hidden_only_if_named(replica: Replica, id: Id) {
+  require replica.sequence.has(id)
+  claim replica.sequence.is_deleted(id) == is_named_by_deletion(replica.held, id)
+  claim replica.sequence.shown().any(each => each.id == id)
+    == not is_named_by_deletion(replica.held, id)
+}
+
+// Each of a's first characters has its anchor earlier still, so it can't be waiting in b.
+proof fn places_the_same(a: Replica, b: Replica, count: Int) {
+  require a.held == b.held, 0 <= count <= a.sequence.order.size
+  claim every i in 0..count { b.sequence.order.has(a.sequence.order[i]) }
+
+  if count > 0 {
+    places_the_same(a, b, count - 1)
+    character = a.sequence.order[count - 1]
+    prove if character.anchor is some(anchor) { b.sequence.has(anchor) }
+    operation = a.held[character.id]
+    prove b.held.get(character.id) == operation
+    waits_only_for_its_character(b, operation)
+    prove b.sequence.has(character.id)
+    prove every each in b.sequence.order {
+      if each.id == character.id { each == character }
+    }
+  }
+}
+
+proof fn only_one_arrangement(a: [Character], b: [Character]) {
+  require is_arranged(a), is_arranged(b)
+  require (every each in a { b.has(each) }), every each in b { a.has(each) }
+  claim a == b
+
+  start_alike(a, b, min(a.size, b.size))
+  prove if a.size < b.size { a.has(b[a.size]) }
+  prove if b.size < a.size { b.has(a[b.size]) }
+}
+
+// If the two first differed at some position, each one's character there would be the newer.
+proof fn start_alike(a: [Character], b: [Character], count: Int) {
+  require is_arranged(a), is_arranged(b), 0 <= count <= min(a.size, b.size)
+  require (every each in a { b.has(each) }), every each in b { a.has(each) }
+  claim every i in 0..count { a[i] == b[i] }
+
+  if count > 0 {
+    start_alike(a, b, count - 1)
+    newer_goes_first(a, b, count - 1)
+    newer_goes_first(b, a, count - 1)
+  }
+}
+
+proof fn newer_goes_first(a: [Character], b: [Character], at: Int) {
+  require is_arranged(a), is_arranged(b), 0 <= at < min(a.size, b.size)
+  require a.has(b[at]), every i in 0..at { a[i] == b[i] }
+  claim a[at] == b[at] or a[at].id.is_newer_than(b[at].id)
+}
