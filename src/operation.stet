@@ -3,8 +3,9 @@ import ./identity { Id }
 
 pub type Change = insert(anchor: Id?, symbol: Char) | delete(target: Id)
 
-// An insertion's identity is also that of its character.
-pub data Operation { id: Id, change: Change } where id.can_refer_to(change.needs())
+// An insertion's identity is also that of its character. The serial number counts the operations
+// that its author made before it.
+pub data Operation { id: Id, serial: Size, change: Change } where id.can_refer_to(change.needs())
 
 // Returns the character that has to appear before this change can apply.
 pub fn Change.needs(self) -> Id? {

@@ -5,11 +5,14 @@ const bo = 1
 
 fn id(clock: Size, author: Size) -> Id { Id { clock, author } }
 
+// A replica doesn't look at serial numbers.
 fn insertion(own: Id, anchor: Id?, symbol: Char) -> Operation {
-  Operation { id: own, change: :insert(anchor, symbol) }
+  Operation { id: own, serial: 0, change: :insert(anchor, symbol) }
 }
 
-fn deletion(own: Id, target: Id) -> Operation { Operation { id: own, change: :delete(target) } }
+fn deletion(own: Id, target: Id) -> Operation {
+  Operation { id: own, serial: 0, change: :delete(target) }
+}
 
 fn replica_of(operations: [Operation]) -> Replica {
   var replica = Replica.new()

@@ -1,0 +1,27 @@
+// Each pair is an author and a serial number. The clock is ten times the serial number.
+fn inventory_of(held: [(Author, Size)]) -> Inventory {
+  var inventory = Inventory.new()
+  for (author, serial) in held {
+    inventory.add(Operation {
+      id: Id { clock: serial * 10, author },
+      serial,
+      change: :insert(none, 'x'),
+    })
+  }
+
+  inventory
+}
+
+test "a peer is offered just what it lacks, including its gaps and authors it hasn't heard of" {
+  ours = inventory_of([(0, 0), (0, 1), (0, 2), (1, 4)])
+  theirs = inventory_of([(0, 0), (0, 2), (2, 0)])
+  expect ours.missing_from(theirs.summary, 9)
+    == [Id { clock: 10, author: 0 }, Id { clock: 40, author: 1 }]
+  expect ours.missing_from(theirs.summary, 1) == [Id { clock: 10, author: 0 }]
+  expect ours.missing_from(ours.summary, 9).is_empty()
+}
+
+test "each author's serial numbers start at 0 and carry on from the last" {
+  inventory = inventory_of([(0, 0), (0, 1)])
+  expect inventory.next_serial(0) == 2 and inventory.next_serial(1) == 0
+}

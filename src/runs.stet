@@ -1,0 +1,87 @@
+// A set of numbers that stays small when they're mostly consecutive.
+
+// The numbers from `start` up to but not including `end`.
+pub data Run { start: Size, end: Size } where start < end
+
+pub type RunSet { pub readonly runs: List<Run> = [] }
+  // The runs are in order, with a gap between each two.
+  claim every j in 0..@runs.size {
+    every i in 0..j { @runs[i].end < @runs[j].start }
+  }
+
+pub fn RunSet.new() -> RunSet {
+  claim result.runs.size == 0
+
+  RunSet {}
+}
+
+pub spec fn RunSet.includes(self, number: Int) -> Bool {
+  any run in @runs { run.start <= number < run.end }
+}
+
+fn RunSet.run_around(self, number: Size) -> Run? {
+  claim (result is not none) == @includes(number)
+  claim if result is some(run) { @runs.has(run) and run.start <= number < run.end }
+
+  run = try @runs.get(@runs.partition_point(each => each.end <= number))
+  if run.start <= number { run } else { none }
+}
+
+pub fn RunSet.add(edit self, number: Size) {
+  claim every other: Size {
+    @includes(other) == (other == number or (old self).includes(other))
+  }
+
+  if @run_around(number) is not none { return }
+  at = @runs.partition_point(run => run.end <= number)
+  joins_previous = at > 0 and @runs[at - 1].end == number
+  joins_next = at < @runs.size and @runs[at].start == number + 1
+  if joins_previous and joins_next {
+    @runs[at - 1] = Run { start: @runs[at - 1].start, end: @runs[at].end }
+    @runs.remove(at)
+  } else if joins_previous {
+    @runs[at - 1] = Run { start: @runs[at - 1].start, end: number + 1 }
+  } else if joins_next {
+    @runs[at] = Run { start: number, end: @runs[at].end }
+  } else {
+    @runs.insert(at, Run { start: number, end: number + 1 })
+  }
+}
+
+// Returns the numbers that are here and not in `other`, or the first `limit` of them.
+pub fn RunSet.missing_from(self, other: RunSet, limit: Size) -> List<Size> {
+  claim result.size <= limit
+  claim every number in result { @includes(number) and not other.includes(number) }
+  claim result.size == limit or every number: Size {
+    if @includes(number) and not other.includes(number) { result.has(number) }
+  }
+
+  var missing = List<Size>()
+  for at, run in @runs {
+    invariant every each: Size {
+      if at > 0 and each < @runs[at - 1].end and @includes(each) and not other.includes(each) {
+        missing.has(each)
+      }
+    }
+
+    var number = run.start
+    while number < run.end {
+      invariant number >= run.start
+      invariant every each: Size {
+        if each < min(number, run.end) and @includes(each) and not other.includes(each) {
+          missing.has(each)
+        }
+      }
+
+      if other.run_around(number) is some(shared) {
+        number = shared.end
+      } else {
+        if missing.size == limit { return missing }
+        missing.push(number)
+        number += 1
+      }
+    }
+  }
+
+  missing
+}
