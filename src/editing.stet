@@ -1,0 +1,108 @@
+// Turns what an author does to the text that they see into operations.
+import ./identity { Author, Id }
+import ./operation { Operation }
+import ./replica { Replica }
+import ./sequence { Character, text_of }
+
+// A part of the text, which may be empty. A phrase stands for its first occurrence.
+pub type Place = span(Span) | phrase(Text) | before(Text) | after(Text) | end
+
+// Positions count the characters that the author sees, from 0. `to` is the first that's left out.
+pub data Span { from: Size, to: Size } where from <= to
+
+// Replaces whatever is at the place with the text.
+pub data Edit { place: Place, text: Text = "" }
+
+pub type NoSuchPlace = no_phrase(Text) | past_the_end(size: Size)
+
+// Returns the operations that make an edit. It's up to the caller to save and apply them.
+pub fn draft(
+  replica: Replica,
+  author: Author,
+  first_serial: Size,
+  change: Edit,
+) -> List<Operation> {
+  // Each has an identity of its own, which no operation here has yet.
+  claim if succeeds {
+    every i, operation in result {
+      operation.id.author == author
+        and not replica.held.has(operation.id)
+        and every j in 0..i { result[j].id != operation.id }
+    }
+  }
+
+  // A deletion only names a character that the author sees.
+  claim if succeeds { deletes_only(result, replica.sequence.shown()) }
+
+  visible = replica.sequence.visible()
+  span = locate(visible, change.place)
+  var operations = List<Operation>()
+  for at in span.from..span.to {
+    invariant are_numbered(operations, replica.clock, author)
+    invariant deletes_only(operations, visible)
+
+    operations.push(Operation {
+      id: Id { clock: replica.clock + 1 + operations.size, author },
+      serial: first_serial + operations.size,
+      change: :delete(visible[at].id),
+    })
+  }
+
+  var anchor = anchor_for(visible, span)
+  for symbol in change.text.chars {
+    invariant are_numbered(operations, replica.clock, author)
+    invariant deletes_only(operations, visible)
+
+    id = Id { clock: replica.clock + 1 + operations.size, author }
+    operations.push(Operation {
+      id,
+      serial: first_serial + operations.size,
+      change: :insert(anchor, symbol),
+    })
+
+    anchor = id
+  }
+
+  operations
+}
+
+spec fn are_numbered(operations: [Operation], clock: Int, author: Author) -> Bool {
+  every i, operation in operations {
+    operation.id.author == author and operation.id.clock == clock + 1 + i
+  }
+}
+
+spec fn deletes_only(operations: [Operation], characters: [Character]) -> Bool {
+  every operation in operations {
+    if operation.change is :delete(target) {
+      any character in characters { character.id == target }
+    }
+  }
+}
+
+// A replacement is anchored inside the passage that it replaces, so that what a coauthor adds just
+// before that passage stays before it, and what they add just after stays after.
+fn anchor_for(visible: [Character], span: Span) -> Id? {
+  if span.from < span.to { return visible[span.from].id }
+  if span.from == 0 { none } else { visible[span.from - 1].id }
+}
+
+fn locate(visible: [Character], place: Place) -> Span {
+  match place {
+    :span(span) if span.to <= visible.size => span
+    :span(_) => fail NoSuchPlace.past_the_end(visible.size)
+    :phrase(phrase) => find(visible, phrase)
+    :before(phrase) => caret(find(visible, phrase).from)
+    :after(phrase) => caret(find(visible, phrase).to)
+    :end => caret(visible.size)
+  }
+}
+
+pub fn caret(at: Size) -> Span { Span { from: at, to: at } }
+
+fn find(visible: [Character], phrase: Str) -> Span {
+  text = text_of(visible)
+  offset = text.find_bytes(phrase) else fail NoSuchPlace.no_phrase(phrase)
+  from = text[..offset].char_count()
+  Span { from, to: from + phrase.char_count() }
+}

@@ -1,0 +1,70 @@
+// Makes the edit on this copy, and returns its operations.
+fn make(edit replica: Replica, author: Author, change: Edit) -> List<Operation> {
+  operations = draft(replica, author, 0, change)
+  for operation in operations { replica.receive(operation) }
+  operations
+}
+
+fn replica_with(text: Str) -> Replica {
+  var replica = Replica.new()
+  _ = make(edit replica, 0, Edit { place: :end, text })
+  replica
+}
+
+// Two authors edit the same text while apart, and then exchange their edits.
+fn merged(text: Str, first: Edit, second: Edit) -> Text {
+  var ann = replica_with(text), bo = replica_with(text)
+  (ann_id, bo_id) = each((0, 1), (1, 0))
+  from_ann = make(edit ann, ann_id, first)
+  for operation in make(edit bo, bo_id, second) { ann.receive(operation) }
+  for operation in from_ann { bo.receive(operation) }
+  expect ann.text() == bo.text()
+  ann.text()
+}
+
+test "deleting a passage leaves the words that a coauthor added inside it" {
+  cut = Edit { place: :phrase("dark night") }
+  added = Edit { place: :after("dark "), text: "stormy" }
+  expect merged("A dark night.", cut, added) == "A stormy."
+}
+
+test "overlapping deletions remove both passages and no more" {
+  expect merged("abcdef", Edit { place: :phrase("bcd") }, Edit { place: :phrase("cde") }) == "af"
+}
+
+test "words that are added beside a replaced passage stay on their side of it" {
+  swapped = Edit { place: :phrase("dark"), text: "wet" }
+  expect merged("a dark day", swapped, Edit { place: :before("dark"), text: "very " })
+    == "a very wet day"
+  expect merged("a dark day", swapped, Edit { place: :after("dark"), text: ", cold" })
+    == "a wet, cold day"
+}
+
+test "a phrase means its first occurrence, and positions count characters" {
+  var replica = replica_with("né né")
+  _ = make(edit replica, 0, Edit { place: :after("é"), text: "e" })
+  _ = make(edit replica, 0, Edit { place: :span(Span { from: 5, to: 6 }), text: "🙂" })
+  expect replica.text() == "née n🙂"
+}
+
+test "a place that isn't in the text is refused" {
+  replica = replica_with("abc")
+  expect draft(replica, 0, 0, Edit { place: :after("x") }) fails :no_phrase("x")
+  expect draft(replica, 0, 0, Edit { place: :span(caret(4)) }) fails :past_the_end(3)
+}
+
+data Splice { author: Bool, from: u8, count: u8, text: Text }
+
+test "an edit does to its author's text what it would do in a plain editor" (
+  splices: List<Splice>,
+) {
+  var replica = Replica.new(), model = List<Char>()
+  for splice in splices {
+    from = Int(splice.from) % (model.size + 1)
+    to = from + Int(splice.count) % (model.size - from + 1)
+    change = Edit { place: :span(Span { from, to }), text: splice.text }
+    _ = make(edit replica, if splice.author { 1 } else { 0 }, change)
+    model.replace_range(from, to, splice.text.char_list())
+    expect replica.text().char_list() == model
+  }
+}
