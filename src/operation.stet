@@ -1,4 +1,5 @@
 // The unit of editing that laptops exchange: one character inserted, or one deleted.
+import bytes { Bytes }
 import ./identity { Id }
 
 pub type Change = insert(anchor: Id?, symbol: Char) | delete(target: Id)
@@ -6,6 +7,8 @@ pub type Change = insert(anchor: Id?, symbol: Char) | delete(target: Id)
 // An insertion's identity is also that of its character. The serial number counts the operations
 // that its author made before it.
 pub data Operation { id: Id, serial: Size, change: Change } where id.can_refer_to(change.needs())
+
+pub Operation is Bytes
 
 // Returns the character that has to appear before this change can apply.
 pub fn Change.needs(self) -> Id? {
