@@ -1,0 +1,85 @@
+import ./drive { Drive }
+import ./journal { PowerCut, Storage }
+
+type Laptop { node: Node, drive: Drive }
+
+fn Laptop.new(author: Author, take drive: Drive = Drive.new()) -> Laptop {
+  node = with Storage = edit drive { Node.start(author) }
+  Laptop { node, drive }
+}
+
+fn Laptop.restart(edit self) { self = Laptop.new(@node.author, @drive) }
+
+fn Laptop.append(edit self, text: Str) -> List<Message> {
+  with Storage = edit @drive { @node.make(Edit { place: :end, text }) }
+}
+
+// Returns the replies.
+fn Laptop.deliver(edit self, messages: [Message]) -> ignorable List<Message> {
+  var replies = List<Message>()
+  with Storage = edit @drive {
+    for message in messages { replies.append(@node.handle(message)) }
+  }
+
+  replies
+}
+
+fn Laptop.catch_up(edit self, edit peer: Laptop) { @deliver(peer.deliver([@node.summary()])) }
+
+fn Laptop.text(self) -> Text { @node.replica.text() }
+
+test "a summary is answered with just the packet that was lost" {
+  var ann = Laptop.new(0), bo = Laptop.new(1)
+  sent = ann.append("x".repeat(3 * packet_size))
+  bo.deliver([sent[2], sent[0]])
+  expect bo.text().size == packet_size
+  expect ann.deliver([bo.node.summary()]) == [sent[1]]
+  bo.deliver([sent[1]])
+  expect bo.text() == ann.text() and ann.deliver([bo.node.summary()]).is_empty()
+}
+
+test "a laptop that's far behind catches up over several rounds" {
+  var ann = Laptop.new(0), bo = Laptop.new(1)
+  _ = ann.append("x".repeat(answer_size + 1))
+  bo.catch_up(edit ann)
+  expect bo.text().size == answer_size and not bo.node.holds_the_same_as(ann.node)
+  bo.catch_up(edit ann)
+  expect bo.text() == ann.text() and bo.node.holds_the_same_as(ann.node)
+}
+
+test "edits travel through a third laptop" {
+  var ann = Laptop.new(0), bo = Laptop.new(1), cy = Laptop.new(2)
+  bo.deliver(ann.append("Hello"))
+  cy.catch_up(edit bo)
+  expect cy.text() == "Hello"
+}
+
+test "a repeated message isn't saved again" {
+  var ann = Laptop.new(0), bo = Laptop.new(1)
+  sent = ann.append("Hello")
+  bo.deliver(sent + sent)
+  expect bo.drive.contents == ann.drive.contents
+}
+
+test "a restart keeps a laptop's own edits, and the operations that were waiting" {
+  var ann = Laptop.new(0), bo = Laptop.new(1)
+  _ = bo.append("!")
+  first = ann.append("one ")
+  bo.deliver(ann.append("two"))
+  bo.restart()
+  expect bo.text() == "!"
+  bo.deliver(first)
+  expect bo.text() == "!one two"
+}
+
+test "edits from before and after a torn save all reach a coauthor" (seed: u64) {
+  var ann = Laptop.new(0), bo = Laptop.new(1)
+  bo.deliver(ann.append("one"))
+  ann.drive.cut_power_during_next_write(seed)
+  expect ann.append(" two") fails PowerCut {}
+  ann.restart()
+  bo.deliver(ann.append(" three"))
+  bo.catch_up(edit ann)
+  expect bo.text() == ann.text()
+  expect ann.text() == "one three" or ann.text() == "one two three"
+}
