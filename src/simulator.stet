@@ -1,0 +1,155 @@
+// Runs the coauthors' laptops on a simulated network, with a simulated clock that counts ticks.
+import random
+import ./drive { Drive }
+import ./editing { Edit }
+import ./identity { Author }
+import ./journal { PowerCut, Storage }
+import ./network { Envelope, Network, Traffic }
+import ./node { Message, Node }
+
+// The fewest ticks between a laptop's summaries.
+const summary_interval = 10
+
+// Is told when a power cut that was arranged earlier strikes.
+pub port Outages {
+  note(now: Int, author: Author)
+}
+
+// A laptop that has crashed has only its drive.
+pub data Laptop { node: Node?, drive: Drive }
+
+pub type WrongState = is_crashed(Author) | is_running(Author)
+
+pub type Simulator {
+  pub network: Network,
+  pub readonly laptops: List<Laptop>,
+  pub readonly now: Int = 0,
+  summaries_sent_at: Int = 0,
+  rng: random.Rng,
+}
+
+pub fn Simulator.new(author_count: Size, seed: u64) -> Simulator {
+  var rng = random.new(seed)
+  laptops = List.filled_by(author_count, author => {
+    var laptop = Laptop { node: none, drive: Drive.new() }
+    laptop.start(author)
+    laptop
+  })
+
+  Simulator { network: Network.new(rng.next()), laptops, rng }
+}
+
+fn Laptop.start(edit self, author: Author) {
+  @node = with Storage = edit @drive { Node.start(author) }
+}
+
+pub fn Simulator.running_node(self, author: Author) -> read Node {
+  @laptops[author].node else fail WrongState.is_crashed(author)
+}
+
+pub fn Simulator.make(edit self, author: Author, change: Edit) {
+  edit laptop = @laptops[author]
+  edit node = laptop.node else fail WrongState.is_crashed(author)
+  messages = with Storage = edit laptop.drive { node.make(change) } catch PowerCut(_) {
+    @lose_power(author)
+    return
+  }
+
+  for message in messages { @broadcast(author, message) }
+}
+
+pub fn Simulator.crash(edit self, author: Author) {
+  _ = @running_node(author)
+  @laptops[author].node = none
+}
+
+// The next save may be of the author's own edit, or of operations from a peer.
+pub fn Simulator.crash_during_next_save(edit self, author: Author) {
+  _ = @running_node(author)
+  @laptops[author].drive.cut_power_during_next_write(@rng.next())
+}
+
+pub fn Simulator.restart(edit self, author: Author) {
+  if @laptops[author].node is not none { fail WrongState.is_running(author) }
+  @laptops[author].start(author)
+}
+
+pub fn Simulator.wait(edit self, ticks: u32) {
+  end = @now + ticks
+  while @next_event() <= end { @advance() }
+  @now = end
+}
+
+// Runs until the messages that are on their way have arrived, and no laptop has anything that's new
+// to one that it can reach.
+pub fn Simulator.settle(edit self) {
+  last_due = @network.last_due
+  while @now < last_due or @can_catch_up() { @advance() }
+}
+
+fn Simulator.can_catch_up(self) -> Bool {
+  if @network.loss == 100 { return false }
+  for a, first in @laptops {
+    for b, second in @laptops[..a] {
+      if first.node is some(one)
+          and second.node is some(other)
+          and @network.connects(a, b)
+          and not one.holds_the_same_as(other) {
+        return true
+      }
+    }
+  }
+
+  false
+}
+
+// On a slow network, a laptop leaves time for an answer before it asks again.
+fn Simulator.summaries_due(self) -> Int {
+  round_trip = 2 * Int(@network.delay.longest)
+  max(@summaries_sent_at + max(summary_interval, round_trip), @now)
+}
+
+fn Simulator.next_event(self) -> Int {
+  if @network.next_due() is some(due) { min(due, @summaries_due()) } else { @summaries_due() }
+}
+
+// Skips to the next tick at which anything happens, and plays it.
+fn Simulator.advance(edit self) {
+  @now = @next_event()
+  while @network.next_arrival(@now) is some(envelope) { @deliver(envelope) }
+  if @summaries_due() == @now {
+    @summaries_sent_at = @now
+    for author in 0..@laptops.size {
+      if @laptops[author].node is some(node) { @broadcast(author, node.summary()) }
+    }
+  }
+}
+
+fn Simulator.deliver(edit self, envelope: Envelope) {
+  edit laptop = @laptops[envelope.to]
+  edit node = laptop.node else {
+    Traffic.note(@now, envelope, :unreachable)
+    return
+  }
+
+  Traffic.note(@now, envelope, :delivered)
+  replies = with Storage = edit laptop.drive { node.handle(envelope.message) } catch PowerCut(_) {
+    @lose_power(envelope.to)
+    return
+  }
+
+  for message in take replies {
+    @network.send(@now, Envelope { from: envelope.to, to: envelope.from, message })
+  }
+}
+
+fn Simulator.broadcast(edit self, from: Author, message: Message) {
+  for to in 0..@laptops.size {
+    if to != from { @network.send(@now, Envelope { from, to, message }) }
+  }
+}
+
+fn Simulator.lose_power(edit self, author: Author) {
+  @laptops[author].node = none
+  Outages.note(@now, author)
+}
