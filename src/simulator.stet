@@ -2,7 +2,7 @@
 import random
 import ./drive { Drive }
 import ./editing { Edit }
-import ./identity { Author }
+import ./identity { Author, Id }
 import ./journal { PowerCut, Storage }
 import ./network { Envelope, Network, Traffic }
 import ./node { Message, Node }
@@ -152,4 +152,18 @@ fn Simulator.broadcast(edit self, from: Author, message: Message) {
 fn Simulator.lose_power(edit self, author: Author) {
   @laptops[author].node = none
   Outages.note(@now, author)
+}
+
+// Returns how many operations are on other running laptops and not on this one.
+pub fn Simulator.count_lacking(self, node: Node) -> Size {
+  var lacking = Set<Id>()
+  for laptop in @laptops {
+    if laptop.node is some(other) and not other.holds_the_same_as(node) {
+      for id, _ in other.replica.held {
+        if not node.replica.held.has(id) { lacking.add(id) }
+      }
+    }
+  }
+
+  lacking.size
 }

@@ -1,0 +1,100 @@
+// Describes each copy of the manuscript, and what it's waiting for.
+import json
+import ./identity { Id }
+import ./replica { Replica }
+import ./simulator { Simulator }
+
+// Characters that a copy has never received, with consecutive clocks, and all that they hold up.
+data Gap { first: Id, last: Id, insertions: Size = 0, deletions: Size = 0 }
+
+// Returns a heading, and then a few lines for each laptop.
+pub fn describe(simulator: Simulator, names: [Text]) -> List<Text> {
+  var lines: List<Text> = ["tick {simulator.now}: {verdict(simulator)}"]
+  width = names.map(name => name.char_count()).max() else 0
+  indent = " ".repeat(width + 4)
+  for author, laptop in simulator.laptops {
+    label = "  {names[author].pad_end(width)}  "
+    node = laptop.node else {
+      lines.push("{label}(crashed)")
+      continue
+    }
+
+    var notes = List<Text>()
+    if not simulator.network.is_online(author) { notes.push("offline") }
+    lacking = simulator.count_lacking(node)
+    if lacking > 0 {
+      notes.push("lacks {lacking.with_noun("operation", "operations")}")
+    }
+
+    suffix = if notes.is_empty() { "" } else { "  ({notes.join(", ")})" }
+    lines.push(label + quote(node.replica.text()) + suffix)
+    for gap in gaps(node.replica) { lines.push(indent + gap.describe(names)) }
+  }
+
+  lines
+}
+
+// Shows prose on one line, as a script would spell it. JSON leaves some characters alone that could
+// control the terminal, so those are escaped too.
+pub fn quote(text: Str) -> Text {
+  var quoted = ""
+  for symbol in json.quote(text).chars {
+    if symbol.is_unsafe_to_print() {
+      quoted.add(`\u` + Int(symbol).hex(4))
+    } else {
+      quoted.push_char(symbol)
+    }
+  }
+
+  quoted
+}
+
+fn verdict(simulator: Simulator) -> Str {
+  texts = simulator.laptops.filter_map(laptop => laptop.node?.replica.text())
+  if texts.is_empty() { return "every laptop is crashed" }
+  if texts.any(text => text != texts[0]) { return "the copies differ" }
+  if texts.size < simulator.laptops.size { "the running copies agree" } else { "the copies agree" }
+}
+
+fn gaps(replica: Replica) -> List<Gap> {
+  missing = replica.waiting.keys().filter(id => not replica.held.has(id))
+  var found = List<Gap>()
+  for id in missing.sorted_by(each => (each.author, each.clock)) {
+    follows_last =
+      found.last() is some(gap) and gap.last.author == id.author and gap.last.clock + 1 == id.clock
+    if not follows_last { found.push(Gap { first: id, last: id }) }
+    found[found.size - 1].extend_to(id, replica)
+  }
+
+  found
+}
+
+// Counts the operations that wait for this character, those that wait for them, and so on.
+fn Gap.extend_to(edit self, missing: Id, replica: Replica) {
+  @last = missing
+  var absent: List<Id> = [missing]
+  while absent.pop() is some(id) {
+    operations = replica.waiting.get(id) else continue
+    for operation in operations {
+      match operation.change {
+        :delete(_) => @deletions += 1
+        :insert(_, _) => {
+          @insertions += 1
+          absent.push(operation.id)
+        }
+      }
+    }
+  }
+}
+
+fn Gap.describe(self, names: [Text]) -> Text {
+  var characters = "{names[@first.author]}:{@first.clock}"
+  if @last != @first { characters += "-{@last.clock}" }
+  var held_up = List<Text>()
+  if @insertions > 0 {
+    held_up.push(@insertions.with_noun("insertion", "insertions"))
+  }
+
+  if @deletions > 0 { held_up.push(@deletions.with_noun("deletion", "deletions")) }
+  "waiting for {characters}, to apply {held_up.join(" and ")}"
+}
