@@ -12,7 +12,7 @@ const summary_interval = 10
 
 // Is told when a power cut that was arranged earlier strikes.
 pub port Outages {
-  note(now: Int, author: Author)
+  struck(now: Int, author: Author)
 }
 
 // A laptop that has crashed has only its drive.
@@ -151,7 +151,7 @@ fn Simulator.broadcast(edit self, from: Author, message: Message) {
 
 fn Simulator.lose_power(edit self, author: Author) {
   @laptops[author].node = none
-  Outages.note(@now, author)
+  Outages.struck(@now, author)
 }
 
 // Returns how many operations are on other running laptops and not on this one.
