@@ -40,7 +40,9 @@ pub fn quote(text: Str) -> Text {
   var quoted = ""
   for symbol in json.quote(text).chars {
     if symbol.is_unsafe_to_print() {
-      quoted.add(`\u` + Int(symbol).hex(4))
+      var units = List<u16>()
+      units.extend_utf16("{symbol}")
+      for unit in units { quoted.add(`\u` + Int(unit).hex(4)) }
     } else {
       quoted.push_char(symbol)
     }

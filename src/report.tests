@@ -37,6 +37,7 @@ test "names the characters that never came, and counts all that each run of them
 
 test "prose can't send control codes to the terminal" {
   expect quote("\u{1b}[2J\u{9b}\u{202e}é") == `"\u001b[2J\u009b\u202eé"`
+  expect quote("\u{10fe80}") == `"\udbff\ude80"`
 }
 
 test "quoted prose reads back exactly" (text: Text) {
