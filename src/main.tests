@@ -91,3 +91,16 @@ test "a script that can't be read plays nothing and exits with 2" with scenarios
       == CommandResult { exit_code: 2, stderr: "merger: the script isn't UTF-8\n" }
   })
 }
+
+const examples = embed "../examples/"
+
+// Each example checks its own prose with `expect`.
+test "every example ends with the prose that it expects" (seed: u64) with scenarios {
+  with_tool(
+    () => for (_, example) in examples {
+      write_file("example", example)
+      result = run_command("example --seed {seed}")
+      expect result.exit_code == 0 and result.stderr == ""
+    }
+  )
+}
