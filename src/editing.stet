@@ -38,9 +38,6 @@ pub fn draft(
   span = locate(visible, change.place)
   var operations = List<Operation>()
   for at in span.from..span.to {
-    invariant are_numbered(operations, replica.clock, author)
-    invariant deletes_only(operations, visible)
-
     operations.push(Operation {
       id: Id { clock: replica.clock + 1 + operations.size, author },
       serial: first_serial + operations.size,
@@ -51,7 +48,6 @@ pub fn draft(
   var anchor = anchor_for(visible, span)
   for symbol in change.text.chars {
     invariant are_numbered(operations, replica.clock, author)
-    invariant deletes_only(operations, visible)
 
     id = Id { clock: replica.clock + 1 + operations.size, author }
     operations.push(Operation {

@@ -68,8 +68,6 @@ proof fn only_one_arrangement(a: [Character], b: [Character]) {
   claim a == b
 
   start_alike(a, b, min(a.size, b.size))
-  prove if a.size < b.size { a.has(b[a.size]) }
-  prove if b.size < a.size { b.has(a[b.size]) }
 }
 
 // If the two first differed at some position, each one's character there would be the newer.
@@ -80,11 +78,13 @@ proof fn start_alike(a: [Character], b: [Character], count: Int) {
 
   if count > 0 {
     start_alike(a, b, count - 1)
-    newer_goes_first(a, b, count - 1)
-    newer_goes_first(b, a, count - 1)
+    newer_goes_first(a, b, count - 1)  // a's would be newer than b's,
+    newer_goes_first(b, a, count - 1)  // and b's newer than a's.
   }
 }
 
+// b's character has its anchor in the part that they share, so in a it can only be further along if
+// a's character is newer.
 proof fn newer_goes_first(a: [Character], b: [Character], at: Int) {
   require is_arranged(a), is_arranged(b), 0 <= at < min(a.size, b.size)
   require a.has(b[at]), every i in 0..at { a[i] == b[i] }

@@ -66,13 +66,6 @@ pub fn RunSet.missing_from(self, other: RunSet, limit: Size) -> List<Size> {
 
     var number = run.start
     while number < run.end {
-      invariant number >= run.start
-      invariant every each: Size {
-        if each < min(number, run.end) and @includes(each) and not other.includes(each) {
-          missing.has(each)
-        }
-      }
-
       if other.run_around(number) is some(shared) {
         number = shared.end
       } else {

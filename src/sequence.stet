@@ -113,7 +113,6 @@ proof fn stays_arranged(order: [Character], character: Character, start: Int, at
   claim is_arranged(order[..at] + [character] + order[at..])
 
   after = order[..at] + [character] + order[at..]
-  prove is_placed_from(after, start, at)
   prove every j in 0..order.size {
     every from in 0..=j {
       if is_placed_from(order, from, j) {
