@@ -18,3 +18,28 @@
 5. No two characters ever get the same identity, even if their author crashed in between.
 6. What I type appears where I typed it, and nobody's edit reorders the text that's already there.
 7. Laptops that can reach each other, even through a third, end up with all of each other's edits.
+
+## Other rules
+- Laptops trust each other. A message may be lost, late or repeated, but is never altered or forged.
+- Two authors who each make several separate insertions at one spot, each in front of their last,
+  may find those insertions alternating. No single insertion is split by one made at the same time.
+- A replacement is anchored on the first character that it replaces. What a coauthor adds just before
+  the passage stays before it, and what they add just after a passage of two or more characters stays
+  after it.
+- A laptop sends its summary every 10 ticks, or every twice the longest delay if that's more. A
+  message carries up to 256 operations, and a summary is answered with up to 64 messages.
+- A long edit is saved whole, but may reach a coauthor a part at a time.
+- A message is dropped if its link is down when it's sent or when it's due, or if its recipient is
+  crashed when it's due. One that's on its way survives its sender's crash.
+- `settle` first lets the messages that are on their way arrive. At 100% loss it then stops, since
+  nobody can reach anybody.
+- `crash while saving` waits for the next write, whether of an own edit or of a peer's operations,
+  and even across a restart. The interrupted save may turn out to be on the disk, whole.
+- A crashed laptop can't edit, crash or be checked by `expect`, and a running one can't restart.
+- "The copies agree" compares the prose of the running laptops, and "lacks" counts the operations
+  that other running laptops hold.
+- "Waiting for" lists only characters that haven't arrived. Those that have arrived and are waiting
+  themselves are counted among the insertions that are held up.
+- A step that can't be done stops the script, after showing the copies. A script that can't be read
+  plays nothing.
+- An author's name is any one word but a command's. A wait or a delay is at most 4,294,967,295 ticks.
