@@ -60,67 +60,97 @@ type Witness {
   texts_seen: List<List<Char>> = [],
 }
 
+fn Witness.fresh_text(edit self, size: Size) -> Text {
+  var text = ""
+  for _ in 0..size {
+    text.push_char(Char.of(u32(0x4e00 + @typed_count)) else panic("no session types this much"))
+    @typed_count += 1
+  }
+
+  text
+}
+
 fn Witness.note_edit(edit self, before: List<Char>, after: List<Char>) {
   @saved.extend(after)
-  @deleted.extend(before.filter(symbol => not after.has(symbol)))
+  @deleted.add_all(Set.of(before).difference(Set.of(after)))
   @texts_seen.push(after)
 }
 
-fn random_edit(
-  edit simulator: Simulator,
-  author: Author,
-  edit witness: Witness,
-  edit rng: random.Rng,
-) {
-  before = simulator.text(author).char_list()
-  from = if rng.below(3) == 0 { 0 } else { rng.between(0, before.size) }
-  to = if rng.below(2) == 0 { from } else { rng.between(from, min(from + 4, before.size)) }
-  var text = ""
-  for _ in 0..rng.below(5) {
-    text.push_char(Char.of(u32(0x4e00 + witness.typed_count)) else panic("these are all letters"))
-    witness.typed_count += 1
-  }
-
-  after = before[..from] + text.char_list() + before[to..]
-  simulator.make(author, Edit { place: :span(Span { from, to }), text })
-  if simulator.laptops[author].node is none {
-    // The power failed, so the edit may be lost, but only as a whole.
-    simulator.restart(author)
-    if simulator.text(author).char_list() == before { return }
-  }
-
-  expect simulator.text(author).char_list() == after
-  witness.note_edit(before, after)
+// Returns the symbols of `text` that are also in `other`, in the order that `text` has them.
+fn shared_with(text: [Char], other: [Char]) -> List<Char> {
+  symbols = Set.of(other)
+  text.filter(symbol => symbols.has(symbol))
 }
 
-fn random_step(edit simulator: Simulator, edit witness: Witness, edit rng: random.Rng) {
-  author = rng.below(3)
-  if simulator.laptops[author].node is none {
-    if rng.below(2) == 0 { simulator.restart(author) }
+// Authors who edit at random, while their network and their laptops fail at random.
+type Session {
+  simulator: Simulator,
+  rng: random.Rng,
+  // The most characters that one edit types, and the most that it deletes.
+  longest_edit: Size,
+  witness: Witness = Witness {},
+}
+
+fn Session.new(seed: u64, author_count: Size, longest_edit: Size) -> Session {
+  var rng = random.new(seed)
+  var simulator = Simulator.new(author_count, rng.next())
+  (simulator.network.loss, simulator.network.repeat) = (rng.below(60), rng.below(50))
+  simulator.network.delay = Delay { shortest: 1, longest: u32(rng.between(1, 12)) }
+  Session { simulator, rng, longest_edit }
+}
+
+fn Session.random_edit(edit self, author: Author) {
+  before = @simulator.text(author).char_list()
+  from = if @rng.below(3) == 0 { 0 } else { @rng.between(0, before.size) }
+  furthest = min(from + @longest_edit, before.size)
+  to = if @rng.below(2) == 0 { from } else { @rng.between(from, furthest) }
+  text = @witness.fresh_text(@rng.between(0, @longest_edit))
+
+  after = before[..from] + text.char_list() + before[to..]
+  @simulator.make(author, Edit { place: :span(Span { from, to }), text })
+  if @simulator.laptops[author].node is none {
+    // The power failed, so the edit may be lost, but only as a whole.
+    @simulator.restart(author)
+    if @simulator.text(author).char_list() == before { return }
+  }
+
+  expect @simulator.text(author).char_list() == after
+  @witness.note_edit(before, after)
+}
+
+fn Session.random_step(edit self) {
+  author = @rng.below(@simulator.laptops.size)
+  if @simulator.laptops[author].node is none {
+    if @rng.below(2) == 0 { @simulator.restart(author) }
     return
   }
 
-  match rng.below(12) {
-    0 => simulator.network.set_online(author, rng.below(2) == 0)
-    1 => simulator.network.set_link(author, (author + 1) % 3, rng.below(2) == 0)
-    2 => simulator.crash(author)
-    3 => simulator.crash_during_next_save(author)
-    4 => {
-      before = simulator.text(author)
-      simulator.crash(author)
-      simulator.restart(author)
-      expect simulator.text(author) == before
+  match @rng.below(12) {
+    0 => @simulator.network.set_online(author, @rng.below(2) == 0)
+    1 => {
+      other = @rng.below(@simulator.laptops.size)
+      @simulator.network.set_link(author, other, @rng.below(2) == 0)
     }
-    5 | 6 => simulator.wait(u32(rng.below(15)))
-    else => random_edit(edit simulator, author, edit witness, edit rng)
+    2 => @simulator.crash(author)
+    3 => @simulator.crash_during_next_save(author)
+    4 => {
+      before = @simulator.text(author)
+      @simulator.crash(author)
+      @simulator.restart(author)
+      expect @simulator.text(author) == before
+    }
+    5 | 6 => @simulator.wait(u32(@rng.below(15)))
+    else => @random_edit(author)
   }
 }
 
-// Leaves every laptop running and connected, though ann and cy only through bo.
+// Leaves every laptop running, and connected only to its neighbors in the list of authors.
 fn heal(edit simulator: Simulator) {
-  for author in 0..3 {
+  for author in 0..simulator.laptops.size {
     simulator.network.set_online(author, true)
-    simulator.network.set_link(author, (author + 1) % 3, author != cy)
+    for other in 0..author {
+      simulator.network.set_link(author, other, other == author - 1)
+    }
   }
 
   simulator.settle()
@@ -130,24 +160,28 @@ fn heal(edit simulator: Simulator) {
   }
 }
 
-test "whatever fails, all end with the saved words that nobody deleted, in the order seen" (
-  seed: u64,
-) {
-  var rng = random.new(seed), witness = Witness {}
-  var simulator = Simulator.new(3, rng.next())
-  (simulator.network.loss, simulator.network.repeat) = (rng.below(60), rng.below(50))
-  simulator.network.delay = Delay { shortest: 1, longest: u32(rng.between(1, 12)) }
-  for _ in 0..80 { random_step(edit simulator, edit witness, edit rng) }
-  heal(edit simulator)
+// Whatever fails, all have to end with the saved words that nobody deleted, in the order seen.
+fn play_session(seed: u64, author_count: Size, longest_edit: Size, steps: Size) {
+  var session = Session.new(seed, author_count, longest_edit)
+  for _ in 0..steps { session.random_step() }
+  heal(edit session.simulator)
 
+  Session { simulator, witness, .. } = session
   text = simulator.text(ann).char_list()
-  expect simulator.text(bo) == simulator.text(ann) and simulator.text(cy) == simulator.text(ann)
   expect text.sorted() == witness.saved.difference(witness.deleted).keys().sorted()
-  for seen in witness.texts_seen {
-    expect seen.filter(symbol => text.has(symbol)) == text.filter(symbol => seen.has(symbol))
-  }
-
-  for author in 0..3 {
+  for seen in witness.texts_seen { expect shared_with(seen, text) == shared_with(text, seen) }
+  for author in 0..author_count {
+    expect simulator.text(author) == simulator.text(ann)
     expect simulator.running_node(author).replica.waiting.is_empty()
   }
+}
+
+test "random sessions of one to six authors lose no saved word, and reorder none" (seed: u64) {
+  play_session(seed, author_count: each(1, 2, 3, 6), longest_edit: 4, steps: 80)
+}
+
+// A message carries 256 operations, so these edits take up to five, which are lost separately.
+test "random sessions with edits that span several messages do the same" (seed: u64) {
+  set_time_limit(120s)
+  play_session(seed, author_count: each(2, 4), longest_edit: 600, steps: 25)
 }
