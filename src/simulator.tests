@@ -1,5 +1,6 @@
 import ./editing { Span }
 import ./network { Delay }
+import ./operation { Operation }
 
 const ann = 0
 const bo = 1
@@ -82,6 +83,40 @@ fn shared_with(text: [Char], other: [Char]) -> List<Char> {
   text.filter(symbol => symbols.has(symbol))
 }
 
+// Every operation that any laptop has ever held, which crashes don't erase.
+type Ledger {
+  by_id: Map<Id, Operation> = Map(),
+  by_serial: Map<(Author, Size), Operation> = Map(),
+  // What each laptop held when it was last seen running.
+  holdings: Map<Author, Set<Id>> = Map(),
+}
+
+// No laptop loses an operation or lacks one of its own, no identity or serial number is used twice,
+// and comparing summaries tells the truth.
+fn Ledger.audit(edit self, simulator: Simulator) {
+  nodes = simulator.laptops.filter_map(laptop => laptop.node)
+  var anywhere = Set<Id>()
+  for node in nodes {
+    held = Set.of(node.replica.held.keys())
+    if @holdings.get(node.author) is some(earlier) { expect held.has_all(earlier) }
+    anywhere.add_all(held)
+    @holdings[node.author] = held
+    for id, operation in node.replica.held {
+      expect @by_id.get_or_insert(id, operation) == operation
+      expect @by_serial.get_or_insert((id.author, operation.serial), operation) == operation
+    }
+  }
+
+  for node in nodes {
+    held = @holdings[node.author]
+    expect simulator.count_lacking(node) == anywhere.size - held.size
+    expect @by_id.all((id, _) => id.author != node.author or held.has(id))
+    for other in nodes {
+      expect node.holds_the_same_as(other) == (held == @holdings[other.author])
+    }
+  }
+}
+
 // Authors who edit at random, while their network and their laptops fail at random.
 type Session {
   simulator: Simulator,
@@ -140,7 +175,19 @@ fn Session.random_step(edit self) {
       expect @simulator.text(author) == before
     }
     5 | 6 => @simulator.wait(u32(@rng.below(15)))
+    7 if @rng.below(4) == 0 => @settle()
     else => @random_edit(author)
+  }
+}
+
+// Settling has to work while some laptops are crashed or cut off, and not only once all is well.
+fn Session.settle(edit self) {
+  @simulator.settle()
+  nodes = @simulator.laptops.filter_map(laptop => laptop.node)
+  for one in nodes {
+    for other in nodes.filter(each => @simulator.network.connects(one.author, each.author)) {
+      expect one.replica.held == other.replica.held
+    }
   }
 }
 
@@ -162,9 +209,14 @@ fn heal(edit simulator: Simulator) {
 
 // Whatever fails, all have to end with the saved words that nobody deleted, in the order seen.
 fn play_session(seed: u64, author_count: Size, longest_edit: Size, steps: Size) {
-  var session = Session.new(seed, author_count, longest_edit)
-  for _ in 0..steps { session.random_step() }
+  var session = Session.new(seed, author_count, longest_edit), ledger = Ledger {}
+  for _ in 0..steps {
+    session.random_step()
+    ledger.audit(session.simulator)
+  }
+
   heal(edit session.simulator)
+  ledger.audit(session.simulator)
 
   Session { simulator, witness, .. } = session
   text = simulator.text(ann).char_list()
