@@ -13,9 +13,17 @@ pub fn Drive.new(take contents: List<u8> = []) -> Drive { Drive { contents } }
 pub fn Drive.cut_power_during_next_write(edit self, seed: u64) { @coming_cut = random.new(seed) }
 
 pub Drive is Storage {
-  fn read(self) -> List<u8> { @contents }
+  fn read(self) -> List<u8> {
+    claim result == @contents
+
+    @contents
+  }
 
   fn append(edit self, record: [u8]) -> Storage.append {
+    // A power cut damages nothing but the record that's being written.
+    claim (old @contents).is_prefix_of(@contents)
+    claim if result is :saved { @contents == old @contents + record }
+
     if edit @coming_cut is some(rng) {
       @contents.extend(torn(record, edit rng))
       @coming_cut = none
@@ -26,7 +34,11 @@ pub Drive is Storage {
     :saved
   }
 
-  fn cut_to(edit self, size: Size) { @contents.truncate(size) }
+  fn cut_to(edit self, size: Size) {
+    claim @contents == (old @contents).first_items(size)
+
+    @contents.truncate(size)
+  }
 }
 
 // Returns what reaches the disk of an interrupted write.

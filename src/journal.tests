@@ -39,6 +39,22 @@ test "wherever a record is cut off or overwritten, the saves before and after it
   }
 }
 
+test "a last record with any one bit wrong is left out, and removed from the disk" {
+  earlier = record_of(bytes.encode(typed(1, "one")))
+  var record = record_of(bytes.encode(typed(4, "two")))
+  record[each(0..record.size)] ^= u8(1) << each(0..8)
+  with Storage = Drive.new(earlier + record) {
+    expect recover() == typed(1, "one")
+    expect Storage.read() == earlier
+  }
+}
+
+test "a save of no operations doesn't hide the saves after it" with Storage = Drive.new() {
+  save([])
+  save(typed(1, "one"))
+  expect recover() == typed(1, "one")
+}
+
 test "a save that loses power fails, and is recovered whole or not at all" (seed: u64) {
   var drive = Drive.new()
   with Storage = edit drive { save(typed(1, "one")) }
