@@ -4,19 +4,38 @@
 // laptop that has missed nothing describes it with one run for each author.
 import ./identity { Author, Id }
 import ./operation { Operation }
-import ./runs { RunSet }
+import ./runs { RunSet, same_numbers_same_runs }
 
 // The serial numbers of the operations that a laptop holds.
 pub data Summary { serials: Map<Author, RunSet> = Map() }
 
-pub type Inventory {
-  pub readonly summary: Summary = Summary {},
-  ids: Map<(Author, Size), Id> = Map(),
+pub spec fn Summary.includes(self, author: Author, serial: Size) -> Bool {
+  @serials.get(author) is some(serials) and serials.includes(serial)
 }
 
-pub fn Inventory.new() -> Inventory { Inventory {} }
+pub type Inventory {
+  pub readonly summary: Summary = Summary {},
+  pub readonly ids: Map<(Author, Size), Id> = Map(),
+}
+  // The summary has just the serial numbers that have been added, and no author who has none.
+  claim every author: Author {
+    every serial: Size {
+      @summary.includes(author, serial) == @ids.has((author, serial))
+    }
+  }
+  claim every _, serials in @summary.serials { serials.runs.size > 0 }
+
+pub fn Inventory.new() -> Inventory {
+  claim result.ids.size == 0
+
+  Inventory {}
+}
 
 pub fn Inventory.add(edit self, operation: Operation) {
+  spec added = (operation.id.author, operation.serial)
+  claim @ids.get(added) == operation.id
+  claim every other: (Author, Size) { other == added or @ids.get(other) == (old @ids).get(other) }
+
   author = operation.id.author
   @summary.serials.get_or_insert(author, RunSet.new()).add(operation.serial)
   @ids[(author, operation.serial)] = operation.id
@@ -24,6 +43,12 @@ pub fn Inventory.add(edit self, operation: Operation) {
 
 // Returns the serial number after the last one that's held from this author.
 pub fn Inventory.next_serial(self, author: Author) -> Size {
+  claim every serial: Size {
+    if @ids.has((author, serial)) { serial < result }
+  }
+
+  claim result == 0 or @ids.has((author, result - 1))
+
   if @summary.serials.get(author) is some(serials) and serials.runs.last() is some(run) {
     run.end
   } else {
@@ -33,14 +58,72 @@ pub fn Inventory.next_serial(self, author: Author) -> Size {
 
 // Returns up to `limit` of the operations that are held here and that a peer lacks.
 pub fn Inventory.missing_from(self, peer: Summary, limit: Size) -> List<Id> {
+  claim result.size <= limit
+  claim every id in result { is_lacking(@ids, peer, id) }
+  claim result.size == limit
+    or every key, id in @ids { peer.includes(key.0, key.1) or result.has(id) }
+
   var missing = List<Id>()
   nothing = RunSet.new()
   for author, ours in @summary.serials {
+    invariant missing.size <= limit
+    invariant every id in missing { is_lacking(@ids, peer, id) }
+    invariant missing.size == limit or every key, id in @ids {
+      _rest.has(key.0) or peer.includes(key.0, key.1) or missing.has(id)
+    }
+
     theirs = peer.serials.get(author) else nothing
-    for serial in ours.missing_from(theirs, limit - missing.size) {
+    serials = ours.missing_from(theirs, limit - missing.size)
+    spec earlier = missing
+    for at, serial in serials {
+      invariant missing.size == earlier.size + at
+      invariant every id in earlier { missing.has(id) }
+      invariant every each in serials[..at] {
+        @ids.get((author, each)) is some(id) and missing.has(id)
+      }
+
       missing.push(@ids[(author, serial)])
+    }
+
+    prove missing.size == limit or every key, id in @ids {
+      key.0 != author or peer.includes(key.0, key.1) or missing.has(id)
+    } by {
+      prove every key, _ in @ids { @summary.includes(key.0, key.1) }
     }
   }
 
   missing
+}
+
+spec fn is_lacking(ids: Map<(Author, Size), Id>, peer: Summary, id: Id) -> Bool {
+  any key, each in ids { each == id and not peer.includes(key.0, key.1) }
+}
+
+// Two summaries are equal exactly if they stand for the same serial numbers.
+pub proof fn summaries_compare_serials(a: Inventory, b: Inventory) {
+  claim (a.summary == b.summary) == every key: (Author, Size) { a.ids.has(key) == b.ids.has(key) }
+
+  if every key: (Author, Size) { a.ids.has(key) == b.ids.has(key) } {
+    prove every author: Author {
+      a.summary.serials.get(author) == b.summary.serials.get(author)
+    } by {
+      same_serials_of(a, b, author)
+    }
+  }
+}
+
+proof fn same_serials_of(a: Inventory, b: Inventory, author: Author) {
+  require every key: (Author, Size) { a.ids.has(key) == b.ids.has(key) }
+  claim a.summary.serials.get(author) == b.summary.serials.get(author)
+
+  prove every serial: Size {
+    a.summary.includes(author, serial) == b.summary.includes(author, serial)
+  }
+
+  if a.summary.serials.get(author) is some(ours) {
+    prove a.summary.includes(author, ours.runs[0].start)
+    if b.summary.serials.get(author) is some(theirs) { same_numbers_same_runs(ours, theirs) }
+  } else if b.summary.serials.get(author) is some(theirs) {
+    prove b.summary.includes(author, theirs.runs[0].start)
+  }
 }

@@ -78,3 +78,27 @@ pub fn RunSet.missing_from(self, other: RunSet, limit: Size) -> List<Size> {
 
   missing
 }
+
+// There's only one way to write a set as runs, so `==` compares the numbers in two sets.
+pub proof fn same_numbers_same_runs(a: RunSet, b: RunSet) {
+  require every number: Size { a.includes(number) == b.includes(number) }
+  claim a == b
+
+  start_alike(a, b, min(a.runs.size, b.runs.size))
+  if a.runs.size < b.runs.size { prove b.includes(b.runs[a.runs.size].start) }
+  if b.runs.size < a.runs.size { prove a.includes(a.runs[b.runs.size].start) }
+}
+
+proof fn start_alike(a: RunSet, b: RunSet, count: Int) {
+  require every number: Size { a.includes(number) == b.includes(number) }
+  require 0 <= count <= min(a.runs.size, b.runs.size)
+  claim every i in 0..count { a.runs[i] == b.runs[i] }
+
+  if count > 0 {
+    start_alike(a, b, count - 1)
+    (ours, theirs) = (a.runs[count - 1], b.runs[count - 1])
+    prove a.includes(ours.start) and b.includes(theirs.start)
+    prove ours.start == theirs.start
+    prove not a.includes(ours.end) and not b.includes(theirs.end)
+  }
+}
