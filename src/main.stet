@@ -2,8 +2,12 @@
 import cli
 import io
 import system
+import ./journal
 import ./player
 import ./script { LineError }
+
+// A laptop's disk is only reached through the journal.
+claim never uses journal.Storage except [journal.save, journal.recover]
 
 // Plays a script of coauthors' edits over an unreliable simulated network, and shows each copy.
 data Options {

@@ -4,8 +4,8 @@
 // An operation is saved before it's applied, so nobody ever sees one that a crash could take back.
 // That's also why identities aren't reused: after a restart, the clock is past all that was sent.
 import ./editing { Edit, draft }
-import ./identity { Author }
-import ./inventory { Inventory, Summary }
+import ./identity { Author, Id }
+import ./inventory { Inventory, Summary, summaries_compare_serials }
 import ./journal
 import ./operation { Operation }
 import ./replica { Replica }
@@ -24,9 +24,53 @@ pub type Node {
   pub readonly replica: Replica = Replica.new(),
   inventory: Inventory = Inventory.new(),
 }
+  // The inventory lists the operations that are held, and no others.
+  claim is_inventory_of(@inventory, @replica.held)
+  // A running laptop never loses or alters an operation.
+  claim every method {
+    @author == old @author
+      and every id, operation in old @replica.held { @replica.held.get(id) == operation }
+  }
+
+spec fn is_inventory_of(inventory: Inventory, held: Map<Id, Operation>) -> Bool {
+  (every id, operation in held { inventory.ids.has((id.author, operation.serial)) })
+    and every key, id in inventory.ids {
+      held.get(id) is some(operation) and key == (id.author, operation.serial)
+    }
+}
+
+// `after` is `before` with these operations added: none is dropped, and nothing else comes in.
+pub spec fn is_extended(
+  before: Map<Id, Operation>,
+  operations: [Operation],
+  after: Map<Id, Operation>,
+) -> Bool {
+  (every id, operation in before { after.get(id) == operation })
+    and (every operation in operations { after.has(operation.id) })
+    and every id, operation in after { before.has(id) or operations.has(operation) }
+}
+
+pub spec fn operations_in(messages: [Message]) -> [Operation] {
+  messages.flat_map(message => if message is :operations(operations) { operations } else { [] })
+}
+
+// What a call added to `before` is just what it saved, in one write.
+spec fn is_journaled(before: Map<Id, Operation>, after: Map<Id, Operation>) -> Bool {
+  if journal.save called {
+    journal.save.calls.size == 1
+      and last journal.save(saved) returned _
+      and is_extended(before, saved, after)
+  } else {
+    identical(after, before)
+  }
+}
 
 // Starts a node from what's on its disk, whether for the first time or after a crash.
 pub fn Node.start(author: Author) -> Node {
+  // It holds just what was recovered.
+  claim result.author == author
+  claim last journal.recover returned saved and is_extended(Map(), saved, result.replica.held)
+
   var node = Node { author }
   node.apply(journal.recover())
   node
@@ -38,18 +82,52 @@ pub fn Node.make(edit self, change: Edit) -> List<Message> {
   claim before Node.apply(_, applied) { last journal.save(applied) returned _ }
   claim before packets(sent) { last journal.save(saved) returned _ and sent == saved }
 
+  // The operations that it saves, holds and sends are the same ones.
+  claim if succeeds {
+    journal.save.calls.size == 1
+      and last journal.save(saved) returned _
+      and saved == operations_in(result)
+  }
+
+  claim if succeeds {
+    is_extended(old @replica.held, operations_in(result), @replica.held)
+  }
+
   operations = draft(@replica, @author, @inventory.next_serial(@author), change)
   @save_and_apply(operations)
   packets(operations)
 }
 
 // Returns the message to send to every peer from time to time. It's how a node catches up.
-pub fn Node.summary(self) -> Message { :summary(@inventory.summary) }
+pub fn Node.summary(self) -> Message {
+  claim result is :summary(summary) and is_summary_of(summary, @replica.held)
+
+  :summary(@inventory.summary)
+}
+
+pub spec fn is_summary_of(summary: Summary, held: Map<Id, Operation>) -> Bool {
+  every key: (Author, Size) { summary.includes(key.0, key.1) == has_serial(held, key) }
+}
+
+pub spec fn has_serial(held: Map<Id, Operation>, key: (Author, Size)) -> Bool {
+  any id, operation in held { key == (id.author, operation.serial) }
+}
 
 // Handles a peer's message, and returns the replies.
 pub fn Node.handle(edit self, message: Message) -> List<Message> {
   claim if fails { identical(self, old self) }
   claim before Node.apply(_, applied) { last journal.save(applied) returned _ }
+
+  // Every operation that arrives is saved and kept, however early it is, unless the power fails.
+  claim fails == (journal.save failed _)
+  claim if succeeds { is_journaled(old @replica.held, @replica.held) }
+  claim if succeeds and message is :operations(arrived) {
+    is_extended(old @replica.held, arrived, @replica.held) and result.is_empty()
+  }
+
+  claim if message is :summary(peer) {
+    succeeds and identical(self, old self) and is_answer(operations_in(result), @replica.held, peer)
+  }
 
   match message {
     :summary(peer) =>
@@ -62,7 +140,31 @@ pub fn Node.handle(edit self, message: Message) -> List<Message> {
   }
 }
 
+// An answer has only what the peer lacks, and has all of that unless it fills 64 messages.
+pub spec fn is_answer(answer: [Operation], held: Map<Id, Operation>, peer: Summary) -> Bool {
+  answer.size <= 64 * 256
+    and (every operation in answer {
+      held.get(operation.id) == operation
+        and not peer.includes(operation.id.author, operation.serial)
+    })
+    and (answer.size == 64 * 256 or every id, operation in held {
+      peer.includes(id.author, operation.serial) or any sent in answer {
+        sent.id.author == id.author and sent.serial == operation.serial
+      }
+    })
+}
+
 pub fn Node.holds_the_same_as(self, other: Node) -> Bool {
+  claim result == every key: (Author, Size) {
+    has_serial(@replica.held, key) == has_serial(other.replica.held, key)
+  }
+
+  proof summaries_compare_serials(@inventory, other.inventory)
+  prove every key: (Author, Size) { has_serial(@replica.held, key) == @inventory.ids.has(key) }
+  prove every key: (Author, Size) {
+    has_serial(other.replica.held, key) == other.inventory.ids.has(key)
+  }
+
   @inventory.summary == other.inventory.summary
 }
 
@@ -72,12 +174,29 @@ fn Node.save_and_apply(edit self, operations: List<Operation>) {
 }
 
 fn Node.apply(edit self, operations: List<Operation>) {
-  for operation in operations {
+  claim is_extended(old @replica.held, operations, @replica.held)
+
+  for at, operation in operations {
+    invariant is_inventory_of(@inventory, @replica.held)
+    invariant is_extended(old @replica.held, operations[..at], @replica.held)
+
+    // The replica ignores an identity that it has, so the inventory has to as well.
+    if @replica.held.has(operation.id) { continue }
     @replica.receive(operation)
     @inventory.add(operation)
   }
 }
 
 fn packets(operations: List<Operation>) -> List<Message> {
-  operations.chunks(packet_size).map(packet => Message.operations(copy packet))
+  claim operations_in(result) == operations
+  claim every message in result { message is :operations(packet) and 0 < packet.size <= 256 }
+
+  var messages = List<Message>()
+  for packet in operations.chunks(packet_size) {
+    invariant operations_in(messages) + _rest.remaining().flat_map(each => each) == operations
+
+    messages.push(:operations(copy packet))
+  }
+
+  messages
 }

@@ -61,6 +61,26 @@ test "a repeated message isn't saved again" {
   expect bo.drive.contents == ann.drive.contents
 }
 
+test "a message that's partly old is saved and kept for the part that's new" {
+  var ann = Laptop.new(0), bo = Laptop.new(1)
+  bo.deliver(ann.append("one "))
+  _ = ann.append("two")
+  bo.deliver(ann.deliver([Laptop.new(2).node.summary()]))
+  expect bo.drive.contents == ann.drive.contents
+  bo.restart()
+  expect bo.text() == "one two"
+}
+
+test "a long edit that loses power is kept whole or not at all" (seed: u64) {
+  var ann = Laptop.new(0)
+  text = "x".repeat(2 * packet_size + 1)
+  ann.drive.cut_power_during_next_write(seed)
+  expect ann.append(text) fails PowerCut {}
+  expect ann.text() == ""
+  ann.restart()
+  expect ann.text() == "" or ann.text() == text
+}
+
 test "a restart keeps a laptop's own edits, and the operations that were waiting" {
   var ann = Laptop.new(0), bo = Laptop.new(1)
   _ = bo.append("!")
