@@ -1,8 +1,10 @@
 // Turns what an author does to the text that they see into operations.
+part proofs/editing
+
 import ./identity { Author, Id }
 import ./operation { Operation }
 import ./replica { Replica }
-import ./sequence { Character, text_of }
+import ./sequence { Character, code_points, decodes_back, encoded, text_of }
 
 // A part of the text, which may be empty. A phrase stands for its first occurrence.
 pub type Place = span(Span) | phrase(Text) | before(Text) | after(Text) | end
@@ -15,6 +17,40 @@ pub data Edit { place: Place, text: Text = "" }
 
 pub type NoSuchPlace = no_phrase(Text) | past_the_end(size: Size)
 
+pub spec data Passage { from: Int, to: Int }
+
+// Returns the part of the prose that a place stands for, as a plain editor would find it.
+pub spec fn passage_at(prose: [Int], place: Place) -> Passage? {
+  claim if result is some(passage) { 0 <= passage.from <= passage.to <= prose.size }
+
+  match place {
+    :span(span) => if span.to <= prose.size {
+      Passage { from: span.from, to: span.to }
+    } else {
+      none
+    }
+    :phrase(phrase) => first_occurrence(prose, utf8_chars(phrase))
+    :before(phrase) => {
+      found = try first_occurrence(prose, utf8_chars(phrase))
+      Passage { from: found.from, to: found.from }
+    }
+    :after(phrase) => {
+      found = try first_occurrence(prose, utf8_chars(phrase))
+      Passage { from: found.to, to: found.to }
+    }
+    :end => Passage { from: prose.size, to: prose.size }
+  }
+}
+
+spec fn first_occurrence(prose: [Int], phrase: [Int]) -> Passage? {
+  from = try range_list(0, prose.size + 1).find_where(at => occurs_at(prose, phrase, at))
+  Passage { from, to: from + phrase.size }
+}
+
+spec fn occurs_at(prose: [Int], phrase: [Int], at: Int) -> Bool {
+  0 <= at and at + phrase.size <= prose.size and prose[at..at + phrase.size] == phrase
+}
+
 // Returns the operations that make an edit. It's up to the caller to save and apply them.
 pub fn draft(
   replica: Replica,
@@ -22,6 +58,9 @@ pub fn draft(
   first_serial: Size,
   change: Edit,
 ) -> List<Operation> {
+  // It's refused only if the place isn't there.
+  claim fails == (passage_at(replica.prose(), change.place) is none)
+
   // Each has an identity of its own, which no operation here has yet.
   claim if succeeds {
     every i, operation in result {
@@ -84,6 +123,12 @@ fn anchor_for(visible: [Character], span: Span) -> Id? {
 }
 
 fn locate(visible: [Character], place: Place) -> Span {
+  claim if passage_at(code_points(visible), place) is some(passage) {
+    succeeds and result.from == passage.from and result.to == passage.to
+  } else {
+    fails
+  }
+
   match place {
     :span(span) if span.to <= visible.size => span
     :span(_) => fail NoSuchPlace.past_the_end(visible.size)
@@ -97,8 +142,19 @@ fn locate(visible: [Character], place: Place) -> Span {
 pub fn caret(at: Size) -> Span { Span { from: at, to: at } }
 
 fn find(visible: [Character], phrase: Str) -> Span {
+  claim if first_occurrence(code_points(visible), utf8_chars(phrase)) is some(passage) {
+    succeeds and result.from == passage.from and result.to == passage.to
+  } else {
+    fails
+  }
+
   text = text_of(visible)
-  offset = text.find_bytes(phrase) else fail NoSuchPlace.no_phrase(phrase)
+  offset = text.find_bytes(phrase) else {
+    proof missing_bytes_are_missing_characters(visible, phrase.bytes)
+    fail NoSuchPlace.no_phrase(phrase)
+  }
+
+  proof first_bytes_are_first_characters(visible, phrase.bytes, offset)
   from = text[..offset].char_count()
   Span { from, to: from + phrase.char_count() }
 }

@@ -68,3 +68,43 @@ test "an edit does to its author's text what it would do in a plain editor" (
     expect replica.text().char_list() == model
   }
 }
+
+// With so few symbols, phrases often overlap and repeat. The last two share their first three
+// bytes.
+table Symbol  | text: Str {
+  plain       | "a"
+  accented    | "é"
+  smile       | "🙂"
+  upside_down | "🙃"
+}
+
+fn spelled(symbols: [Symbol]) -> Text { symbols.map(symbol => symbol.text).join("") }
+
+type ShortPhrase = List<Symbol> where it.size <= 3
+
+test "a phrase is found where a plain editor would find it, and never in deleted text" (
+  start: List<Symbol>,
+  deleted: List<Symbol>,
+  end: List<Symbol>,
+  phrase: ShortPhrase,
+) {
+  var replica = replica_with(spelled(start + deleted + end))
+  _ = make(edit replica, 0, Edit {
+    place: :span(Span { from: start.size, to: start.size + deleted.size }),
+  })
+
+  (text, sought) = (spelled(start + end), spelled(phrase))
+  (place, kept_before, kept_after) = each<(Place, Str, Str)>(
+    (:phrase(sought), "", ""),
+    (:before(sought), "", sought),
+    (:after(sought), sought, ""),
+  )
+
+  change = Edit { place, text: "!" }
+  if text.cut_text(sought) is (left, some(right)) {
+    _ = make(edit replica, 1, change)
+    expect replica.text() == "{left}{kept_before}!{kept_after}{right}"
+  } else {
+    expect draft(replica, 1, 0, change) fails :no_phrase(sought)
+  }
+}

@@ -1,7 +1,7 @@
 // One copy of the manuscript: the operations that it holds, and the prose that they add up to.
 import ./identity { Id }
 import ./operation { Operation }
-import ./sequence { Character, Sequence, includes, text_of }
+import ./sequence { Character, Sequence, code_points, includes, text_of }
 
 pub type Replica {
   pub readonly held: Map<Id, Operation> = Map(),
@@ -120,4 +120,11 @@ pub fn Replica.receive(edit self, operation: Operation) {
   }
 }
 
-pub fn Replica.text(self) -> Text { text_of(@sequence.visible()) }
+pub fn Replica.text(self) -> Text {
+  claim utf8_chars(result) == @prose()
+
+  text_of(@sequence.visible())
+}
+
+// The code points that a reader sees.
+pub spec fn Replica.prose(self) -> [Int] { code_points(@sequence.shown()) }

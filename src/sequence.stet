@@ -159,8 +159,35 @@ pub fn Sequence.visible(self) -> List<Character> {
   visible
 }
 
+pub spec fn code_points(characters: [Character]) -> [Int] {
+  characters.map(character => Int(u32(character.symbol)))
+}
+
+pub spec fn encoded(characters: [Character]) -> [u8] {
+  characters.flat_map(character => utf8_of(Int(u32(character.symbol))))
+}
+
+pub proof fn decodes_back(characters: [Character]) {
+  claim is_utf8(encoded(characters)) and utf8_chars(encoded(characters)) == code_points(characters)
+
+  if characters.last() is some(last) {
+    earlier = characters[..characters.size - 1]
+    decodes_back(earlier)
+    utf8_push(encoded(earlier), Int(u32(last.symbol)))
+  }
+}
+
 pub fn text_of(characters: [Character]) -> Text {
+  claim result.bytes == encoded(characters)
+  claim utf8_chars(result) == code_points(characters)
+
+  proof decodes_back(characters)
   var text = ""
-  for character in characters { text.push_char(character.symbol) }
+  for at, character in characters {
+    invariant text.bytes == encoded(characters[..at])
+
+    text.push_char(character.symbol)
+  }
+
   text
 }
