@@ -73,10 +73,21 @@ pub fn draft(
   // A deletion only names a character that the author sees.
   claim if succeeds { deletes_only(result, replica.sequence.shown()) }
 
+  // It deletes just the passage, and types just the text there.
+  claim if succeeds { is_draft_of(change, replica, author, result) }
+  claim if succeeds {
+    every i, operation in result { operation.serial == first_serial + i }
+  }
+
   visible = replica.sequence.visible()
   span = locate(visible, change.place)
   var operations = List<Operation>()
   for at in span.from..span.to {
+    invariant operations.size == at - span.from
+    invariant every i, operation in operations {
+      operation.change == :delete(visible[span.from + i].id)
+    }
+
     operations.push(Operation {
       id: Id { clock: replica.clock + 1 + operations.size, author },
       serial: first_serial + operations.size,
@@ -84,9 +95,18 @@ pub fn draft(
     })
   }
 
+  spec deletions = operations
   var anchor = anchor_for(visible, span)
+  spec first_anchor = anchor
+  spec var typed = List<Int>()
   for symbol in change.text.chars {
     invariant are_numbered(operations, replica.clock, author)
+    invariant every i, operation in operations { operation.serial == first_serial + i }
+    invariant deletions.is_prefix_of(operations)
+    invariant typed + utf8_chars(_rest) == utf8_chars(change.text)
+    invariant are_typing(operations[deletions.size..], typed, first_anchor)
+    invariant anchor
+      == if typed.is_empty() { first_anchor } else { some(operations[operations.size - 1].id) }
 
     id = Id { clock: replica.clock + 1 + operations.size, author }
     operations.push(Operation {
@@ -96,12 +116,43 @@ pub fn draft(
     })
 
     anchor = id
+    spec typed = typed + [Int(u32(symbol))]
   }
 
   operations
 }
 
-spec fn are_numbered(operations: [Operation], clock: Int, author: Author) -> Bool {
+// These operations delete each character of the passage, and then type the text in its place.
+pub spec fn is_draft_of(
+  change: Edit,
+  replica: Replica,
+  author: Author,
+  operations: [Operation],
+) -> Bool {
+  shown = replica.sequence.shown()
+  passage = passage_at(replica.prose(), change.place) else return false
+  count = passage.to - passage.from
+  count <= operations.size
+    and are_numbered(operations, replica.clock, author)
+    and (every i in 0..count { operations[i].change == :delete(shown[passage.from + i].id) })
+    and are_typing(operations[count..], utf8_chars(change.text), anchor_of(shown, passage))
+}
+
+// Each inserts the next code point, after the one before.
+pub spec fn are_typing(operations: [Operation], typed: [Int], first_anchor: Id?) -> Bool {
+  operations.size == typed.size and every i, operation in operations {
+    operation.change is :insert(anchor, symbol)
+      and Int(u32(symbol)) == typed[i]
+      and anchor == if i == 0 { first_anchor } else { some(operations[i - 1].id) }
+  }
+}
+
+// New text follows the first character that it replaces, or else the one before the caret.
+pub spec fn anchor_of(shown: [Character], passage: Passage) -> Id? {
+  shown.get(if passage.from < passage.to { passage.from } else { passage.from - 1 })?.id
+}
+
+pub spec fn are_numbered(operations: [Operation], clock: Int, author: Author) -> Bool {
   every i, operation in operations {
     operation.id.author == author and operation.id.clock == clock + 1 + i
   }
