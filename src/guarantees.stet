@@ -1,8 +1,11 @@
 // What the merge rules promise to authors, proved for every replica that can exist.
-import ./identity { Id }
+part proofs/landing
+
+import ./editing { Edit, Passage, anchor_of, are_numbered, are_typing, is_draft_of, passage_at }
+import ./identity { Author, Id }
 import ./operation { Operation }
-import ./replica { Replica, is_applied, is_named_by_deletion }
-import ./sequence { Character, is_arranged }
+import ./replica { Replica, is_applied, is_extended, is_named_by_deletion }
+import ./sequence { Character, Sequence, code_points, is_arranged, stays_arranged }
 
 // Two copies that hold the same operations show the same prose.
 pub proof fn same_operations_same_text(a: Replica, b: Replica) {
@@ -10,8 +13,8 @@ pub proof fn same_operations_same_text(a: Replica, b: Replica) {
   claim a.sequence.shown() == b.sequence.shown()
   claim if a.text() returns text_a and b.text() returns text_b { text_a == text_b }
 
-  places_the_same(a, b, a.sequence.order.size)
-  places_the_same(b, a, b.sequence.order.size)
+  places_the_same(a, b, a.clock, a.sequence.order.size)
+  places_the_same(b, a, b.clock, b.sequence.order.size)
   only_one_arrangement(a.sequence.order, b.sequence.order)
   prove every character in a.sequence.order {
     a.sequence.is_deleted(character.id) == b.sequence.is_deleted(character.id)
@@ -43,14 +46,53 @@ pub proof fn hidden_only_if_named(replica: Replica, id: Id) {
     == not is_named_by_deletion(replica.held, id)
 }
 
-// Each of a's first characters has its anchor earlier still, so it can't be waiting in b.
-proof fn places_the_same(a: Replica, b: Replica, count: Int) {
-  require a.held == b.held, 0 <= count <= a.sequence.order.size
-  claim every i in 0..count { b.sequence.order.has(a.sequence.order[i]) }
+// An edit changes its author's prose as it would in a plain editor, whatever else the copy holds or
+// is waiting for.
+pub proof fn edit_lands(
+  before: Replica,
+  change: Edit,
+  author: Author,
+  operations: [Operation],
+  after: Replica,
+) {
+  require is_draft_of(change, before, author, operations)
+  require is_extended(before.held, operations, after.held)
+  claim is_edited(before.prose(), change, after.prose())
+
+  if passage_at(before.prose(), change.place) is some(passage) {
+    shown = before.sequence.shown()
+    count = passage.to - passage.from
+    typed = operations[count..].map(operation => character_of(operation))
+    kept = if count > 0 { passage.from + 1 } else { passage.from }
+    at = position_after(before.sequence, kept)
+    follows_what_is_shown(before.sequence, kept)
+    takes_its_place(before, author, operations, count, typed, at, after)
+    hides_the_passage(before, author, operations, passage, after)
+    shows_the_rest(before.sequence, passage, kept, at, typed, after.sequence)
+    prove code_points(typed) == utf8_chars(change.text)
+    prove code_points(shown[..passage.from]) == before.prose()[..passage.from]
+    prove code_points(shown[passage.to..]) == before.prose()[passage.to..]
+  }
+}
+
+pub spec fn is_edited(before: [Int], change: Edit, after: [Int]) -> Bool {
+  passage_at(before, change.place) is some(passage)
+    and after == before[..passage.from] + utf8_chars(change.text) + before[passage.to..]
+}
+
+// Each of a's first characters has its anchor earlier still, so it can't be waiting in b. This
+// only asks that b has a's operations up to some clock.
+proof fn places_the_same(a: Replica, b: Replica, clock: Int, count: Int) {
+  require every id, operation in a.held { id.clock > clock or b.held.get(id) == operation }
+  require 0 <= count <= a.sequence.order.size
+  claim every i in 0..count {
+    a.sequence.order[i].id.clock > clock or b.sequence.order.has(a.sequence.order[i])
+  }
 
   if count > 0 {
-    places_the_same(a, b, count - 1)
+    places_the_same(a, b, clock, count - 1)
     character = a.sequence.order[count - 1]
+    if character.id.clock > clock { return }
     prove if character.anchor is some(anchor) { b.sequence.has(anchor) }
     operation = a.held[character.id]
     prove b.held.get(character.id) == operation

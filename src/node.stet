@@ -3,12 +3,13 @@
 //
 // An operation is saved before it's applied, so nobody ever sees one that a crash could take back.
 // That's also why identities aren't reused: after a restart, the clock is past all that was sent.
-import ./editing { Edit, draft }
+import ./editing { Edit, draft, passage_at }
+import ./guarantees { edit_lands, is_edited }
 import ./identity { Author, Id }
 import ./inventory { Inventory, Summary, summaries_compare_serials }
 import ./journal
 import ./operation { Operation }
-import ./replica { Replica }
+import ./replica { Replica, is_extended }
 
 // The most operations that go in one message.
 const packet_size = 256
@@ -37,17 +38,6 @@ spec fn is_inventory_of(inventory: Inventory, held: Map<Id, Operation>) -> Bool 
     and every key, id in inventory.ids {
       held.get(id) is some(operation) and key == (id.author, operation.serial)
     }
-}
-
-// `after` is `before` with these operations added: none is dropped, and nothing else comes in.
-pub spec fn is_extended(
-  before: Map<Id, Operation>,
-  operations: [Operation],
-  after: Map<Id, Operation>,
-) -> Bool {
-  (every id, operation in before { after.get(id) == operation })
-    and (every operation in operations { after.has(operation.id) })
-    and every id, operation in after { before.has(id) or operations.has(operation) }
 }
 
 pub spec fn operations_in(messages: [Message]) -> [Operation] {
@@ -93,8 +83,15 @@ pub fn Node.make(edit self, change: Edit) -> List<Message> {
     is_extended(old @replica.held, operations_in(result), @replica.held)
   }
 
+  // Its author sees what a plain editor would show, unless the place isn't there or the power
+  // fails.
+  claim if succeeds { is_edited((old @replica).prose(), change, @replica.prose()) }
+  claim fails == (passage_at((old @replica).prose(), change.place) is none or journal.save failed _)
+
+  spec before = @replica
   operations = draft(@replica, @author, @inventory.next_serial(@author), change)
   @save_and_apply(operations)
+  proof edit_lands(before, change, @author, operations, @replica)
   packets(operations)
 }
 

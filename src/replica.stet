@@ -60,6 +60,17 @@ spec fn waits(waiting: Map<Id, List<Operation>>, operation: Operation) -> Bool {
     and operations.has(operation)
 }
 
+// `after` is `before` with these operations added: none is dropped, and nothing else comes in.
+pub spec fn is_extended(
+  before: Map<Id, Operation>,
+  operations: [Operation],
+  after: Map<Id, Operation>,
+) -> Bool {
+  (every id, operation in before { after.get(id) == operation })
+    and (every operation in operations { after.has(operation.id) })
+    and every id, operation in after { before.has(id) or operations.has(operation) }
+}
+
 pub fn Replica.new() -> Replica {
   claim result.held.size == 0
 

@@ -105,7 +105,7 @@ pub fn Sequence.insert(edit self, character: Character) {
   @order = proof_only(@order[..at] + [character] + @order[at..])
 }
 
-proof fn stays_arranged(order: [Character], character: Character, start: Int, at: Int) {
+pub proof fn stays_arranged(order: [Character], character: Character, start: Int, at: Int) {
   require is_arranged(order), not includes(order, character.id), 0 <= start <= at <= order.size
   require character.anchor == (if start == 0 { none } else { some(order[start - 1].id) })
   require every i in start..at { order[i].id.is_newer_than(character.id) }
