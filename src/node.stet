@@ -72,11 +72,13 @@ pub fn Node.make(edit self, change: Edit) -> List<Message> {
   claim before Node.apply(_, applied) { last journal.save(applied) returned _ }
   claim before packets(sent) { last journal.save(saved) returned _ and sent == saved }
 
+  // It saves only new operations. That includes a save that loses power, and may be recovered.
+  claim journal.save.calls.size <= 1
+  claim before journal.save(saved) { are_new(saved, old @author, old @replica.held) }
+
   // The operations that it saves, holds and sends are the same ones.
   claim if succeeds {
-    journal.save.calls.size == 1
-      and last journal.save(saved) returned _
-      and saved == operations_in(result)
+    last journal.save(saved) returned _ and saved == operations_in(result)
   }
 
   claim if succeeds {
@@ -93,6 +95,18 @@ pub fn Node.make(edit self, change: Edit) -> List<Message> {
   @save_and_apply(operations)
   proof edit_lands(before, change, @author, operations, @replica)
   packets(operations)
+}
+
+// They're this author's, and each has an identity and a serial number that nothing else here has.
+pub spec fn are_new(operations: [Operation], author: Author, held: Map<Id, Operation>) -> Bool {
+  every i, operation in operations {
+    operation.id.author == author
+      and not held.has(operation.id)
+      and not has_serial(held, (author, operation.serial))
+      and every earlier in operations[..i] {
+        earlier.id != operation.id and earlier.serial != operation.serial
+      }
+  }
 }
 
 // Returns the message to send to every peer from time to time. It's how a node catches up.
@@ -114,6 +128,11 @@ pub spec fn has_serial(held: Map<Id, Operation>, key: (Author, Size)) -> Bool {
 pub fn Node.handle(edit self, message: Message) -> List<Message> {
   claim if fails { identical(self, old self) }
   claim before Node.apply(_, applied) { last journal.save(applied) returned _ }
+
+  // It saves nothing that it wasn't sent.
+  claim before journal.save(saved) {
+    message is :operations(arrived) and every operation in saved { arrived.has(operation) }
+  }
 
   // Every operation that arrives is saved and kept, however early it is, unless the power fails.
   claim fails == (journal.save failed _)
