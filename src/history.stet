@@ -4,8 +4,9 @@
 // journals, one for each author. It changes only when a save reaches a disk, whether or not the
 // laptop lives to hear so. There are two kinds of save, and each keeps the journals sound. The
 // conditions of these lemmas are what `Node.start`, `Node.make` and `Node.handle` claim.
-import ./identity { Author }
-import ./node { Node, are_new }
+import ./identity { Author, Id }
+import ./inventory { Summary }
+import ./node { Node, are_new, has_serial, is_answer, is_summary_of }
 import ./operation { Operation }
 import ./replica { is_extended }
 
@@ -82,6 +83,52 @@ pub proof fn restart_loses_nothing(journals: [List<Operation>], before: Node, af
 
   holds_its_journal(journals, before)
   holds_its_journal(journals, after)
+}
+
+// `settle` and "lacks" compare summaries, and those are equal exactly if the operations are.
+pub proof fn summaries_compare_operations(journals: [List<Operation>], a: Node, b: Node) {
+  require are_sound(journals), runs_on(a, journals), runs_on(b, journals)
+  claim a.holds_the_same_as(b) == (a.replica.held == b.replica.held)
+
+  serial_names_the_operation(journals, a, b)
+  serial_names_the_operation(journals, b, a)
+}
+
+// A laptop that's behind a peer is answered with only what it lacks, and with at least some of
+// that. If the answer isn't full, then once it has all arrived, the laptop has all that the peer
+// had.
+pub proof fn an_answer_makes_progress(
+  journals: [List<Operation>],
+  asker: Node,
+  summary: Summary,
+  peer: Node,
+  answer: [Operation],
+) {
+  require are_sound(journals), runs_on(asker, journals), runs_on(peer, journals)
+  require is_summary_of(summary, asker.replica.held), is_answer(answer, peer.replica.held, summary)
+  claim every operation in answer { not asker.replica.held.has(operation.id) }
+  claim answer.is_empty() == every id, _ in peer.replica.held { asker.replica.held.has(id) }
+  claim answer.size == 64 * 256 or every id, operation in peer.replica.held {
+    asker.replica.held.get(id) == operation or answer.has(operation)
+  }
+
+  serial_names_the_operation(journals, peer, asker)
+  prove every id, operation in peer.replica.held {
+    summary.includes(id.author, operation.serial)
+      == has_serial(asker.replica.held, (id.author, operation.serial))
+  }
+
+  if answer.first() is some(first) {
+    prove peer.replica.held.has(first.id) and not asker.replica.held.has(first.id)
+  }
+}
+
+proof fn serial_names_the_operation(journals: [List<Operation>], a: Node, b: Node) {
+  require are_sound(journals), runs_on(a, journals), runs_on(b, journals)
+  claim every id, operation in a.replica.held {
+    has_serial(b.replica.held, (id.author, operation.serial)) == b.replica.held.has(id)
+      and (not b.replica.held.has(id) or b.replica.held.get(id) == operation)
+  }
 }
 
 proof fn holds_its_journal(journals: [List<Operation>], node: Node) {

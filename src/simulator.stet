@@ -83,11 +83,28 @@ pub fn Simulator.wait(edit self, ticks: u32) {
 // Runs until the messages that are on their way have arrived, and no laptop has anything that's new
 // to one that it can reach.
 pub fn Simulator.settle(edit self) {
+  claim @network.loss == 100 or @is_settled()
+
   last_due = @network.last_due
   while @now < last_due or @can_catch_up() { @advance() }
 }
 
+// Any two running laptops that can reach each other have equal summaries.
+spec fn Simulator.is_settled(self) -> Bool {
+  every a in 0..@laptops.size {
+    every b in 0..a {
+      if @laptops[a].node is some(one)
+          and @laptops[b].node is some(other)
+          and @network.connects(a, b) {
+        one.holds_the_same_as(other)
+      }
+    }
+  }
+}
+
 fn Simulator.can_catch_up(self) -> Bool {
+  claim result == (@network.loss < 100 and not @is_settled())
+
   if @network.loss == 100 { return false }
   for a, first in @laptops {
     for b, second in @laptops[..a] {
