@@ -46,6 +46,19 @@ pub proof fn hidden_only_if_named(replica: Replica, id: Id) {
     == not is_named_by_deletion(replica.held, id)
 }
 
+// Whatever stands between a character and its anchor was typed after that anchor, or after
+// something else that's between them. So an insertion can only be split by an author who already
+// had its start.
+pub proof fn is_split_only_from_inside(replica: Replica, first: Int, between: Int, last: Int) {
+  spec order = replica.sequence.order
+
+  require 0 <= first < between < last < order.size, order[last].anchor == order[first].id
+
+  claim any i in first..between { order[between].anchor == order[i].id }
+
+  prove order[between].id.is_newer_than(order[last].id)
+}
+
 // An edit changes its author's prose as it would in a plain editor, whatever else the copy holds or
 // is waiting for.
 pub proof fn edit_lands(
