@@ -35,6 +35,22 @@ test "names the characters that never came, and counts all that each run of them
   ]
 }
 
+test "characters of two authors aren't shown as one run, though their clocks are consecutive" {
+  var simulator = Simulator.new(4, 1)
+  for author in 0..2 {
+    simulator.network.set_link(author, 3, false)
+    simulator.make(author, Edit { place: :end, text: "x" })
+    simulator.wait(1)
+  }
+
+  simulator.make(2, Edit { place: :phrase("xx") })
+  simulator.wait(1)
+  expect describe(simulator, names + ["di"])[5..] == [
+    "       waiting for ann:1, to apply 1 deletion",
+    "       waiting for bo:2, to apply 1 deletion",
+  ]
+}
+
 test "prose can't send control codes to the terminal" {
   expect quote("\u{1b}[2J\u{9b}\u{202e}é") == `"\u001b[2J\u009b\u202eé"`
   expect quote("\u{10fe80}") == `"\udbff\ude80"`

@@ -33,6 +33,68 @@ test "a message that's on its way still arrives after its sender crashes" {
   expect simulator.text(bo) == "Hello"
 }
 
+test "every message of a long edit is sent at once, and so is every message of an answer" {
+  var simulator = Simulator.new(3, 1)
+  text = "x".repeat(1000)
+  simulator.network.set_online(cy, false)
+  simulator.append(ann, text)
+  simulator.wait(1)
+  expect simulator.text(bo) == text
+
+  // Cy's first summary goes at tick 10, and the answers are back two ticks later.
+  simulator.network.set_online(cy, true)
+  simulator.wait(10)
+  expect simulator.text(cy) == ""
+  simulator.wait(1)
+  expect simulator.text(cy) == text
+}
+
+test "a summary goes out every 10 ticks, or every twice the longest delay" {
+  (longest, interval) = each<(u32, Int)>((1, 10), (5, 10), (6, 12), (20, 40))
+  var simulator = Simulator.new(2, 1)
+  simulator.network.delay = Delay { shortest: 1, longest }
+  simulator.network.loss = 100
+  simulator.wait(u32(3 * interval))
+  sent = Traffic.note.calls.filter(call => call.args.envelope.from == ann)
+  expect sent.map(call => call.args.now) == [interval, 2 * interval, 3 * interval]
+}
+
+test "a message is dropped if its recipient is crashed when it's due, and only then" {
+  var simulator = Simulator.new(3, 1)
+  simulator.network.delay = Delay { shortest: 2, longest: 2 }
+  for author in [bo, cy] { simulator.crash(author) }
+  simulator.append(ann, "Hello")
+  simulator.wait(1)
+  simulator.restart(bo)
+  simulator.wait(1)
+  simulator.restart(cy)
+  expect simulator.text(bo) == "Hello" and simulator.text(cy) == ""
+  expect Traffic.note.calls.map(call => call.args.fate) == [:delivered, :unreachable]
+}
+
+test "settling waits for a slow message that a later one overtook" {
+  var simulator = Simulator.new(2, 1)
+  simulator.network.delay = Delay { shortest: 7, longest: 7 }
+  simulator.append(ann, "slow")
+  simulator.network.delay = Delay { shortest: 1, longest: 1 }
+  simulator.append(ann, "er")
+  simulator.network.loss = 100
+  simulator.settle()
+  expect simulator.now == 7 and simulator.text(bo) == "slower"
+}
+
+test "a power cut waits for the next write, even across a restart, and strikes once" {
+  var simulator = Simulator.new(1, 1)
+  simulator.crash_during_next_save(ann)
+  simulator.crash(ann)
+  simulator.restart(ann)
+  simulator.append(ann, "one")
+  expect simulator.running_node(ann) fails :is_crashed(ann)
+  simulator.restart(ann)
+  simulator.append(ann, "two")
+  expect simulator.text(ann).ends_with("two")
+}
+
 test "settling ends on the worst networks" {
   var simulator = Simulator.new(2, 1)
   simulator.network.delay = Delay { shortest: 1, longest: each(1, u32.max_value()) }
@@ -45,10 +107,12 @@ test "settling ends on the worst networks" {
   expect simulator.text(bo) == "Hello"
 }
 
-test "a crashed laptop can't edit, and a running one can't restart" {
+test "a crashed laptop can't edit or crash, and a running one can't restart" {
   var simulator = Simulator.new(2, 1)
   simulator.crash(ann)
   expect simulator.append(ann, "x") fails :is_crashed(ann)
+  expect simulator.crash(ann) fails :is_crashed(ann)
+  expect simulator.crash_during_next_save(ann) fails :is_crashed(ann)
   expect simulator.restart(bo) fails :is_running(bo)
 }
 
