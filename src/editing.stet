@@ -101,7 +101,6 @@ pub fn draft(
   spec var typed = List<Int>()
   for symbol in change.text.chars {
     invariant are_numbered(operations, replica.clock, author)
-    invariant every i, operation in operations { operation.serial == first_serial + i }
     invariant deletions.is_prefix_of(operations)
     invariant typed + utf8_chars(_rest) == utf8_chars(change.text)
     invariant are_typing(operations[deletions.size..], typed, first_anchor)

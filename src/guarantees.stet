@@ -56,6 +56,7 @@ pub proof fn is_split_only_from_inside(replica: Replica, first: Int, between: In
 
   claim any i in first..between { order[between].anchor == order[i].id }
 
+  // It's newer than the anchor too, so its own anchor can't be further back.
   prove order[between].id.is_newer_than(order[last].id)
 }
 
@@ -73,7 +74,6 @@ pub proof fn edit_lands(
   claim is_edited(before.prose(), change, after.prose())
 
   if passage_at(before.prose(), change.place) is some(passage) {
-    shown = before.sequence.shown()
     count = passage.to - passage.from
     typed = operations[count..].map(operation => character_of(operation))
     kept = if count > 0 { passage.from + 1 } else { passage.from }
@@ -83,8 +83,6 @@ pub proof fn edit_lands(
     hides_the_passage(before, author, operations, passage, after)
     shows_the_rest(before.sequence, passage, kept, at, typed, after.sequence)
     prove code_points(typed) == utf8_chars(change.text)
-    prove code_points(shown[..passage.from]) == before.prose()[..passage.from]
-    prove code_points(shown[passage.to..]) == before.prose()[passage.to..]
   }
 }
 

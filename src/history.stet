@@ -82,7 +82,6 @@ pub proof fn restart_loses_nothing(journals: [List<Operation>], before: Node, af
   claim after.replica.held == before.replica.held
 
   holds_its_journal(journals, before)
-  holds_its_journal(journals, after)
 }
 
 // `settle` and "lacks" compare summaries, and those are equal exactly if the operations are.

@@ -116,10 +116,6 @@ proof fn same_serials_of(a: Inventory, b: Inventory, author: Author) {
   require every key: (Author, Size) { a.ids.has(key) == b.ids.has(key) }
   claim a.summary.serials.get(author) == b.summary.serials.get(author)
 
-  prove every serial: Size {
-    a.summary.includes(author, serial) == b.summary.includes(author, serial)
-  }
-
   if a.summary.serials.get(author) is some(ours) {
     prove a.summary.includes(author, ours.runs[0].start)
     if b.summary.serials.get(author) is some(theirs) { same_numbers_same_runs(ours, theirs) }

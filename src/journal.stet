@@ -105,7 +105,6 @@ pub fn recover() -> List<Operation> {
   var operations = List<Operation>(), end = 0
   spec var count = 0
   while first_payload(log[end..]) is some(payload) {
-    invariant 0 <= count and 0 <= end <= log.size
     invariant every saves: List<Save> {
       if starts_with_saves(log, saves) { has_read(log, saves, count, end, operations) }
     }
@@ -149,12 +148,6 @@ fn record_of(payload: [u8]) -> List<u8> {
   record.put_le64(u64(payload.size))
   record.put_le32(checksum(payload))
   record.extend(payload)
-  proof {
-    loads_64(record, 0)
-    loads_32(record, 8)
-    unfold whole_record_size(record)
-  }
-
   record
 }
 
@@ -166,14 +159,7 @@ fn first_payload(log: [u8]) -> [u8]? {
     result is none
   }
 
-  proof unfold whole_record_size(log)
   (size, expected) = (try log.le64(0), try log.le32(8))
-  proof {
-    loads_64(log, 0)
-    loads_32(log, 8)
-  }
-
-  prove size.le_bytes() == log[..8]
   if size > u64(log.size - header_size) { return none }
   payload = log[header_size..header_size + Int(size)]
   if checksum(payload) == expected { payload } else { none }

@@ -176,11 +176,6 @@ pub fn Node.holds_the_same_as(self, other: Node) -> Bool {
   }
 
   proof summaries_compare_serials(@inventory, other.inventory)
-  prove every key: (Author, Size) { has_serial(@replica.held, key) == @inventory.ids.has(key) }
-  prove every key: (Author, Size) {
-    has_serial(other.replica.held, key) == other.inventory.ids.has(key)
-  }
-
   @inventory.summary == other.inventory.summary
 }
 

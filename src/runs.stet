@@ -85,8 +85,6 @@ pub proof fn same_numbers_same_runs(a: RunSet, b: RunSet) {
   claim a == b
 
   start_alike(a, b, min(a.runs.size, b.runs.size))
-  if a.runs.size < b.runs.size { prove b.includes(b.runs[a.runs.size].start) }
-  if b.runs.size < a.runs.size { prove a.includes(a.runs[b.runs.size].start) }
 }
 
 proof fn start_alike(a: RunSet, b: RunSet, count: Int) {
@@ -96,9 +94,8 @@ proof fn start_alike(a: RunSet, b: RunSet, count: Int) {
 
   if count > 0 {
     start_alike(a, b, count - 1)
-    (ours, theirs) = (a.runs[count - 1], b.runs[count - 1])
-    prove a.includes(ours.start) and b.includes(theirs.start)
-    prove ours.start == theirs.start
-    prove not a.includes(ours.end) and not b.includes(theirs.end)
+
+    // Each run starts at the first number that's left, and ends at the first gap after that.
+    prove a.runs[count - 1].start == b.runs[count - 1].start
   }
 }

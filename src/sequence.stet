@@ -183,11 +183,7 @@ pub fn text_of(characters: [Character]) -> Text {
 
   proof decodes_back(characters)
   var text = ""
-  for at, character in characters {
-    invariant text.bytes == encoded(characters[..at])
-
-    text.push_char(character.symbol)
-  }
+  for character in characters { text.push_char(character.symbol) }
 
   text
 }

@@ -25,21 +25,15 @@ proof fn first_bytes_are_first_characters(visible: [Character], phrase: [u8], of
     and found.from == text[..offset].char_count()
     and found.to == found.from + phrase.char_count()
 
-  decodes_back(visible)
   utf8_chars_cut(text, offset)
-  utf8_chars_size(text[..offset])
-  utf8_chars_size(phrase)
   prove text[offset..] == phrase + text[offset + phrase.size..]
-  utf8_chars_join(phrase, text[offset + phrase.size..])
   from = utf8_chars(text[..offset]).size
-  prove occurs_at(code_points(visible), utf8_chars(phrase), from)
   prove range_list(0, code_points(visible).size + 1)[from] == from
   if first_occurrence(code_points(visible), utf8_chars(phrase)) is some(found) {
     occurrence_is_in_the_bytes(visible, phrase, found.from)
     before = encoded(visible[..found.from])
     decodes_back(visible[..found.from])
     prove before == text[..offset] + before[offset..]
-    utf8_chars_join(text[..offset], before[offset..])
   }
 }
 
@@ -50,8 +44,6 @@ proof fn occurrence_is_in_the_bytes(visible: [Character], phrase: [u8], at: Int)
 
   end = at + utf8_chars(phrase).size
   decodes_back(visible[at..end])
-  prove code_points(visible[at..end]) == utf8_chars(phrase)
   utf8_back(encoded(visible[at..end]), phrase)
   prove visible == visible[..at] + visible[at..end] + visible[end..]
-  prove encoded(visible) == encoded(visible[..at]) + phrase + encoded(visible[end..])
 }

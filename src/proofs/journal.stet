@@ -7,8 +7,6 @@ pub proof fn finished_write_is_kept(saves: [Save], latest: Save) {
   claim has_just_saves(bytes_of(saves) + latest.record, saves + [latest])
   claim bytes_of(saves + [latest]) == bytes_of(saves) + latest.record
   claim operations_of(saves + [latest]) == operations_of(saves) + latest.operations
-
-  unfold whole_record_size((bytes_of(saves) + latest.record)[bytes_of(saves + [latest]).size..])
 }
 
 // A write that's cut off at any byte adds nothing, and takes nothing away.
@@ -16,23 +14,6 @@ pub proof fn unfinished_write_is_ignored(saves: [Save], latest: Save, kept: Int)
   require starts_with_saves(bytes_of(saves), saves), is_record_of(latest.record, latest.operations)
   require 0 <= kept < latest.record.size
   claim has_just_saves(bytes_of(saves) + latest.record[..kept], saves)
-
-  part = latest.record[..kept]
-  unfold whole_record_size(latest.record)
-  unfold whole_record_size(part)
-  prove if kept >= 8 { part[..8] == latest.record[..8] }
-  prove (bytes_of(saves) + part)[bytes_of(saves).size..] == part
-}
-
-// Whether a record is whole doesn't depend on what comes after it.
-proof fn stays_whole(record: [u8], log: [u8]) {
-  require whole_record_size(record) == record.size, record.is_prefix_of(log)
-  claim whole_record_size(log) == record.size
-
-  unfold whole_record_size(record)
-  unfold whole_record_size(log)
-  prove log[..8] == record[..8] and log[8..header_size] == record[8..header_size]
-  prove log[header_size..record.size] == record[header_size..record.size]
 }
 
 proof fn next_save(log: [u8], saves: [Save], count: Int) {
@@ -46,11 +27,7 @@ proof fn next_save(log: [u8], saves: [Save], count: Int) {
   claim spells(log[start + header_size..start + next.record.size], next.operations)
 
   prove saves == saves[..count + 1] + saves[count + 1..]
-  flat_map_join(saves[..count + 1], saves[count + 1..], each => each.record)
   prove bytes_of(saves[..count + 1]) == bytes_of(saves[..count]) + next.record
-  prove log[start..start + next.record.size] == next.record
-  stays_whole(next.record, log[start..])
-  prove log[start + header_size..start + next.record.size] == next.record[header_size..]
 }
 
 // Reading `count` records has led to `end`, and has given these operations.

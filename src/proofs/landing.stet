@@ -40,12 +40,9 @@ proof fn follows_what_is_shown(sequence: Sequence, count: Int) {
   shows_none_twice(sequence, sequence.order.size)
   if count > 0 {
     prove sequence.order.has(sequence.shown()[count - 1])
-    prove at > 0 and sequence.order[at - 1] == sequence.shown()[count - 1]
     front = shown_of(sequence.order[..at], sequence)
     prove sequence.shown() == front + shown_of(sequence.order[at..], sequence)
     prove front.size > 0 and front[front.size - 1] == sequence.order[at - 1]
-    prove sequence.shown()[front.size - 1] == sequence.shown()[count - 1]
-    prove front.size == count
   }
 }
 
@@ -69,16 +66,11 @@ proof fn chain_stays_arranged(
     every each in order { each.id.clock <= clock }
   claim is_arranged(order[..at] + typed[..count] + order[at..])
 
-  if count == 0 {
-    prove order[..at] + typed[..count] + order[at..] == order
-  } else {
+  if count > 0 {
     chain_stays_arranged(order, at, typed, clock, count - 1)
     so_far = order[..at] + typed[..count - 1] + order[at..]
     end = at + count - 1
-    prove every each in so_far { each.id.clock < typed[count - 1].id.clock }
     stays_arranged(so_far, typed[count - 1], end, end)
-    prove so_far[..end] + [typed[count - 1]] + so_far[end..]
-      == order[..at] + typed[..count] + order[at..]
   }
 }
 
@@ -193,9 +185,6 @@ proof fn hides_the_passage(
   }
 
   holds_each(before, author, operations, after)
-  prove every i in passage.from..passage.to {
-    operations[i - passage.from].change == :delete(shown[i].id)
-  }
 
   prove every id: Id {
     is_named_by_deletion(after.held, id)
@@ -258,7 +247,5 @@ proof fn shows_the_rest(
   filter_none(shown[kept..passage.to], each => not after.is_deleted(each.id))
   filter_all(shown[passage.to..], each => not after.is_deleted(each.id))
   prove shown[..kept] == shown[..passage.from] + shown[passage.from..kept]
-  prove shown[kept..] == shown[kept..passage.to] + shown[passage.to..]
-  prove shown_of(shown[..kept], after) == shown[..passage.from]
   prove shown_of(shown[kept..], after) == shown[passage.to..]
 }
