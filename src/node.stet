@@ -3,7 +3,7 @@
 //
 // An operation is saved before it's applied, so nobody ever sees one that a crash could take back.
 // That's also why identities aren't reused: after a restart, the clock is past all that was sent.
-import ./editing { Edit, draft, passage_at }
+import ./editing { Edit, draft, is_draft_of, passage_at }
 import ./guarantees { edit_lands, is_edited }
 import ./identity { Author, Id }
 import ./inventory { Inventory, Summary, summaries_compare_serials }
@@ -60,6 +60,7 @@ pub fn Node.start(author: Author) -> Node {
   // It holds just what was recovered.
   claim result.author == author
   claim last journal.recover returned saved and is_extended(Map(), saved, result.replica.held)
+  claim journal.save never called
 
   var node = Node { author }
   node.apply(journal.recover())
@@ -75,6 +76,10 @@ pub fn Node.make(edit self, change: Edit) -> List<Message> {
   // It saves only new operations. That includes a save that loses power, and may be recovered.
   claim journal.save.calls.size <= 1
   claim before journal.save(saved) { are_new(saved, old @author, old @replica.held) }
+
+  // They delete the passage and type the text. Retyping more would give the same prose here, but
+  // would displace a coauthor's words.
+  claim before journal.save(saved) { is_draft_of(change, old @replica, old @author, saved) }
 
   // The operations that it saves, holds and sends are the same ones.
   claim if succeeds {
@@ -156,7 +161,7 @@ pub fn Node.handle(edit self, message: Message) -> List<Message> {
   }
 }
 
-// An answer has only what the peer lacks, and has all of that unless it fills 64 messages.
+// An answer has only what the peer lacks, and has all of that unless it's as long as it may be.
 pub spec fn is_answer(answer: [Operation], held: Map<Id, Operation>, peer: Summary) -> Bool {
   answer.size <= 64 * 256
     and (every operation in answer {
