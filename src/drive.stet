@@ -23,6 +23,7 @@ pub Drive is Storage {
     // A power cut damages nothing but the record that's being written.
     claim (old @contents).is_prefix_of(@contents)
     claim if result is :saved { @contents == old @contents + record }
+    claim (result is :saved) == (old @coming_cut is none)
 
     if edit @coming_cut is some(rng) {
       @contents.extend(torn(record, edit rng))
