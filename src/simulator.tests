@@ -1,5 +1,5 @@
 import ./editing { Span }
-import ./network { Delay }
+import ./network { Delay, Fate }
 import ./operation { Operation }
 
 const ann = 0
@@ -105,6 +105,33 @@ test "settling ends on the worst networks" {
   simulator.network.loss = 95
   simulator.settle()
   expect simulator.text(bo) == "Hello"
+}
+
+// Counts what happens to messages, and stops a test that would otherwise run for minutes.
+type Meter { count: Int = 0 }
+
+Meter is Traffic {
+  fn note(edit self, _now: Int, _envelope: Envelope, _fate: Fate) {
+    @count += 1
+    if @count > 250_000 { panic("far too many messages") }
+  }
+}
+
+test "the longest wait is soon over" with Traffic = Meter {} {
+  var simulator = Simulator.new(3, 1)
+  simulator.append(ann, "Hello")
+  simulator.wait(u32.max_value())
+  expect simulator.now == u32.max_value() and simulator.text(cy) == "Hello"
+}
+
+test "settling is soon over when the slowest message is still on a network that's now fast"
+    with Traffic = Meter {} {
+  var simulator = Simulator.new(2, 1)
+  simulator.network.delay = Delay { shortest: u32.max_value(), longest: u32.max_value() }
+  simulator.append(ann, "Hello")
+  simulator.network.delay = Delay { shortest: 1, longest: 1 }
+  simulator.settle()
+  expect simulator.now == u32.max_value() and simulator.text(bo) == "Hello"
 }
 
 test "a crashed laptop can't edit or crash, and a running one can't restart" {
