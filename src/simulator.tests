@@ -274,6 +274,7 @@ fn Session.random_step(edit self) {
 // Settling has to work while some laptops are crashed or cut off, and not only once all is well.
 fn Session.settle(edit self) {
   @simulator.settle()
+  if @simulator.network.loss == 100 { return }  // Nobody can reach anybody.
   nodes = @simulator.laptops.filter_map(laptop => laptop.node)
   for one in nodes {
     for other in nodes.filter(each => @simulator.network.connects(one.author, each.author)) {
@@ -327,4 +328,35 @@ test "random sessions of one to six authors lose no saved word, and reorder none
 test "random sessions with edits that span several messages do the same" (seed: u64) {
   set_time_limit(120s)
   play_session(seed, author_count: each(2, 4), longest_edit: 600, steps: 25)
+}
+
+// Each order of magnitude is as likely as another.
+fn any_ticks(edit rng: random.Rng) -> u32 { u32(rng.between(1, 2.pow(rng.between(1, 32)) - 1)) }
+
+// The messages that are on their way keep the delays that they were sent with.
+fn Session.change_network(edit self) {
+  longest = any_ticks(edit @rng)
+  @simulator.network.delay = Delay { shortest: u32(@rng.between(1, longest)), longest }
+  @simulator.network.loss = if @rng.below(4) == 0 { 100 } else { @rng.below(60) }
+}
+
+test "however many ticks a step spans, it takes a bounded number of messages" (seed: u64)
+    with Traffic = Meter {} {
+  var session = Session.new(seed, author_count: 3, longest_edit: 4), ledger = Ledger {}
+  for _ in 0..40 {
+    Traffic.count = 0
+    match session.rng.below(6) {
+      0 | 1 => session.change_network()
+      2 => {
+        ticks = any_ticks(edit session.rng)
+        end = session.simulator.now + ticks
+        session.simulator.wait(ticks)
+        expect session.simulator.now == end
+      }
+      3 => session.simulator.settle()
+      else => session.random_step()
+    }
+
+    ledger.audit(session.simulator)
+  }
 }
