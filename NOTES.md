@@ -28,6 +28,8 @@
   after it.
 - A laptop sends its summary every 10 ticks, or every twice the longest delay if that's more. A
   message carries up to 256 operations, and a summary is answered with up to 64 messages.
+- When more than 100 rounds of summaries in a row couldn't bring anything new, the simulator plays
+  only the last, and `--trace` says so. So even the longest wait is soon over.
 - A long edit is saved whole, but may reach a coauthor a part at a time.
 - A message is dropped if its link is down when it's sent or when it's due, or if its recipient is
   crashed when it's due. One that's on its way survives its sender's crash.

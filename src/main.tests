@@ -44,6 +44,22 @@ test "a trace says what happens to each message" with scenarios {
   })
 }
 
+test "a trace says when summaries pause, and tracing changes nothing else" with scenarios {
+  with_tool(() => {
+    expect play(["wait 5005"], "--trace").stdout == lines([
+      "tick 10: nothing can be exchanged, so summaries pause until tick 5000",
+      "tick 5001: ann -> bo: summary delivered",
+      "tick 5001: bo -> ann: summary delivered",
+      "tick 5005: the copies agree",
+      `  ann  ""`,
+      `  bo   ""`,
+    ])
+
+    steps = ["network loss 80% delay 1..9", "wait 5000", `ann append "Hi"`, "settle"]
+    expect play(steps, "--trace").stdout.ends_with(play(steps).stdout)
+  })
+}
+
 test "a seed repeats a run exactly, and another seed gives another run" with scenarios {
   with_tool(() => {
     steps = ["network loss 50% delay 1..9", `ann append "Hi"`, "wait 200"]

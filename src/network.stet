@@ -15,6 +15,9 @@ pub type Fate = delivered | lost | repeated | unreachable
 // Is told what happens to each message.
 pub port Traffic {
   note(now: Int, envelope: Envelope, fate: Fate)
+
+  // No summaries are sent from `start` until `end`, since they couldn't bring anything new.
+  skip_summaries(start: Int, end: Int)
 }
 
 // The number breaks ties, so that messages that are due together arrive in the order they were

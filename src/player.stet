@@ -82,6 +82,12 @@ Narrator is Traffic {
       "tick {now}: {@names[envelope.from]} -> {@names[envelope.to]}: {contents} {fate.name}"
     )
   }
+
+  fn skip_summaries(self, start: Int, end: Int) {
+    if @is_tracing {
+      Console.print("tick {start}: nothing can be exchanged, so summaries pause until tick {end}")
+    }
+  }
 }
 
 Narrator is Outages {

@@ -10,6 +10,9 @@ import ./node { Message, Node }
 // The fewest ticks between a laptop's summaries.
 const summary_interval = 10
 
+// The most rounds of summaries that are played in a row when they can't bring anything new.
+const longest_lull = 100
+
 // Is told when a power cut that was arranged earlier strikes.
 pub port Outages {
   struck(now: Int, author: Author)
@@ -76,7 +79,7 @@ pub fn Simulator.restart(edit self, author: Author) {
 
 pub fn Simulator.wait(edit self, ticks: u32) {
   end = @now + ticks
-  while @next_event() <= end { @advance() }
+  while @next_event() <= end { @advance(until: end) }
   @now = end
 }
 
@@ -86,7 +89,7 @@ pub fn Simulator.settle(edit self) {
   claim @network.loss == 100 or @is_settled()
 
   last_due = @network.last_due
-  while @now < last_due or @can_catch_up() { @advance() }
+  while @now < last_due or @can_catch_up() { @advance(until: last_due) }
 }
 
 // Any two running laptops that can reach each other have equal summaries.
@@ -121,17 +124,32 @@ fn Simulator.can_catch_up(self) -> Bool {
 }
 
 // On a slow network, a laptop leaves time for an answer before it asks again.
-fn Simulator.summaries_due(self) -> Int {
+fn Simulator.summary_period(self) -> Int {
   round_trip = 2 * Int(@network.delay.longest)
-  max(@summaries_sent_at + max(summary_interval, round_trip), @now)
+  max(summary_interval, round_trip)
+}
+
+fn Simulator.summaries_due(self) -> Int { max(@summaries_sent_at + @summary_period(), @now) }
+
+// While no laptop can catch up, summaries go unanswered until a message lands or the script goes
+// on. The last round before that is still played, since it may be on its way when things change.
+fn Simulator.skip_lull(edit self, until: Int) {
+  start = @summaries_due()
+  end = if @network.next_due() is some(due) { min(due, until) } else { until }
+  rounds = (end - start) / @summary_period()
+  if rounds <= longest_lull or @can_catch_up() { return }
+  @summaries_sent_at = start + (rounds - 1) * @summary_period()
+  Traffic.skip_summaries(start, @summaries_due())
 }
 
 fn Simulator.next_event(self) -> Int {
   if @network.next_due() is some(due) { min(due, @summaries_due()) } else { @summaries_due() }
 }
 
-// Skips to the next tick at which anything happens, and plays it.
-fn Simulator.advance(edit self) {
+// Skips to the next tick at which anything happens, and plays it. The script won't go on before
+// `until`.
+fn Simulator.advance(edit self, until: Int) {
+  @skip_lull(until)
   @now = @next_event()
   while @network.next_arrival(@now) is some(envelope) { @deliver(envelope) }
   if @summaries_due() == @now {

@@ -1,5 +1,5 @@
 import ./editing { Span }
-import ./network { Delay, Fate }
+import ./network { Delay, Fate, Percent }
 import ./operation { Operation }
 
 const ann = 0
@@ -115,6 +115,8 @@ Meter is Traffic {
     @count += 1
     if @count > 250_000 { panic("far too many messages") }
   }
+
+  fn skip_summaries(self, _start: Int, _end: Int) {}
 }
 
 test "the longest wait is soon over" with Traffic = Meter {} {
@@ -132,6 +134,21 @@ test "settling is soon over when the slowest message is still on a network that'
   simulator.network.delay = Delay { shortest: 1, longest: 1 }
   simulator.settle()
   expect simulator.now == u32.max_value() and simulator.text(bo) == "Hello"
+}
+
+test "a slow message ends a lull when it lands, and doesn't stretch one past the end of a wait" {
+  var simulator = Simulator.new(3, 1)
+  simulator.network.set_link(ann, cy, false)
+  simulator.network.delay = Delay { shortest: 9000, longest: 9000 }
+  simulator.append(ann, "Hello")
+  simulator.crash(ann)
+  simulator.network.delay = Delay { shortest: 1, longest: 1 }
+  simulator.wait(3005)
+  expect simulator.text(bo) == "" and simulator.summaries_due() == 3010
+  simulator.wait(20_000)
+  expect simulator.text(cy) == "Hello"
+  expect Traffic.skip_summaries.calls.map(call => (call.args.start, call.args.end))
+    == [(10, 3000), (3010, 9000), (9010, 23_000)]
 }
 
 test "a crashed laptop can't edit or crash, and a running one can't restart" {
@@ -360,3 +377,36 @@ test "however many ticks a step spans, it takes a bounded number of messages" (s
     ledger.audit(session.simulator)
   }
 }
+
+// Waits of one tick are too short to skip anything. This network leaves nothing to luck, so the
+// summaries that a long wait doesn't send can't change the fate of later messages.
+test "a long wait ends just as if every tick had been played" (seed: u64) with Traffic = Meter {} {
+  var quick = Session.new(seed, author_count: 3, longest_edit: 4), rng = random.new(seed)
+  var slow = Session.new(seed, author_count: 3, longest_edit: 4)
+  for _ in 0..8 {
+    // An edit may go out on a slow network, and land in the middle of a later wait.
+    for longest in [rng.between(1, 3000), rng.between(1, 8)] {
+      (loss, repeat) = (if rng.below(4) == 0 { 100 } else { 0 }, 100 * rng.below(2))
+      delay = Delay { shortest: u32(longest), longest: u32(longest) }
+      quick.step_on(delay, loss, repeat)
+      slow.step_on(delay, loss, repeat)
+    }
+
+    ticks = rng.between(0, 2500)
+    quick.simulator.wait(u32(ticks))
+    for _ in 0..ticks { slow.simulator.wait(1) }
+
+    expect quick.simulator.timing() == slow.simulator.timing()
+    for author, laptop in quick.simulator.laptops {
+      expect laptop.drive.contents == slow.simulator.laptops[author].drive.contents
+    }
+  }
+}
+
+fn Session.step_on(edit self, delay: Delay, loss: Percent, repeat: Percent) {
+  (@simulator.network.delay, @simulator.network.loss) = (delay, loss)
+  @simulator.network.repeat = repeat
+  for _ in 0..2 { @random_step() }
+}
+
+fn Simulator.timing(self) -> (Int, Int, Int?) { (@now, @summaries_due(), @network.next_due()) }

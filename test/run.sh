@@ -19,3 +19,7 @@ code=0
 echo 'ann expect "Chapter two"' | cat script - | "$PROGRAM" > out 2> err || code=$?
 test "$code" = 1
 grep -qF 'line 7: expected ann to have "Chapter two"' err
+
+# The longest wait is over at once.
+echo 'wait 4294967295' | cat script - | timeout 30 "$PROGRAM" > out
+grep -qF '  bo   "Chapter one"' out
