@@ -108,6 +108,14 @@ test "a script that can't be read plays nothing and exits with 2" with scenarios
   })
 }
 
+test "a comment ends at a carriage return, so the steps after it are played" with scenarios {
+  with_tool(() => {
+    result = run_command("", input: "authors ann # alone\rann append \"Hi\"\rann expect \"Ho\"\r")
+    expect result.exit_code == 1
+    expect result.stderr == "merger: line 3: expected ann to have \"Ho\", but found \"Hi\"\n"
+  })
+}
+
 const examples = embed "../examples/"
 
 // Each example checks its own prose with `expect`.
