@@ -70,3 +70,29 @@ test "any line is either read or refused" (line: Text) {
 test "any text can be typed" (text: Text) {
   expect edit_in("ann append {json.quote(text)}") == Edit { place: :end, text }
 }
+
+table LineEnd | text: Str {
+  lf          | "\n"
+  cr_lf       | "\r\n"
+  cr          | "\r"
+}
+
+data Layout { comment: Text?, end: LineEnd }
+
+test "every line is read as its own step, however it's commented and ended" (
+  first: Layout,
+  rest: List<Layout>,
+) {
+  var text = "authors ann" + first.ending(), steps = List<Step>()
+  for i, layout in rest {
+    text += "wait {i}" + layout.ending()
+    steps.push(Step { line: i + 2, command: :wait(u32(i)) })
+  }
+
+  expect parse(text) == Script { authors: ["ann"], steps }
+}
+
+fn Layout.ending(self) -> Text {
+  comment = @comment else return @end.text
+  "#" + comment.replace("\r", "").replace("\n", "") + @end.text
+}
