@@ -44,4 +44,5 @@
   themselves are counted among the insertions that are held up.
 - A step that can't be done stops the script, after showing the copies. A script that can't be read
   plays nothing.
+- A script's lines may end with LF, CR LF or CR.
 - An author's name is any one word but a command's. A wait or a delay is at most 4,294,967,295 ticks.

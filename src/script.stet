@@ -35,7 +35,10 @@ const first_line_hint = "a script starts by naming its authors, as in: authors a
 
 pub fn parse(text: Str) -> Script {
   var script = Script { authors: [], steps: [] }
-  for index, line in text.trim_prefix("\u{feff}").lines() {
+
+  // `lines` drops a byte order mark, but doesn't end a line at CR alone.
+  normalized = text.replace("\r\n", "\n").replace("\r", "\n")
+  for index, line in normalized.lines() {
     script.add_line(index + 1, line) catch e {
       fail LineError { line: index + 1, message: e.message }
     }
