@@ -1,11 +1,28 @@
 # Notes
 
 ## Open questions about the spec
+- **Should an edit reach a coauthor whole?** Here it may come in parts, however short it is. If Bo
+  has just "Ish" of Ann's "Ishmael" and appends " The end.", every copy ends up with
+  "Ish The end.mael". Sending only whole edits would prevent that, but a message would then be as
+  long as its edit.
+- **Should a replacement go before what a coauthor adds after it?** Here that isn't certain when it
+  replaces a single character. If Ann changes the full stop of "She left." to "!" while Bo appends
+  " Rain fell.", they may get "She left Rain fell.!".
+- **Should one author's insertions at a spot stay together?** Here they may not, if each is typed in
+  front of the last: Ann's "A1 A2" and Bo's "B1 B2" may merge as "B1 A1 B2 A2". Changing this or the
+  answer above takes another ordering rule, with new proofs and a new layout for saved operations.
+- **How large a session has to be quick?** Here each edit reads the whole copy, so 80,000 edits of
+  one character take 13 s, and twice as many take four times as long. An index of positions would
+  mend that. Also, every peer answers a summary, so 100 authors on a lossy network can need 4 GB.
+- **Can a disk damage what it has saved?** Here it can't. If one did, the laptop would silently drop
+  that save and all later ones, and reuse their identities, so the copies could differ for good. It
+  could refuse to start instead.
 - **When is an edit "saved"?** The spec doesn't say. Here every edit is saved as it's made, before
   its author or anyone else sees it. Only an edit that's being written as the power fails can be
   lost, and then it's lost whole.
 - **What is a "character"?** Here it's one Unicode code point, so an accent that's typed as a
-  combining mark has an identity of its own.
+  combining mark has an identity of its own, and deleting its letter leaves it on the one before.
+  The alternative is to make each character that a reader sees one unit.
 
 ## Rules that must always hold
 1. If my laptop holds the same operations as yours, we read the same prose, whatever order they
@@ -22,7 +39,8 @@
 ## Other rules
 - Laptops trust each other. A message may be lost, late or repeated, but is never altered or forged.
 - Two authors who each make several separate insertions at one spot, each in front of their last,
-  may find those insertions alternating. No single insertion is split by one made at the same time.
+  may find those insertions alternating. A single insertion is split only by an author who already
+  had its start.
 - A replacement is anchored on the first character that it replaces. What a coauthor adds just before
   the passage stays before it, and what they add just after a passage of two or more characters stays
   after it.
@@ -30,7 +48,7 @@
   message carries up to 256 operations, and a summary is answered with up to 64 messages.
 - When more than 100 rounds of summaries in a row couldn't bring anything new, the simulator plays
   only the last, and `--trace` says so. So even the longest wait is soon over.
-- A long edit is saved whole, but may reach a coauthor a part at a time.
+- An edit is saved whole, but may reach a coauthor a part at a time.
 - A message is dropped if its link is down when it's sent or when it's due, or if its recipient is
   crashed when it's due. One that's on its way survives its sender's crash.
 - `settle` first lets the messages that are on their way arrive. At 100% loss it then stops, since

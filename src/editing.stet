@@ -166,7 +166,8 @@ spec fn deletes_only(operations: [Operation], characters: [Character]) -> Bool {
 }
 
 // A replacement is anchored inside the passage that it replaces, so that what a coauthor adds just
-// before that passage stays before it, and what they add just after stays after.
+// before that passage stays before it. What they add just after stays after, unless the passage is
+// a single character, which is then the anchor of both.
 fn anchor_for(visible: [Character], span: Span) -> Id? {
   if span.from < span.to { return visible[span.from].id }
   if span.from == 0 { none } else { visible[span.from - 1].id }

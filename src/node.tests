@@ -47,6 +47,20 @@ test "a laptop that's far behind catches up over several rounds" {
   expect bo.text() == ann.text() and bo.node.holds_the_same_as(ann.node)
 }
 
+// NOTES.md asks the owner whether this should stay so.
+test "even a short edit may arrive in parts, and what's typed after the first part splits it" {
+  var ann = Laptop.new(0), bo = Laptop.new(1)
+  earlier = ".".repeat(packet_size - 3)
+  _ = ann.append(earlier)
+  _ = ann.append("Ishmael")
+  answer = ann.deliver([bo.node.summary()])
+  bo.deliver(answer[..1])
+  expect bo.text() == earlier + "Ish"
+  ann.deliver(bo.append(" The end."))
+  bo.deliver(answer[1..])
+  expect bo.text() == earlier + "Ish The end.mael" and ann.text() == bo.text()
+}
+
 test "edits travel through a third laptop" {
   var ann = Laptop.new(0), bo = Laptop.new(1), cy = Laptop.new(2)
   bo.deliver(ann.append("Hello"))
