@@ -59,6 +59,17 @@ test "a summary goes out every 10 ticks, or every twice the longest delay" {
   expect sent.map(call => call.args.now) == [interval, 2 * interval, 3 * interval]
 }
 
+test "a summary that a shorter delay makes overdue goes out as the next wait begins" {
+  var simulator = Simulator.new(2, 1)
+  simulator.network.delay = Delay { shortest: 1, longest: 50 }
+  simulator.network.loss = 100
+  simulator.wait(30)
+  simulator.network.delay = Delay { shortest: 1, longest: 1 }
+  simulator.wait(each<u32>(0, 1, 9))
+  sent = Traffic.note.calls.filter(call => call.args.envelope.from == ann)
+  expect sent.map(call => call.args.now) == [30]
+}
+
 test "a message is dropped if its recipient is crashed when it's due, and only then" {
   var simulator = Simulator.new(3, 1)
   simulator.network.delay = Delay { shortest: 2, longest: 2 }
@@ -394,6 +405,7 @@ test "a long wait ends just as if every tick had been played" (seed: u64) with T
 
     ticks = rng.between(0, 2500)
     quick.simulator.wait(u32(ticks))
+    slow.simulator.wait(0)  // A summary may be due at this very tick.
     for _ in 0..ticks { slow.simulator.wait(1) }
 
     expect quick.simulator.timing() == slow.simulator.timing()
