@@ -116,6 +116,16 @@ test "a comment ends at a carriage return, so the steps after it are played" wit
   })
 }
 
+test "half an emoji is refused, and not typed as another character" with scenarios {
+  with_tool(() => {
+    expect play([`ann append "Hi \ud83d"`, `ann append "\ude00"`]) == CommandResult {
+      exit_code: 2,
+      stderr: `merger: line 2: expected whole characters, but found half a surrogate pair in: "Hi \ud83d"`
+        + "\n",
+    }
+  })
+}
+
 const examples = embed "../examples/"
 
 // Each example checks its own prose with `expect`.
