@@ -63,4 +63,5 @@
 - A step that can't be done stops the script, after showing the copies. A script that can't be read
   plays nothing.
 - A script's lines may end with LF, CR LF or CR.
+- A script can't be read if it has an escape for half a surrogate pair, such as a lone `\ud83d`.
 - An author's name is any one word but a command's. A wait or a delay is at most 4,294,967,295 ticks.

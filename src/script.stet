@@ -153,6 +153,13 @@ fn find_author(name: Str, authors: [Text]) -> Author {
 }
 
 fn parse_text(word: Str) -> Text {
+  // The decoder would silently read half a surrogate pair as U+FFFD.
+  if json.has_lone_surrogate(word) {
+    fail Mistake {
+      message: "expected whole characters, but found half a surrogate pair in: {word}",
+    }
+  }
+
   json.try_decode<Text>(word) else fail expected("text in quotes, with escapes as in JSON", word)
 }
 

@@ -23,6 +23,7 @@ test command_in {
 
 test edit_in {
   `ann append "x"`            => Edit { place: :end, text: "x" }
+  `ann append "\ud83d\ude00"` => Edit { place: :end, text: "😀" }
   `ann insert "x" at 2`       => Edit { place: :span(caret(2)), text: "x" }
   `ann insert "x" before "y"` => Edit { place: :before("y"), text: "x" }
   `ann insert "x" after "y"`  => Edit { place: :after("y"), text: "x" }
@@ -69,6 +70,15 @@ test "any line is either read or refused" (line: Text) {
 
 test "any text can be typed" (text: Text) {
   expect edit_in("ann append {json.quote(text)}") == Edit { place: :end, text }
+}
+
+test "a text or a phrase is refused exactly if it has half a surrogate pair" {
+  escapes: List<Text> = [`\ud83d`, `\uDE00`, `\ufffd`, `\\ud83d`, "a"]
+  word = "\"" + each(escapes) + each(escapes) + "\""
+  is_whole =
+    word == `"\ud83d\uDE00"` or not (word.replace(`\\ud83d`, "").lower_ascii().contains(`\ud`))
+  line = each("ann append {word}", "ann delete {word}", "ann expect {word}")
+  expect (mistake_in_step(line) == "none") == is_whole
 }
 
 table LineEnd | text: Str {
