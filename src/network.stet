@@ -57,6 +57,15 @@ pub fn Network.connects(self, a: Author, b: Author) -> Bool {
   @is_online(a) and @is_online(b) and not @cut_links.has(link(a, b))
 }
 
+// The two have the same settings, and the same laptops and links are down.
+pub spec fn Network.is_set_up_like(self, other: Network) -> Bool {
+  @loss == other.loss
+    and @repeat == other.repeat
+    and @delay == other.delay
+    and @offline == other.offline
+    and @cut_links == other.cut_links
+}
+
 pub fn Network.send(edit self, now: Int, take envelope: Envelope) {
   if not @connects(envelope.from, envelope.to) {
     Traffic.note(now, envelope, :unreachable)

@@ -88,6 +88,9 @@ pub fn Simulator.wait(edit self, ticks: u32) {
 pub fn Simulator.settle(edit self) {
   claim @network.loss == 100 or @is_settled()
 
+  // It doesn't get there by changing who can reach whom, or how well.
+  claim @network.is_set_up_like(old @network)
+
   last_due = @network.last_due
   while @now < last_due or @can_catch_up() { @advance(until: last_due) }
 }
