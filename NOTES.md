@@ -6,14 +6,15 @@
   "Ish The end.mael". Sending only whole edits would prevent that, but a message would then be as
   long as its edit.
 - **Should a replacement go before what a coauthor adds after it?** Here that isn't certain when it
-  replaces a single character. If Ann changes the full stop of "She left." to "!" while Bo appends
-  " Rain fell.", they may get "She left Rain fell.!".
+  replaces a single character. If Ann changes the full stop of "She left." to "!" while Bo inserts
+  "had " and then appends " Rain fell.", they get "She had left Rain fell.!".
 - **Should one author's insertions at a spot stay together?** Here they may not, if each is typed in
   front of the last: Ann's "A1 A2" and Bo's "B1 B2" may merge as "B1 A1 B2 A2". Changing this or the
   answer above takes another ordering rule, with new proofs and a new layout for saved operations.
 - **How large a session has to be quick?** Here each edit reads the whole copy, so 80,000 edits of
-  one character take 13 s, and twice as many take four times as long. An index of positions would
-  mend that. Also, every peer answers a summary, so 100 authors on a lossy network can need 4 GB.
+  one character can take 30 s, and twice as many take four times as long. An index of positions
+  would mend that. Also, every peer answers a summary, so 100 authors who share 50,000 characters on
+  a lossy network can need 4 GB.
 - **Can a disk damage what it has saved?** Here it can't. If one did, the laptop would silently drop
   that save and all later ones, and reuse their identities, so the copies could differ for good. It
   could refuse to start instead.
