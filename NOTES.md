@@ -8,22 +8,6 @@
 - **Should a replacement go before what a coauthor adds after it?** Here that isn't certain when it
   replaces a single character. If Ann changes the full stop of "She left." to "!" while Bo inserts
   "had " and then appends " Rain fell.", they get "She had left Rain fell.!".
-- **Should one author's insertions at a spot stay together?** Here they may not, if each is typed in
-  front of the last: Ann's "A1 A2" and Bo's "B1 B2" may merge as "B1 A1 B2 A2". Changing this or the
-  answer above takes another ordering rule, with new proofs and a new layout for saved operations.
-- **How large a session has to be quick?** Here each edit reads the whole copy, so 80,000 edits of
-  one character can take 30 s, and twice as many take four times as long. An index of positions
-  would mend that. Also, every peer answers a summary, so 100 authors who share 50,000 characters on
-  a lossy network can need 4 GB.
-- **Can a disk damage what it has saved?** Here it can't. If one did, the laptop would silently drop
-  that save and all later ones, and reuse their identities, so the copies could differ for good. It
-  could refuse to start instead.
-- **When is an edit "saved"?** The spec doesn't say. Here every edit is saved as it's made, before
-  its author or anyone else sees it. Only an edit that's being written as the power fails can be
-  lost, and then it's lost whole.
-- **What is a "character"?** Here it's one Unicode code point, so an accent that's typed as a
-  combining mark has an identity of its own, and deleting its letter leaves it on the one before.
-  The alternative is to make each character that a reader sees one unit.
 
 ## Rules that must always hold
 1. If my laptop holds the same operations as yours, we read the same prose, whatever order they
@@ -39,6 +23,12 @@
 
 ## Other rules
 - Laptops trust each other. A message may be lost, late or repeated, but is never altered or forged.
+- A disk keeps what it has reported saved.
+- Every edit is saved as it's made, before its author or anyone else sees it. Only an edit that's being
+  written as the power fails can be lost, and then it's lost whole.
+- A character is one Unicode code point. An accent that's typed as a combining mark has an identity of
+  its own, and deleting its letter leaves it on the one before.
+- A session is a novel, a handful of authors and a few thousand edits. Larger ones needn't be quick.
 - Two authors who each make several separate insertions at one spot, each in front of their last,
   may find those insertions alternating. A single insertion is split only by an author who already
   had its start.
