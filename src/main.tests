@@ -126,6 +126,54 @@ test "half an emoji is refused, and not typed as another character" with scenari
   })
 }
 
+// Plays a script, which has to end at that tick with this prose on every laptop.
+fn expect_agreement(authors: [Str], steps: [Str], tick: Int, prose: Str) {
+  copies = authors.map(name => "  {name.pad_end(3)}  \"{prose}\"\n").join("")
+  expect run_command("", input: "authors {authors.join(" ")}\n" + lines(steps))
+    == CommandResult { stdout: "tick {tick}: the copies agree\n{copies}" }
+}
+
+test "an edit at the end of a full answer isn't split by what a coauthor appends" with scenarios {
+  with_tool(() => {
+    filler = "ann append \"{"x".repeat(8190)}\""
+    steps = [
+      "bo offline",
+      filler[..],
+      "ann delete 0..8190",
+      `ann append "Ishmael."`,
+      "bo online",
+      "wait 12",
+      `bo append " The end."`,
+      "wait 100",
+    ]
+
+    expect_agreement(["ann", "bo"], steps, 112, "Ishmael. The end.")
+  })
+}
+
+test "an edit that's longer than an answer is passed on whole, even after a restart"
+    with scenarios {
+  with_tool(() => {
+    chapter = "ann append \"{"x".repeat(16_380)}Ishmael.\""
+    steps = [
+      "cut ann cy",
+      "cy offline",
+      chapter[..],
+      "wait 100",
+      "bo crash",
+      "bo restart",
+      "cy online",
+      "wait 12",
+      `cy append " The end."`,
+      "wait 100",
+      "ann delete 0..16380",
+      "wait 100",
+    ]
+
+    expect_agreement(["ann", "bo", "cy"], steps, 312, "Ishmael. The end.")
+  })
+}
+
 const examples = embed "../examples/"
 
 // Each example checks its own prose with `expect`.
