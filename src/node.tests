@@ -1,4 +1,6 @@
+import random
 import ./drive { Drive }
+import ./editing { Span }
 import ./journal { PowerCut, Storage }
 
 type Laptop { node: Node, drive: Drive }
@@ -116,4 +118,76 @@ test "edits from before and after a torn save all reach a coauthor" (seed: u64) 
   bo.catch_up(edit ann)
   expect bo.text() == ann.text()
   expect ann.text() == "one three" or ann.text() == "one two three"
+}
+
+fn contents(messages: [Message]) -> List<Operation> {
+  var all = List<Operation>()
+  for message in messages {
+    if message is :operations(operations) { all.extend(operations) }
+  }
+
+  all
+}
+
+// A message ends with the edit that brings it to 256 operations or more, and an answer with the
+// edit that brings it to 16,384 or more.
+fn model_answer(lacking: [List<Operation>]) -> List<Message> {
+  var answer = List<Message>(), packet = List<Operation>(), total = 0
+  for at, operations in lacking {
+    packet.extend(operations)
+    total += operations.size
+    is_last = total >= 16_384 or at == lacking.size - 1
+    if packet.size >= 256 or is_last { answer.push(:operations(replace(edit packet, []))) }
+    if is_last { break }
+  }
+
+  answer
+}
+
+// These often add up to a limit exactly, or miss it by one.
+const edit_sizes = [0, 1, 1, 2, 127, 128, 255, 256, 257, 600, 16_127, 16_128, 16_383, 16_385]
+
+// Inserts, deletes or replaces.
+fn Laptop.random_edit(edit self, edit rng: random.Rng) -> List<Message> {
+  size = edit_sizes[rng.below(edit_sizes.size)]
+  deleted = min(size * rng.below(3) / 2, @text().size)
+  change = Edit { place: :span(Span { from: 0, to: deleted }), text: "x".repeat(size - deleted) }
+  with Storage = edit @drive { @node.make(change) }
+}
+
+test "whatever edits a laptop lacks, a third one that has restarted passes them on whole" (
+  seed: u64,
+) {
+  set_time_limit(120s)
+  var rng = random.new(seed), cy = Laptop.new(2), dee = Laptop.new(3)
+  var lacking = List<List<Operation>>()
+  for author in 0..2 {
+    var writer = Laptop.new(author), to_cy = List<Message>()
+    for _ in 0..3 {
+      sent = writer.random_edit(edit rng)
+      if rng.below(4) == 0 {
+        dee.deliver(sent)
+      } else if sent.size > 0 {
+        lacking.push(contents(sent))
+      }
+
+      to_cy.extend(sent)
+    }
+
+    rng.shuffle(edit to_cy)
+    cy.deliver(to_cy)
+  }
+
+  cy.restart()
+  while lacking.size > 0 {
+    answer = cy.deliver([dee.node.summary()])
+    expect answer == model_answer(lacking)
+    for message in answer {
+      if rng.below(4) > 0 { dee.deliver([message]) }
+    }
+
+    lacking.retain(operations => not dee.node.replica.held.has(operations[0].id))
+  }
+
+  expect dee.node.holds_the_same_as(cy.node)
 }

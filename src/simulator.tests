@@ -208,12 +208,17 @@ type Ledger {
   by_serial: Map<(Author, Size), Operation> = Map(),
   // What each laptop held when it was last seen running.
   holdings: Map<Author, Set<Id>> = Map(),
+  // The operations of each edit. No step makes two edits, so they're those that first show
+  // together.
+  edits: List<Set<Id>> = [],
 }
 
-// No laptop loses an operation or lacks one of its own, no identity or serial number is used twice,
-// and comparing summaries tells the truth.
+// No laptop loses an operation, lacks one of its own or holds part of an edit, no identity or
+// serial number is used twice, and comparing summaries tells the truth.
 fn Ledger.audit(edit self, simulator: Simulator) {
   nodes = simulator.laptops.filter_map(laptop => laptop.node)
+  made = nodes.flat_map(node => node.replica.held.keys()).filter(id => not @by_id.has(id))
+  if made.size > 0 { @edits.push(Set.of(made)) }
   var anywhere = Set<Id>()
   for node in nodes {
     held = Set.of(node.replica.held.keys())
@@ -230,6 +235,7 @@ fn Ledger.audit(edit self, simulator: Simulator) {
     held = @holdings[node.author]
     expect simulator.count_lacking(node) == anywhere.size - held.size
     expect @by_id.all((id, _) => id.author != node.author or held.has(id))
+    expect @edits.all(ids => held.has_all(ids) or not held.has_any(ids))
     for other in nodes {
       expect node.holds_the_same_as(other) == (held == @holdings[other.author])
     }
