@@ -1,10 +1,6 @@
 # Notes
 
 ## Open questions about the spec
-- **Should an edit reach a coauthor whole?** Here it may come in parts, however short it is. If Bo
-  has just "Ish" of Ann's "Ishmael" and appends " The end.", every copy ends up with
-  "Ish The end.mael". Sending only whole edits would prevent that, but a message would then be as
-  long as its edit.
 - **Should a replacement go before what a coauthor adds after it?** Here that isn't certain when it
   replaces a single character. If Ann changes the full stop of "She left." to "!" while Bo inserts
   "had " and then appends " Rain fell.", they get "She had left Rain fell.!".
@@ -20,6 +16,8 @@
 5. No two characters ever get the same identity, even if their author crashed in between.
 6. What I type appears where I typed it, and nobody's edit reorders the text that's already there.
 7. Laptops that can reach each other, even through a third, end up with all of each other's edits.
+8. My laptop never holds just a part of your edit, so I can't split your words unless I type inside
+   them on purpose. An edit is one `append`, `insert`, `delete` or `replace`.
 
 ## Other rules
 - Laptops trust each other. A message may be lost, late or repeated, but is never altered or forged.
@@ -30,16 +28,18 @@
   its own, and deleting its letter leaves it on the one before.
 - A session is a novel, a handful of authors and a few thousand edits. Larger ones needn't be quick.
 - Two authors who each make several separate insertions at one spot, each in front of their last,
-  may find those insertions alternating. A single insertion is split only by an author who already
-  had its start.
+  may find those insertions alternating.
 - A replacement is anchored on the first character that it replaces. What a coauthor adds just before
   the passage stays before it, and what they add just after a passage of two or more characters stays
   after it.
-- A laptop sends its summary every 10 ticks, or every twice the longest delay if that's more. A
-  message carries up to 256 operations, and a summary is answered with up to 64 messages.
+- A laptop sends its summary every 10 ticks, or every twice the longest delay if that's more.
+- No message has part of an edit. A new edit goes out as one message, or as none if it has no
+  operations. In answer to a summary, a message ends with the edit that brings it to 256 operations or
+  more, and the answer with the edit that brings it to 16,384 or more, or else when nothing is lacking.
 - When more than 100 rounds of summaries in a row couldn't bring anything new, the simulator plays
   only the last, and `--trace` says so. So even the longest wait is soon over.
-- An edit is saved whole, but may reach a coauthor a part at a time.
+- Edits may arrive in any order, and each operation waits for its own character. So a deletion that's
+  held whole may have hidden only those of its characters that have arrived.
 - A message is dropped if its link is down when it's sent or when it's due, or if its recipient is
   crashed when it's due. One that's on its way survives its sender's crash.
 - `settle` first lets the messages that are on their way arrive. At 100% loss it then stops, since

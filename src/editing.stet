@@ -76,7 +76,9 @@ pub fn draft(
   // It deletes just the passage, and types just the text there.
   claim if succeeds { is_draft_of(change, replica, author, result) }
   claim if succeeds {
-    every i, operation in result { operation.serial == first_serial + i }
+    every i, operation in result {
+      operation.serial == first_serial + i and operation.starts_edit == (i == 0)
+    }
   }
 
   visible = replica.sequence.visible()
@@ -91,6 +93,7 @@ pub fn draft(
     operations.push(Operation {
       id: Id { clock: replica.clock + 1 + operations.size, author },
       serial: first_serial + operations.size,
+      starts_edit: operations.is_empty(),
       change: :delete(visible[at].id),
     })
   }
@@ -111,6 +114,7 @@ pub fn draft(
     operations.push(Operation {
       id,
       serial: first_serial + operations.size,
+      starts_edit: operations.is_empty(),
       change: :insert(anchor, symbol),
     })
 

@@ -107,7 +107,7 @@ pub proof fn an_answer_makes_progress(
   require is_summary_of(summary, asker.replica.held), is_answer(answer, peer.replica.held, summary)
   claim every operation in answer { not asker.replica.held.has(operation.id) }
   claim answer.is_empty() == every id, _ in peer.replica.held { asker.replica.held.has(id) }
-  claim answer.size == 64 * 256 or every id, operation in peer.replica.held {
+  claim answer.size >= 64 * 256 or every id, operation in peer.replica.held {
     asker.replica.held.get(id) == operation or answer.has(operation)
   }
 

@@ -16,6 +16,7 @@ pub spec fn Summary.includes(self, author: Author, serial: Size) -> Bool {
 pub type Inventory {
   pub readonly summary: Summary = Summary {},
   pub readonly ids: Map<(Author, Size), Id> = Map(),
+  pub readonly edit_starts: Set<(Author, Size)> = Set(),
 }
   // The summary has just the serial numbers that have been added, and no author who has none.
   claim every author: Author {
@@ -26,7 +27,7 @@ pub type Inventory {
   claim every _, serials in @summary.serials { serials.runs.size > 0 }
 
 pub fn Inventory.new() -> Inventory {
-  claim result.ids.size == 0
+  claim result.ids.size == 0 and result.edit_starts.size == 0
 
   Inventory {}
 }
@@ -39,6 +40,7 @@ pub fn Inventory.add(edit self, operation: Operation) {
   author = operation.id.author
   @summary.serials.get_or_insert(author, RunSet.new()).add(operation.serial)
   @ids[(author, operation.serial)] = operation.id
+  if operation.starts_edit { @edit_starts.add((author, operation.serial)) }
 }
 
 // Returns the serial number after the last one that's held from this author.
@@ -56,24 +58,26 @@ pub fn Inventory.next_serial(self, author: Author) -> Size {
   }
 }
 
-// Returns up to `limit` of the operations that are held here and that a peer lacks.
+// Returns the operations that are held here and that a peer lacks, as far as the end of the edit
+// that brings them to `limit` or more.
 pub fn Inventory.missing_from(self, peer: Summary, limit: Size) -> List<Id> {
-  claim result.size <= limit
+  claim every i in limit..result.size { @is_inside_edit(result[i]) }
   claim every id in result { is_lacking(@ids, peer, id) }
-  claim result.size == limit
+  claim result.size >= limit
     or every key, id in @ids { peer.includes(key.0, key.1) or result.has(id) }
 
   var missing = List<Id>()
   nothing = RunSet.new()
   for author, ours in @summary.serials {
-    invariant missing.size <= limit
+    invariant every i in limit..missing.size { @is_inside_edit(missing[i]) }
     invariant every id in missing { is_lacking(@ids, peer, id) }
-    invariant missing.size == limit or every key, id in @ids {
+    invariant missing.size >= limit or every key, id in @ids {
       _rest.has(key.0) or peer.includes(key.0, key.1) or missing.has(id)
     }
 
     theirs = peer.serials.get(author) else nothing
-    serials = ours.missing_from(theirs, limit - missing.size)
+    room = max(limit - missing.size, 0)  // The last edit may have gone past the limit.
+    serials = ours.missing_from(theirs, room, serial => @edit_starts.has((author, serial)))
     spec earlier = missing
     for at, serial in serials {
       invariant missing.size == earlier.size + at
@@ -85,7 +89,7 @@ pub fn Inventory.missing_from(self, peer: Summary, limit: Size) -> List<Id> {
       missing.push(@ids[(author, serial)])
     }
 
-    prove missing.size == limit or every key, id in @ids {
+    prove missing.size >= limit or every key, id in @ids {
       key.0 != author or peer.includes(key.0, key.1) or missing.has(id)
     } by {
       prove every key, _ in @ids { @summary.includes(key.0, key.1) }
@@ -93,6 +97,10 @@ pub fn Inventory.missing_from(self, peer: Summary, limit: Size) -> List<Id> {
   }
 
   missing
+}
+
+spec fn Inventory.is_inside_edit(self, id: Id) -> Bool {
+  any key, each in @ids { each == id and not @edit_starts.has(key) }
 }
 
 spec fn is_lacking(ids: Map<(Author, Size), Id>, peer: Summary, id: Id) -> Bool {

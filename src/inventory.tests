@@ -1,10 +1,11 @@
 // Each pair is an author and a serial number. The clock is ten times the serial number.
-fn inventory_of(held: [(Author, Size)]) -> Inventory {
+fn inventory_of(held: [(Author, Size)], edit_size: Size = 1) -> Inventory {
   var inventory = Inventory.new()
   for (author, serial) in held {
     inventory.add(Operation {
       id: Id { clock: serial * 10, author },
       serial,
+      starts_edit: serial % edit_size == 0,
       change: :insert(none, 'x'),
     })
   }
@@ -19,6 +20,12 @@ test "a peer is offered just what it lacks, including its gaps and authors it ha
     == [Id { clock: 10, author: 0 }, Id { clock: 40, author: 1 }]
   expect ours.missing_from(theirs.summary, 1) == [Id { clock: 10, author: 0 }]
   expect ours.missing_from(ours.summary, 9).is_empty()
+}
+
+test "the edit that reaches the limit is finished, and no other author's is begun" {
+  ours = inventory_of([(0, 0), (0, 1), (0, 2), (1, 0), (1, 1), (1, 2)], edit_size: 3)
+  expect ours.missing_from(Summary {}, each(1, 2, 3)).size == 3
+  expect ours.missing_from(Summary {}, 4).size == 6
 }
 
 test "each author's serial numbers start at 0 and carry on from the last" {

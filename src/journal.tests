@@ -6,6 +6,7 @@ fn typed(first: Size, text: Str) -> List<Operation> {
   List.filled_by(symbols.size, i => Operation {
     id: Id { clock: first + i, author: 0 },
     serial: first + i,
+    starts_edit: true,
     change: :insert(none, symbols[i]),
   })
 }

@@ -11,13 +11,15 @@ import ./journal
 import ./operation { Operation }
 import ./replica { Replica, is_extended }
 
-// The most operations that go in one message.
+// A message of an answer ends with the edit that brings it to this many operations or more.
 const packet_size = 256
 
-// The most operations that one summary is answered with. Without this, a laptop that's far behind
-// would be sent the whole manuscript again for each summary that it sent before the first answer.
+// An answer ends with the edit that brings it to this many or more. Without this, a laptop that's
+// far behind would be sent the whole manuscript again for each summary that it sent before the
+// first answer.
 const answer_size = 64 * packet_size
 
+// A message never has part of an edit, or a coauthor could type into the middle of it unawares.
 pub type Message = summary(Summary) | operations(List<Operation>)
 
 pub type Node {
@@ -35,8 +37,13 @@ pub type Node {
 
 spec fn is_inventory_of(inventory: Inventory, held: Map<Id, Operation>) -> Bool {
   (every id, operation in held { inventory.ids.has((id.author, operation.serial)) })
-    and every key, id in inventory.ids {
+    and (every key, id in inventory.ids {
       held.get(id) is some(operation) and key == (id.author, operation.serial)
+    })
+    and every key: (Author, Size) {
+      inventory.edit_starts.has(key) == any id, operation in held {
+        key == (id.author, operation.serial) and operation.starts_edit
+      }
     }
 }
 
@@ -67,11 +74,13 @@ pub fn Node.start(author: Author) -> Node {
   node
 }
 
-// Makes an edit. Returns the messages to send to every peer, which are safe to lose.
+// Makes an edit. Returns what to send to every peer, which is safe to lose.
 pub fn Node.make(edit self, change: Edit) -> List<Message> {
   claim if fails { identical(self, old self) }
   claim before Node.apply(_, applied) { last journal.save(applied) returned _ }
-  claim before packets(sent) { last journal.save(saved) returned _ and sent == saved }
+
+  // It goes out as one message, unless it has no operations.
+  claim if succeeds { result.size == min(operations_in(result).size, 1) }
 
   // It saves only new operations. That includes a save that loses power, and may be recovered.
   claim journal.save.calls.size <= 1
@@ -99,7 +108,7 @@ pub fn Node.make(edit self, change: Edit) -> List<Message> {
   operations = draft(@replica, @author, @inventory.next_serial(@author), change)
   @save_and_apply(operations)
   proof edit_lands(before, change, @author, operations, @replica)
-  packets(operations)
+  if operations.is_empty() { [] } else { [:operations(operations)] }
 }
 
 // They're this author's, and each has an identity and a serial number that nothing else here has.
@@ -161,18 +170,22 @@ pub fn Node.handle(edit self, message: Message) -> List<Message> {
   }
 }
 
-// An answer has only what the peer lacks, and has all of that unless it's as long as it may be.
+// An answer has only what the peer lacks, and has all of that unless it's full.
 pub spec fn is_answer(answer: [Operation], held: Map<Id, Operation>, peer: Summary) -> Bool {
-  answer.size <= 64 * 256
+  starts_no_edit_after(answer, 64 * 256)
     and (every operation in answer {
       held.get(operation.id) == operation
         and not peer.includes(operation.id.author, operation.serial)
     })
-    and (answer.size == 64 * 256 or every id, operation in held {
+    and (answer.size >= 64 * 256 or every id, operation in held {
       peer.includes(id.author, operation.serial) or any sent in answer {
         sent.id.author == id.author and sent.serial == operation.serial
       }
     })
+}
+
+spec fn starts_no_edit_after(operations: [Operation], count: Int) -> Bool {
+  every i, operation in operations { i < count or not operation.starts_edit }
 }
 
 pub fn Node.holds_the_same_as(self, other: Node) -> Bool {
@@ -205,13 +218,20 @@ fn Node.apply(edit self, operations: List<Operation>) {
 
 fn packets(operations: List<Operation>) -> List<Message> {
   claim operations_in(result) == operations
-  claim every message in result { message is :operations(packet) and 0 < packet.size <= 256 }
+  claim every i, message in result {
+    message is :operations(packet)
+      and packet.size >= (if i == result.size - 1 { 1 } else { 256 })
+      and starts_no_edit_after(packet, 256)
+  }
 
-  var messages = List<Message>()
-  for packet in operations.chunks(packet_size) {
-    invariant operations_in(messages) + _rest.remaining().flat_map(each => each) == operations
+  var messages = List<Message>(), start = 0
+  for end in 1..operations.size + 1 {
+    invariant 0 <= start < end and operations_in(messages) == operations[..start]
 
-    messages.push(:operations(copy packet))
+    if end == operations.size or (end - start >= packet_size and operations[end].starts_edit) {
+      messages.push(:operations(copy operations[start..end]))
+      start = end
+    }
   }
 
   messages

@@ -32,7 +32,8 @@ fn Laptop.text(self) -> Text { @node.replica.text() }
 
 test "a summary is answered with just the packet that was lost" {
   var ann = Laptop.new(0), bo = Laptop.new(1)
-  sent = ann.append("x".repeat(3 * packet_size))
+  var sent = List<Message>()
+  for _ in 0..3 { sent.append(ann.append("x".repeat(packet_size))) }
   bo.deliver([sent[2], sent[0]])
   expect bo.text().size == packet_size
   expect ann.deliver([bo.node.summary()]) == [sent[1]]
@@ -42,25 +43,28 @@ test "a summary is answered with just the packet that was lost" {
 
 test "a laptop that's far behind catches up over several rounds" {
   var ann = Laptop.new(0), bo = Laptop.new(1)
-  _ = ann.append("x".repeat(answer_size + 1))
+  for size in [answer_size - 1, 1, 1] { _ = ann.append("x".repeat(size)) }
   bo.catch_up(edit ann)
   expect bo.text().size == answer_size and not bo.node.holds_the_same_as(ann.node)
   bo.catch_up(edit ann)
   expect bo.text() == ann.text() and bo.node.holds_the_same_as(ann.node)
 }
 
-// NOTES.md asks the owner whether this should stay so.
-test "even a short edit may arrive in parts, and what's typed after the first part splits it" {
+test "a new edit goes out as one message, and an empty one as none" {
+  var ann = Laptop.new(0)
+  expect ann.append("x".repeat(each(1, packet_size + 1, answer_size + 1))).size == 1
+  expect ann.append("").is_empty()
+}
+
+test "an edit at the end of a full message isn't split by what a coauthor appends" {
   var ann = Laptop.new(0), bo = Laptop.new(1)
   earlier = ".".repeat(packet_size - 3)
   _ = ann.append(earlier)
   _ = ann.append("Ishmael")
-  answer = ann.deliver([bo.node.summary()])
-  bo.deliver(answer[..1])
-  expect bo.text() == earlier + "Ish"
+  bo.deliver(ann.deliver([bo.node.summary()])[..1])
+  expect bo.text() == earlier + "Ishmael"
   ann.deliver(bo.append(" The end."))
-  bo.deliver(answer[1..])
-  expect bo.text() == earlier + "Ish The end.mael" and ann.text() == bo.text()
+  expect bo.text() == earlier + "Ishmael The end." and ann.text() == bo.text()
 }
 
 test "edits travel through a third laptop" {

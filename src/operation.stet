@@ -1,12 +1,14 @@
-// The unit of editing that laptops exchange: one character inserted, or one deleted.
+// What edits are made of: one character inserted, or one deleted.
 import bytes { Bytes }
 import ./identity { Id }
 
 pub type Change = insert(anchor: Id?, symbol: Char) | delete(target: Id)
 
 // An insertion's identity is also that of its character. The serial number counts the operations
-// that its author made before it.
-pub data Operation { id: Id, serial: Size, change: Change } where id.can_refer_to(change.needs())
+// that its author made before it. An edit is an operation that's marked as its start, and those
+// that its author made after that one, up to the next mark.
+pub data Operation { id: Id, serial: Size, starts_edit: Bool, change: Change }
+  where id.can_refer_to(change.needs())
 
 pub Operation is Bytes
 

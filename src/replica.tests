@@ -5,13 +5,13 @@ const bo = 1
 
 fn id(clock: Size, author: Size) -> Id { Id { clock, author } }
 
-// A replica doesn't look at serial numbers.
+// A replica doesn't look at serial numbers, or at where edits start.
 fn insertion(own: Id, anchor: Id?, symbol: Char) -> Operation {
-  Operation { id: own, serial: 0, change: :insert(anchor, symbol) }
+  Operation { id: own, serial: 0, starts_edit: true, change: :insert(anchor, symbol) }
 }
 
 fn deletion(own: Id, target: Id) -> Operation {
-  Operation { id: own, serial: 0, change: :delete(target) }
+  Operation { id: own, serial: 0, starts_edit: true, change: :delete(target) }
 }
 
 fn replica_of(operations: [Operation]) -> Replica {

@@ -48,11 +48,17 @@ pub fn RunSet.add(edit self, number: Size) {
   }
 }
 
-// Returns the numbers that are here and not in `other`, or the first `limit` of them.
-pub fn RunSet.missing_from(self, other: RunSet, limit: Size) -> List<Size> {
-  claim result.size <= limit
+// Returns the numbers that are here and not in `other`, in order. Once it has `limit` of them, it
+// stops before the next one that `is_boundary` accepts.
+pub fn RunSet.missing_from(
+  self,
+  other: RunSet,
+  limit: Size,
+  is_boundary: fn(Size) -> Bool,
+) -> List<Size> {
+  claim every i in limit..result.size { not is_boundary(result[i]) }
   claim every number in result { @includes(number) and not other.includes(number) }
-  claim result.size == limit or every number: Size {
+  claim result.size >= limit or every number: Size {
     if @includes(number) and not other.includes(number) { result.has(number) }
   }
 
@@ -69,7 +75,7 @@ pub fn RunSet.missing_from(self, other: RunSet, limit: Size) -> List<Size> {
       if other.run_around(number) is some(shared) {
         number = shared.end
       } else {
-        if missing.size == limit { return missing }
+        if missing.size >= limit and is_boundary(number) { return missing }
         missing.push(number)
         number += 1
       }

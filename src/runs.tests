@@ -17,5 +17,9 @@ test "what's missing matches a plain list" (ours: List<Small>, theirs: List<Smal
     if ours.has(number) and not theirs.has(number) { expected.push(number) }
   }
 
-  expect set_of(ours).missing_from(set_of(theirs), limit) == expected.first_items(limit)
+  step = each(1, 3)
+  var count: Size = limit
+  while expected.get(count) is some(number) and number % step != 0 { count += 1 }
+  expect set_of(ours).missing_from(set_of(theirs), limit, number => number % step == 0)
+    == expected.first_items(count)
 }

@@ -33,11 +33,11 @@ test "a message that's on its way still arrives after its sender crashes" {
   expect simulator.text(bo) == "Hello"
 }
 
-test "every message of a long edit is sent at once, and so is every message of an answer" {
+test "long edits are sent at once, and so is every message of an answer" {
   var simulator = Simulator.new(3, 1)
   text = "x".repeat(1000)
   simulator.network.set_online(cy, false)
-  simulator.append(ann, text)
+  for half in [text[..500], text[500..]] { simulator.append(ann, half) }
   simulator.wait(1)
   expect simulator.text(bo) == text
 
@@ -358,8 +358,9 @@ test "random sessions of one to six authors lose no saved word, and reorder none
   play_session(seed, author_count: each(1, 2, 3, 6), longest_edit: 4, steps: 80)
 }
 
-// A message carries 256 operations, so these edits take up to five, which are lost separately.
-test "random sessions with edits that span several messages do the same" (seed: u64) {
+// A message of an answer is full at 256 operations, so here an answer has several, which are lost
+// separately.
+test "random sessions with edits that overfill a message do the same" (seed: u64) {
   set_time_limit(120s)
   play_session(seed, author_count: each(2, 4), longest_edit: 600, steps: 25)
 }
