@@ -174,6 +174,122 @@ test "an edit that's longer than an answer is passed on whole, even after a rest
   })
 }
 
+test "a replaced full stop stays before what a coauthor appends" with scenarios {
+  with_tool(() => {
+    steps = [
+      `ann append "She left."`,
+      "settle",
+      `ann replace "." with "!"`,
+      `bo insert "had " before "left"`,
+      `bo append " Rain fell."`,
+      "settle",
+    ]
+
+    expect_agreement(["ann", "bo"], steps, 2, "She had left! Rain fell.")
+  })
+}
+
+test "words stay on their side of a replaced letter, even after a restart" with scenarios {
+  with_tool(() => {
+    steps = [
+      `ann append "I saw a cat"`,
+      "settle",
+      "bo offline",
+      `ann replace "I" with "We"`,
+      `bo append " on the mat"`,
+      `bo insert " never" after "I"`,
+      `bo insert "No. " before "I"`,
+      "bo online",
+      "settle",
+      "ann crash",
+      "ann restart",
+    ]
+
+    expect_agreement(["ann", "bo"], steps, 12, "No. We never saw a cat on the mat")
+  })
+}
+
+test "two replacements keep their order, and both go before a plain insertion" with scenarios {
+  with_tool(() => {
+    steps = [
+      `ann append "She left."`,
+      "settle",
+      `ann replace "." with "!"`,
+      `bo replace "." with "?"`,
+      `cy insert "had " before "left"`,
+      `cy append " Rain fell."`,
+      "settle",
+    ]
+
+    expect_agreement(["ann", "bo", "cy"], steps, 2, "She had left?! Rain fell.")
+  })
+}
+
+test "a replacement that had to wait for its anchor still goes first" with scenarios {
+  with_tool(() => {
+    script = [
+      "authors ann bo cy dee",
+      "cut ann dee",
+      `ann append "Go."`,
+      "wait 1",
+      `bo replace "." with "!"`,
+      `cy insert " home" after "Go"`,
+      `cy append " Now."`,
+      "wait 1",
+      "show",
+      "dee crash",
+      "dee restart",
+      "settle",
+    ]
+
+    shown = [
+      "tick 2: the copies differ",
+      `  ann  "Go home! Now."`,
+      `  bo   "Go home! Now."`,
+      `  cy   "Go home! Now."`,
+      `  dee  ""  (lacks 3 operations)`,
+      "       waiting for ann:2-3, to apply 11 insertions and 1 deletion",
+      "tick 12: the copies agree",
+      `  ann  "Go home! Now."`,
+      `  bo   "Go home! Now."`,
+      `  cy   "Go home! Now."`,
+      `  dee  "Go home! Now."`,
+    ]
+
+    expect run_command("", input: lines(script)) == CommandResult { stdout: lines(shown) }
+  })
+}
+
+test "a replacement goes before what a coauthor adds after the passage's first character"
+    with scenarios {
+  with_tool(() => {
+    steps = [
+      `ann append "I see a cat"`,
+      "settle",
+      `ann replace "a cat" with "dogs"`,
+      `bo insert "can just " before "see"`,
+      `bo insert " barking" after "see a"`,
+      "settle",
+    ]
+
+    expect_agreement(["ann", "bo"], steps, 2, "I can just see dogs barking")
+  })
+}
+
+test "replacing an empty range is a plain insertion" with scenarios {
+  with_tool(() => {
+    steps = [
+      `ann append "a cat"`,
+      "settle",
+      `ann replace 1..1 with " black"`,
+      `bo insert " big" at 1`,
+      "settle",
+    ]
+
+    expect_agreement(["ann", "bo"], steps, 2, "a big black cat")
+  })
+}
+
 const examples = embed "../examples/"
 
 // Each example checks its own prose with `expect`.
