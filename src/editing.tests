@@ -1,3 +1,5 @@
+import random
+
 // Makes the edit on this copy, and returns its operations.
 fn make(edit replica: Replica, author: Author, change: Edit) -> List<Operation> {
   operations = draft(replica, author, 0, change)
@@ -48,6 +50,62 @@ test "words that are added after a single replaced character go first if their c
   _ = make(edit bo, 1, Edit { place: :end, text: " Rain fell." })
   for operation in from_ann { bo.receive(operation) }
   expect bo.text() == "She had left Rain fell.!"
+}
+
+fn type_over(edit replica: Replica, author: Author, from: Size, to: Size, text: Str) {
+  _ = make(edit replica, author, Edit { place: :span(Span { from, to }), text })
+}
+
+// Returns a copy that has had all of these copies' operations, in any order.
+fn gathered(copies: [Replica], edit rng: random.Rng) -> Replica {
+  var operations = copies.flat_map(each => each.held.values()), replica = Replica.new()
+  rng.shuffle(edit operations)
+  for operation in operations { replica.receive(operation) }
+  replica
+}
+
+// Three authors rework a text while apart, twice, so it has hidden characters and rival insertions.
+fn reworked_text(edit rng: random.Rng) -> Replica {
+  var common = replica_with("abc")
+  for _ in 0..2 {
+    var copies = List.filled(3, common)
+    for author in 0..3 {
+      size = common.text().size
+      from = rng.between(0, size)
+      to = rng.between(from, min(from + 2, size))
+      type_over(edit copies[author], author, from, to, ["d", "ef", "ghi"][rng.below(3)])
+    }
+
+    common = gathered(copies, edit rng)
+  }
+
+  common
+}
+
+test "whatever the clocks and the history, a replacement stands where its passage stood" (
+  seed: u64,
+) {
+  var rng = random.new(seed)
+  var copies = List.filled(2, reworked_text(edit rng))
+  text = copies[0].text()
+
+  // Each author moves their clock on, by typing something and deleting it.
+  for author in 0..2 {
+    (at, size) = (rng.between(0, text.size), rng.below(6))
+    type_over(edit copies[author], author, at, at, "x".repeat(size))
+    type_over(edit copies[author], author, at, at + size, "")
+  }
+
+  (ann, bo) = each((0, 1), (1, 0))
+  from = rng.below(text.size)
+  to = min(from + each(1, 2, 5), text.size)
+  type_over(edit copies[ann], ann, from, to, "NEW")
+  type_over(edit copies[ann], ann, from + 3, from + 3, "ER")
+  for (at, added) in [(to, ">"), (rng.between(from + 1, to), "-"), (from, "<")] {
+    type_over(edit copies[bo], bo, at, at, added)
+  }
+
+  expect gathered(copies, edit rng).text() == "{text[..from]}<NEWER->{text[to..]}"
 }
 
 test "a phrase means its first occurrence, and positions count characters" {
