@@ -1,9 +1,7 @@
 # Notes
 
 ## Open questions about the spec
-- **Should a replacement go before what a coauthor adds after it?** Here that isn't certain when it
-  replaces a single character. If Ann changes the full stop of "She left." to "!" while Bo inserts
-  "had " and then appends " Rain fell.", they get "She had left Rain fell.!".
+None.
 
 ## Rules that must always hold
 1. If my laptop holds the same operations as yours, we read the same prose, whatever order they
@@ -18,6 +16,8 @@
 7. Laptops that can reach each other, even through a third, end up with all of each other's edits.
 8. My laptop never holds just a part of your edit, so I can't split your words unless I type inside
    them on purpose. An edit is one `append`, `insert`, `delete` or `replace`.
+9. My replacement stands where the old passage stood, even if that was one character. What you added
+   just before the passage stays before it, and what you added just after stays after.
 
 ## Other rules
 - Laptops trust each other. A message may be lost, late or repeated, but is never altered or forged.
@@ -29,9 +29,9 @@
 - A session is a novel, a handful of authors and a few thousand edits. Larger ones needn't be quick.
 - Two authors who each make several separate insertions at one spot, each in front of their last,
   may find those insertions alternating.
-- A replacement is anchored on the first character that it replaces. What a coauthor adds just before
-  the passage stays before it, and what they add just after a passage of two or more characters stays
-  after it.
+- A replacement is anchored on the first character that it replaces, and goes before every plain
+  insertion at that anchor. What's typed on after its text goes with it.
+- Replacing an empty range is a plain insertion.
 - A laptop sends its summary every 10 ticks, or every twice the longest delay if that's more.
 - No message has part of an edit. A new edit goes out as one message, or as none if it has no
   operations. In answer to a summary, a message ends with the edit that brings it to 256 operations or

@@ -3,7 +3,7 @@ part proofs/editing
 
 import ./identity { Author, Id }
 import ./operation { Operation }
-import ./replica { Replica }
+import ./replica { Replica, character_of }
 import ./sequence { Character, code_points, decodes_back, encoded, text_of }
 
 // A part of the text, which may be empty. A phrase stands for its first occurrence.
@@ -106,16 +106,21 @@ pub fn draft(
     invariant are_numbered(operations, replica.clock, author)
     invariant deletions.is_prefix_of(operations)
     invariant typed + utf8_chars(_rest) == utf8_chars(change.text)
-    invariant are_typing(operations[deletions.size..], typed, first_anchor)
+    invariant are_typing(operations[deletions.size..], typed, first_anchor, span.from < span.to)
     invariant anchor
       == if typed.is_empty() { first_anchor } else { some(operations[operations.size - 1].id) }
 
     id = Id { clock: replica.clock + 1 + operations.size, author }
+    follows_deletion = operations.last()?.change is some(:delete(_))
     operations.push(Operation {
       id,
       serial: first_serial + operations.size,
       starts_edit: operations.is_empty(),
-      change: :insert(anchor, symbol),
+      change: if follows_deletion and anchor is some(target) {
+        :replace(target, symbol)
+      } else {
+        :insert(anchor, symbol)
+      },
     })
 
     anchor = id
@@ -138,15 +143,26 @@ pub spec fn is_draft_of(
   count <= operations.size
     and are_numbered(operations, replica.clock, author)
     and (every i in 0..count { operations[i].change == :delete(shown[passage.from + i].id) })
-    and are_typing(operations[count..], utf8_chars(change.text), anchor_of(shown, passage))
+    and are_typing(
+      operations[count..],
+      utf8_chars(change.text),
+      anchor_of(shown, passage),
+      count > 0,
+    )
 }
 
-// Each inserts the next code point, after the one before.
-pub spec fn are_typing(operations: [Operation], typed: [Int], first_anchor: Id?) -> Bool {
+// Each inserts the next code point, after the one before. Only the first can be a replacement.
+pub spec fn are_typing(
+  operations: [Operation],
+  typed: [Int],
+  first_anchor: Id?,
+  is_replacing: Bool,
+) -> Bool {
   operations.size == typed.size and every i, operation in operations {
-    operation.change is :insert(anchor, symbol)
-      and Int(u32(symbol)) == typed[i]
-      and anchor == if i == 0 { first_anchor } else { some(operations[i - 1].id) }
+    character_of(operation) is some(character)
+      and Int(u32(character.symbol)) == typed[i]
+      and character.is_replacement == (is_replacing and i == 0)
+      and character.anchor == if i == 0 { first_anchor } else { some(operations[i - 1].id) }
   }
 }
 
@@ -163,15 +179,15 @@ pub spec fn are_numbered(operations: [Operation], clock: Int, author: Author) ->
 
 spec fn deletes_only(operations: [Operation], characters: [Character]) -> Bool {
   every operation in operations {
-    if operation.change is :delete(target) {
+    if operation.change.hides() is some(target) {
       any character in characters { character.id == target }
     }
   }
 }
 
 // A replacement is anchored inside the passage that it replaces, so that what a coauthor adds just
-// before that passage stays before it. What they add just after stays after, unless the passage is
-// a single character, which is then the anchor of both.
+// before that passage stays before it. What they add just after stays after, even at the same
+// anchor, since a replacement outranks it.
 fn anchor_for(visible: [Character], span: Span) -> Id? {
   if span.from < span.to { return visible[span.from].id }
   if span.from == 0 { none } else { visible[span.from - 1].id }

@@ -42,14 +42,13 @@ test "words that are added beside a replaced passage stay on their side of it" {
     == "a wet, cold day"
 }
 
-// NOTES.md asks the owner whether this should stay so.
-test "words that are added after a single replaced character go first if their clock is later" {
+test "words that are added after a single replaced character stay after, though they're newer" {
   var ann = replica_with("She left."), bo = replica_with("She left.")
   from_ann = make(edit ann, 0, Edit { place: :phrase("."), text: "!" })
   _ = make(edit bo, 1, Edit { place: :before("left"), text: "had " })
   _ = make(edit bo, 1, Edit { place: :end, text: " Rain fell." })
   for operation in from_ann { bo.receive(operation) }
-  expect bo.text() == "She had left Rain fell.!"
+  expect bo.text() == "She had left! Rain fell."
 }
 
 fn type_over(edit replica: Replica, author: Author, from: Size, to: Size, text: Str) {

@@ -4,7 +4,7 @@ part proofs/landing
 import ./editing { Edit, Passage, anchor_of, are_numbered, are_typing, is_draft_of, passage_at }
 import ./identity { Author, Id }
 import ./operation { Operation }
-import ./replica { Replica, is_applied, is_extended, is_named_by_deletion }
+import ./replica { Replica, character_of, is_applied, is_extended, is_named_by_deletion }
 import ./sequence { Character, Sequence, code_points, is_arranged, stays_arranged }
 
 // Two copies that hold the same operations show the same prose.
@@ -56,8 +56,8 @@ pub proof fn is_split_only_from_inside(replica: Replica, first: Int, between: In
 
   claim any i in first..between { order[between].anchor == order[i].id }
 
-  // It's newer than the anchor too, so its own anchor can't be further back.
-  prove order[between].id.is_newer_than(order[last].id)
+  // It outranks the anchor too, so its own anchor can't be further back.
+  prove order[between].outranks(order[last])
 }
 
 // An edit changes its author's prose as it would in a plain editor, whatever else the copy holds or
@@ -75,7 +75,7 @@ pub proof fn edit_lands(
 
   if passage_at(before.prose(), change.place) is some(passage) {
     count = passage.to - passage.from
-    typed = operations[count..].map(operation => character_of(operation))
+    typed = operations[count..].map(operation => typed_by(operation))
     kept = if count > 0 { passage.from + 1 } else { passage.from }
     at = position_after(before.sequence, kept)
     follows_what_is_shown(before.sequence, kept)
@@ -123,7 +123,7 @@ proof fn only_one_arrangement(a: [Character], b: [Character]) {
   start_alike(a, b, min(a.size, b.size))
 }
 
-// If the two first differed at some position, each one's character there would be the newer.
+// If the two first differed at some position, each one's character there would outrank the other's.
 proof fn start_alike(a: [Character], b: [Character], count: Int) {
   require is_arranged(a), is_arranged(b), 0 <= count <= min(a.size, b.size)
   require (every each in a { b.has(each) }), every each in b { a.has(each) }
@@ -131,15 +131,15 @@ proof fn start_alike(a: [Character], b: [Character], count: Int) {
 
   if count > 0 {
     start_alike(a, b, count - 1)
-    newer_goes_first(a, b, count - 1)  // a's would be newer than b's,
-    newer_goes_first(b, a, count - 1)  // and b's newer than a's.
+    higher_goes_first(a, b, count - 1)  // a's would outrank b's,
+    higher_goes_first(b, a, count - 1)  // and b's would outrank a's.
   }
 }
 
 // b's character has its anchor in the part that they share, so in a it can only be further along if
-// a's character is newer.
-proof fn newer_goes_first(a: [Character], b: [Character], at: Int) {
+// a's character outranks it.
+proof fn higher_goes_first(a: [Character], b: [Character], at: Int) {
   require is_arranged(a), is_arranged(b), 0 <= at < min(a.size, b.size)
   require a.has(b[at]), every i in 0..at { a[i] == b[i] }
-  claim a[at] == b[at] or a[at].id.is_newer_than(b[at].id)
+  claim a[at] == b[at] or a[at].outranks(b[at])
 }

@@ -2,7 +2,12 @@
 import bytes { Bytes }
 import ./identity { Id }
 
-pub type Change = insert(anchor: Id?, symbol: Char) | delete(target: Id)
+// `replace` inserts the first character of a replacement. Its target is its anchor, and the first
+// character of the passage that its edit deletes.
+pub type Change =
+  | insert(anchor: Id?, symbol: Char)
+  | delete(target: Id)
+  | replace(target: Id, symbol: Char)
 
 // An insertion's identity is also that of its character. The serial number counts the operations
 // that its author made before it. An edit is an operation that's marked as its start, and those
@@ -16,6 +21,15 @@ pub Operation is Bytes
 pub fn Change.needs(self) -> Id? {
   match self {
     :insert(anchor, _) => anchor
-    :delete(target) => target
+    :delete(target) | :replace(target, _) => target
+  }
+}
+
+// Returns the character that this change hides. Nothing can be typed between a replacement and its
+// anchor, so no copy may show that anchor, whether or not it has applied the deletion yet.
+pub fn Change.hides(self) -> Id? {
+  match self {
+    :insert(_, _) => none
+    :delete(target) | :replace(target, _) => target
   }
 }

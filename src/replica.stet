@@ -22,16 +22,16 @@ pub type Replica {
 // Nothing is inserted or deleted except by an operation that's held.
 spec fn comes_from(sequence: Sequence, held: Map<Id, Operation>) -> Bool {
   (every character in sequence.order {
-    held.get(character.id) is some(operation)
-      and operation.change == :insert(character.anchor, character.symbol)
+    held.get(character.id) is some(operation) and character_of(operation) == character
   })
     and every id: Id {
       if sequence.is_deleted(id) { is_named_by_deletion(held, id) }
     }
 }
 
+// A replacement counts as a deletion of its anchor, which its edit deletes anyway.
 pub spec fn is_named_by_deletion(held: Map<Id, Operation>, id: Id) -> Bool {
-  any _, operation in held { operation.change == :delete(id) }
+  any _, operation in held { operation.change.hides() == id }
 }
 
 // An operation only waits for the character that it needs, and only while that's missing.
@@ -51,6 +51,7 @@ pub spec fn is_applied(sequence: Sequence, operation: Operation) -> Bool {
   match operation.change {
     :insert(_, _) => sequence.has(operation.id)
     :delete(target) => sequence.is_deleted(target)
+    :replace(target, _) => sequence.has(operation.id) and sequence.is_deleted(target)
   }
 }
 
@@ -121,13 +122,21 @@ pub fn Replica.receive(edit self, operation: Operation) {
     }
 
     next = ready.remove(ready.size - 1)
-    match next.change {
-      :delete(target) => @sequence.delete(target)
-      :insert(anchor, symbol) => if not @sequence.has(next.id) {
-        @sequence.insert(Character { id: next.id, anchor, symbol })
-        if @waiting.swap_remove(next.id) is some(released) { ready.extend(released) }
-      }
+    if next.change.hides() is some(target) { @sequence.delete(target) }
+    if character_of(next) is some(character) and not @sequence.has(next.id) {
+      @sequence.insert(character)
+      if @waiting.swap_remove(next.id) is some(released) { ready.extend(released) }
     }
+  }
+}
+
+// Returns the character that an operation inserts.
+pub fn character_of(operation: Operation) -> Character? {
+  id = operation.id
+  match operation.change {
+    :insert(anchor, symbol) => Character { id, anchor, symbol }
+    :replace(anchor, symbol) => Character { id, anchor, symbol, is_replacement: true }
+    :delete(_) => none
   }
 }
 

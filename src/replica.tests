@@ -14,6 +14,10 @@ fn deletion(own: Id, target: Id) -> Operation {
   Operation { id: own, serial: 0, starts_edit: true, change: :delete(target) }
 }
 
+fn replacement(own: Id, target: Id, symbol: Char) -> Operation {
+  Operation { id: own, serial: 0, starts_edit: true, change: :replace(target, symbol) }
+}
+
 fn replica_of(operations: [Operation]) -> Replica {
   var replica = Replica.new()
   for operation in operations { replica.receive(operation) }
@@ -41,31 +45,52 @@ test "a repeated insertion doesn't bring a deleted character back" {
   expect replica_of([typed, deletion(id(2, bo), id(1, ann)), typed]).text() == ""
 }
 
-// The textbook definition: each character is followed by those that were typed after it, newest
-// first, along with all that follows them.
+test "what's typed on after a replacement goes with it, ahead of a newer insertion" {
+  stop = insertion(id(1, ann), none, '.')
+  swapped = [deletion(id(2, ann), stop.id), replacement(id(3, ann), stop.id, '!')]
+  (typed_on, added) = (insertion(id(4, ann), id(3, ann), '?'), insertion(id(9, bo), stop.id, 'R'))
+  var replica = replica_of([stop, swapped[0], swapped[1]])
+  for operation in each([typed_on, added], [added, typed_on]) { replica.receive(operation) }
+  expect replica.text() == "!?R"
+}
+
+// The textbook definition: each character is followed by those that were typed after it, along with
+// all that follows them. Its replacements come first, then the plain insertions, each newest first.
 fn model_text(operations: [Operation], anchor: Id?) -> Text {
-  var text = ""
+  var replacements = "", insertions = ""
   for operation in operations.sorted_by(each => (-each.id.clock, -each.id.author)) {
-    if operation.change is :insert(after, symbol) and after == anchor {
-      if not operations.any(each => each.change == :delete(operation.id)) { text.push_char(symbol) }
-      text += model_text(operations, operation.id)
+    match operation.change {
+      :replace(target, symbol) if target == anchor =>
+        replacements += model_text_from(operations, operation.id, symbol)
+      :insert(after, symbol) if after == anchor =>
+        insertions += model_text_from(operations, operation.id, symbol)
+      else => {}
     }
   }
 
-  text
+  replacements + insertions
+}
+
+fn model_text_from(operations: [Operation], first: Id, symbol: Char) -> Text {
+  is_hidden =
+    operations.any(each => each.change is :delete(target) | :replace(target, _) and target == first)
+  rest = model_text(operations, first)
+  if is_hidden { rest } else { "{symbol}{rest}" }
 }
 
 // Three authors make an operation at each clock, so there are many ties and shared anchors.
 fn random_history(edit rng: random.Rng) -> List<Operation> {
   var operations = List<Operation>()
   for clock in 1..=6 {
-    earlier = operations.filter(each => each.change is :insert(_, _)).map(each => each.id)
+    earlier = operations.filter(each => each.change is not :delete(_)).map(each => each.id)
     for author in 0..3 {
       own = id(clock, author)
       other = if rng.below(5) == 0 { none } else { rng.choice(earlier) }
       operations.push(
         if other is some(target) and rng.below(4) == 0 {
           deletion(own, target)
+        } else if other is some(target) and rng.below(3) == 0 {
+          replacement(own, target, Char(u8(65 + operations.size)))
         } else {
           insertion(own, other, Char(u8(65 + operations.size)))
         }

@@ -80,7 +80,7 @@ fn Gap.extend_to(edit self, missing: Id, replica: Replica) {
     for operation in operations {
       match operation.change {
         :delete(_) => @deletions += 1
-        :insert(_, _) => {
+        :insert(_, _) | :replace(_, _) => {
           @insertions += 1
           absent.push(operation.id)
         }

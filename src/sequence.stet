@@ -1,12 +1,32 @@
 // The characters of one copy of the manuscript, in reading order.
 //
 // The order is that of a replicated growable array (RGA): a character goes right after its anchor,
-// except that it lets newer characters stay in front of it. A deleted character keeps its place,
+// except that it lets those that outrank it stay in front. A deleted character keeps its place,
 // since a coauthor may still use it as an anchor.
 import ./identity { Id }
 
 // The anchor is the character that this one was typed after, or none at the start of the text.
-pub data Character { id: Id, anchor: Id?, symbol: Char } where id.can_refer_to(anchor)
+// Only the first character of a replacement is marked as one.
+pub data Character { id: Id, anchor: Id?, symbol: Char, is_replacement: Bool = false }
+  where id.can_refer_to(anchor)
+
+// At one anchor, a replacement goes before a plain insertion, and otherwise the newer goes first.
+//
+// Between anchors, the newer anchor wins. So all that's typed on after a character outranks it and
+// stays with it, and can't slip past a later insertion at an older anchor. The characters' own
+// clocks wouldn't do for that, since a replacement may be older than what it goes before.
+pub fn Character.outranks(self, other: Character) -> Bool {
+  if @anchor != other.anchor {
+    theirs = other.anchor else return true
+    return @anchor is some(ours) and ours.is_newer_than(theirs)
+  }
+
+  if @is_replacement != other.is_replacement {
+    @is_replacement
+  } else {
+    @id.is_newer_than(other.id)
+  }
+}
 
 type Cell { character: Character, next: Size?, is_deleted: Bool = false }
 
@@ -37,8 +57,8 @@ pub spec fn includes(order: [Character], id: Id) -> Bool {
   any character in order { character.id == id }
 }
 
-// No identity is there twice, each character comes after its anchor, and only newer characters are
-// between the two.
+// No identity is there twice, each character comes after its anchor, and only characters that
+// outrank it are between the two.
 pub spec fn is_arranged(order: [Character]) -> Bool {
   (every j in 0..order.size {
     every i in 0..j { order[i].id != order[j].id }
@@ -48,11 +68,11 @@ pub spec fn is_arranged(order: [Character]) -> Bool {
     }
 }
 
-// The anchor of the character at `j` is just before `start`, and all from there to `j` are newer.
+// The anchor of the character at `j` is just before `start`, and all from there to `j` outrank it.
 spec fn is_placed_from(order: [Character], start: Int, j: Int) -> Bool {
   0 <= start <= j < order.size
     and order[j].anchor == (if start == 0 { none } else { some(order[start - 1].id) })
-    and every i in start..j { order[i].id.is_newer_than(order[j].id) }
+    and every i in start..j { order[i].outranks(order[j]) }
 }
 
 pub fn Sequence.new() -> Sequence {
@@ -87,10 +107,10 @@ pub fn Sequence.insert(edit self, character: Character) {
   var next = if previous is some(slot) { @cells[slot].next } else { @first }
   spec start = (@order.find_where(each => each.id == character.anchor) else -1) + 1
   spec var at = start
-  while next is some(slot) and @cells[slot].character.id.is_newer_than(character.id) {
+  while next is some(slot) and @cells[slot].character.outranks(character) {
     invariant start <= at <= @order.size
     invariant previous == slot_at(@slots, @order, at - 1) and next == slot_at(@slots, @order, at)
-    invariant every i in start..at { @order[i].id.is_newer_than(character.id) }
+    invariant every i in start..at { @order[i].outranks(character) }
 
     previous = slot
     next = @cells[slot].next
@@ -108,8 +128,8 @@ pub fn Sequence.insert(edit self, character: Character) {
 pub proof fn stays_arranged(order: [Character], character: Character, start: Int, at: Int) {
   require is_arranged(order), not includes(order, character.id), 0 <= start <= at <= order.size
   require character.anchor == (if start == 0 { none } else { some(order[start - 1].id) })
-  require every i in start..at { order[i].id.is_newer_than(character.id) }
-  require at == order.size or character.id.is_newer_than(order[at].id)
+  require every i in start..at { order[i].outranks(character) }
+  require at == order.size or character.outranks(order[at])
   claim is_arranged(order[..at] + [character] + order[at..])
 
   after = order[..at] + [character] + order[at..]

@@ -1,12 +1,10 @@
-// Why an edit lands where it was typed. Its characters are newer than all the others, so they can
-// stand right after their anchor, and there's only one arrangement.
+// Why an edit lands where it was typed. Its characters are newer than all the others, and its
+// anchor is shown and so hasn't been replaced. So they can stand right after that anchor, and
+// there's only one arrangement.
 part of guarantees
 
-spec fn character_of(operation: Operation) -> Character {
-  match operation.change {
-    :insert(anchor, symbol) => Character { id: operation.id, anchor, symbol }
-    :delete(_) => Character { id: operation.id, anchor: none, symbol: ' ' }
-  }
+spec fn typed_by(operation: Operation) -> Character {
+  character_of(operation) else Character { id: operation.id, anchor: none, symbol: ' ' }
 }
 
 spec fn id_before(characters: [Character], at: Int) -> Id? { characters.get(at - 1)?.id }
@@ -64,6 +62,10 @@ proof fn chain_stays_arranged(
   require is_arranged(order), 0 <= at <= order.size, 0 <= count <= typed.size
   require is_chain(typed, id_before(order, at), clock),
     every each in order { each.id.clock <= clock }
+  require every each in order {
+    not each.is_replacement or each.anchor != id_before(order, at)
+  }
+
   claim is_arranged(order[..at] + typed[..count] + order[at..])
 
   if count > 0 {
@@ -78,8 +80,7 @@ proof fn chain_appears(replica: Replica, typed: [Character], anchor: Id?, clock:
   require is_chain(typed, anchor, clock), 0 <= count <= typed.size
   require if anchor is some(id) { replica.sequence.has(id) }
   require every each in typed {
-    replica.held.get(each.id) is some(operation)
-      and operation.change == :insert(each.anchor, each.symbol)
+    replica.held.get(each.id) is some(operation) and character_of(operation) == each
   }
 
   claim every i in 0..count { replica.sequence.order.has(typed[i]) }
@@ -125,11 +126,8 @@ proof fn takes_its_place(
     is_extended(before.held, operations, after.held)
   require 0 <= count and count + typed.size == operations.size, 0 <= at <= order.size
   require every i in 0..count { operations[i].change is :delete(_) }
-  require every i, each in typed {
-    each.id == operations[count + i].id
-      and operations[count + i].change == :insert(each.anchor, each.symbol)
-  }
-
+  require every i, each in typed { character_of(operations[count + i]) == each }
+  require if id_before(order, at) is some(anchor) { not before.sequence.is_deleted(anchor) }
   require is_chain(typed, id_before(order, at), before.clock + count)
 
   claim after.sequence.order == order[..at] + typed + order[at..]
@@ -171,7 +169,9 @@ proof fn hides_the_passage(
     is_extended(before.held, operations, after.held)
   require 0 <= passage.from <= passage.to <= shown.size, count <= operations.size
   require every i in 0..count { operations[i].change == :delete(shown[passage.from + i].id) }
-  require every i in count..operations.size { operations[i].change is :insert(_, _) }
+  require every i in count..operations.size {
+    if operations[i].change.hides() is some(target) { is_in(shown, passage, target) }
+  }
 
   claim every each in before.sequence.order {
     if after.sequence.has(each.id) {
