@@ -60,6 +60,42 @@ pub proof fn is_split_only_from_inside(replica: Replica, first: Int, between: In
   prove order[between].outranks(order[last])
 }
 
+// At one anchor, replacements go before plain insertions. Among those of one kind, the later clock
+// goes first, and on a tie, the later author.
+pub proof fn rivals_are_in_order(replica: Replica, i: Int, j: Int) {
+  spec order = replica.sequence.order
+
+  require 0 <= i < j < order.size, order[i].anchor == order[j].anchor
+
+  claim replica.held.get(order[i].id) is some(first)
+    and replica.held.get(order[j].id) is some(second)
+    and match (first.change, second.change) {
+      (:replace(_, _), :insert(_, _)) => true
+      (:replace(_, _), :replace(_, _)) | (:insert(_, _), :insert(_, _)) =>
+        (first.id.clock, first.id.author) > (second.id.clock, second.id.author)
+      else => false
+    }
+}
+
+// A replacement stands where its passage began. Nothing is between the two but other replacements
+// of that character, and what was typed on after them.
+pub proof fn replacement_stands_in_place(
+  replica: Replica,
+  replaced: Int,
+  between: Int,
+  replacement: Int,
+) {
+  spec order = replica.sequence.order
+
+  require 0 <= replaced < between < replacement < order.size
+  require order[replacement].is_replacement, order[replacement].anchor == order[replaced].id
+
+  claim (order[between].is_replacement and order[between].anchor == order[replaced].id)
+    or any i in replaced + 1..between { order[between].anchor == order[i].id }
+
+  is_split_only_from_inside(replica, replaced, between, replacement)
+}
+
 // An edit changes its author's prose as it would in a plain editor, whatever else the copy holds or
 // is waiting for.
 pub proof fn edit_lands(
