@@ -130,7 +130,7 @@ proof fn serial_names_the_operation(journals: [List<Operation>], a: Node, b: Nod
   }
 }
 
-proof fn holds_its_journal(journals: [List<Operation>], node: Node) {
+pub proof fn holds_its_journal(journals: [List<Operation>], node: Node) {
   require are_sound(journals), runs_on(node, journals)
   claim every operation in journals[node.author] {
     node.replica.held.get(operation.id) == operation

@@ -4,7 +4,7 @@
 // laptop that has missed nothing describes it with one run for each author.
 import ./identity { Author, Id }
 import ./operation { Operation }
-import ./runs { RunSet, same_numbers_same_runs }
+import ./runs { RunSet, same_numbers_same_runs, stay_together }
 
 // The serial numbers of the operations that a laptop holds.
 pub data Summary { serials: Map<Author, RunSet> = Map() }
@@ -65,12 +65,14 @@ pub fn Inventory.missing_from(self, peer: Summary, limit: Size) -> List<Id> {
   claim every id in result { is_lacking(@ids, peer, id) }
   claim result.size >= limit
     or every key, id in @ids { peer.includes(key.0, key.1) or result.has(id) }
+  claim if @lists_nothing_twice() { @keeps_edits_together(peer, result) }
 
   var missing = List<Id>()
   nothing = RunSet.new()
   for author, ours in @summary.serials {
     invariant every i in limit..missing.size { @is_inside_edit(missing[i]) }
     invariant every id in missing { is_lacking(@ids, peer, id) }
+    invariant if @lists_nothing_twice() { @keeps_edits_together(peer, missing) }
     invariant missing.size >= limit or every key, id in @ids {
       _rest.has(key.0) or peer.includes(key.0, key.1) or missing.has(id)
     }
@@ -81,6 +83,11 @@ pub fn Inventory.missing_from(self, peer: Summary, limit: Size) -> List<Id> {
     spec earlier = missing
     for at, serial in serials {
       invariant missing.size == earlier.size + at
+      invariant earlier.is_prefix_of(missing)
+      invariant every i in earlier.size..missing.size {
+        @ids.get((author, serials[i - earlier.size])) == missing[i]
+      }
+
       invariant every id in earlier { missing.has(id) }
       invariant every each in serials[..at] {
         @ids.get((author, each)) is some(id) and missing.has(id)
@@ -97,6 +104,27 @@ pub fn Inventory.missing_from(self, peer: Summary, limit: Size) -> List<Id> {
   }
 
   missing
+}
+
+pub spec fn Inventory.lists_nothing_twice(self) -> Bool {
+  every key, id in @ids {
+    every other_key, other_id in @ids { key == other_key or id != other_id }
+  }
+}
+
+// Wherever the peer lacks two neighbors in an edit, the list has them side by side or not at all.
+pub spec fn Inventory.keeps_edits_together(self, peer: Summary, list: [Id]) -> Bool {
+  every key, id in @ids {
+    every next_key, next_id in @ids {
+      if next_key.0 == key.0
+          and next_key.1 == key.1 + 1
+          and not @edit_starts.has(next_key)
+          and not peer.includes(key.0, key.1)
+          and not peer.includes(next_key.0, next_key.1) {
+        stay_together(list, id, next_id)
+      }
+    }
+  }
 }
 
 spec fn Inventory.is_inside_edit(self, id: Id) -> Bool {

@@ -3,6 +3,8 @@
 //
 // An operation is saved before it's applied, so nobody ever sees one that a crash could take back.
 // That's also why identities aren't reused: after a restart, the clock is past all that was sent.
+part proofs/answers
+
 import ./editing { Edit, draft, is_draft_of, passage_at }
 import ./guarantees { edit_lands, is_edited }
 import ./identity { Author, Id }
@@ -10,6 +12,7 @@ import ./inventory { Inventory, Summary, summaries_compare_serials }
 import ./journal
 import ./operation { Operation }
 import ./replica { Replica, is_extended }
+import ./runs { stay_together }
 
 // A message of an answer ends with the edit that brings it to this many operations or more.
 const packet_size = 256
@@ -86,6 +89,9 @@ pub fn Node.make(edit self, change: Edit) -> List<Message> {
   claim journal.save.calls.size <= 1
   claim before journal.save(saved) { are_new(saved, old @author, old @replica.held) }
 
+  // They're marked as one edit, which joins no other.
+  claim before journal.save(saved) { is_next_edit(saved, old @replica.held) }
+
   // They delete the passage and type the text. Retyping more would give the same prose here, but
   // would displace a coauthor's words.
   claim before journal.save(saved) { is_draft_of(change, old @replica, old @author, saved) }
@@ -123,6 +129,21 @@ pub spec fn are_new(operations: [Operation], author: Author, held: Map<Id, Opera
   }
 }
 
+pub spec fn is_one_edit(operations: [Operation]) -> Bool {
+  every i, operation in operations {
+    if i == 0 { operation.starts_edit } else { operation.continues(operations[i - 1]) }
+  }
+}
+
+// They're one edit, and come after all that's held from their author.
+pub spec fn is_next_edit(operations: [Operation], held: Map<Id, Operation>) -> Bool {
+  is_one_edit(operations) and every operation in operations {
+    every id, earlier in held {
+      id.author != operation.id.author or earlier.serial < operation.serial
+    }
+  }
+}
+
 // Returns the message to send to every peer from time to time. It's how a node catches up.
 pub fn Node.summary(self) -> Message {
   claim result is :summary(summary) and is_summary_of(summary, @replica.held)
@@ -148,6 +169,13 @@ pub fn Node.handle(edit self, message: Message) -> List<Message> {
     message is :operations(arrived) and every operation in saved { arrived.has(operation) }
   }
 
+  // A save has all of the message that's new, even if it loses power and is then recovered.
+  claim before journal.save(saved) {
+    message is :operations(arrived) and every operation in arrived {
+      saved.has(operation) or (old @replica.held).has(operation.id)
+    }
+  }
+
   // Every operation that arrives is saved and kept, however early it is, unless the power fails.
   claim fails == (journal.save failed _)
   claim if succeeds { is_journaled(old @replica.held, @replica.held) }
@@ -159,9 +187,17 @@ pub fn Node.handle(edit self, message: Message) -> List<Message> {
     succeeds and identical(self, old self) and is_answer(operations_in(result), @replica.held, peer)
   }
 
+  claim if message is :summary(peer) and has_unique_serials(@replica.held) {
+    succeeds and splits_no_edit(result, @replica.held, peer)
+  }
+
   match message {
-    :summary(peer) =>
-      packets(@inventory.missing_from(peer, answer_size).map(id => @replica.held[id]))
+    :summary(peer) => {
+      missing = @inventory.missing_from(peer, answer_size)
+      answer = missing.map(id => @replica.held[id])
+      proof neighbors_stay_together(self, peer, missing, answer)
+      packets(answer)
+    }
     :operations(operations) => {
       unseen = operations.filter(operation => not @replica.held.has(operation.id))
       if unseen.size > 0 { @save_and_apply(unseen) }
@@ -182,6 +218,33 @@ pub spec fn is_answer(answer: [Operation], held: Map<Id, Operation>, peer: Summa
         sent.id.author == id.author and sent.serial == operation.serial
       }
     })
+}
+
+pub spec fn has_unique_serials(held: Map<Id, Operation>) -> Bool {
+  every _, a in held {
+    every _, b in held { a == b or a.id.author != b.id.author or a.serial != b.serial }
+  }
+}
+
+// Wherever the peer lacks two neighbors in an edit, no message has one without the other.
+pub spec fn splits_no_edit(messages: [Message], held: Map<Id, Operation>, peer: Summary) -> Bool {
+  every _, a in held {
+    every _, b in held {
+      if are_lacking_neighbors(a, b, peer) { travel_together(messages, a, b) }
+    }
+  }
+}
+
+spec fn are_lacking_neighbors(a: Operation, b: Operation, peer: Summary) -> Bool {
+  b.continues(a)
+    and not peer.includes(a.id.author, a.serial)
+    and not peer.includes(b.id.author, b.serial)
+}
+
+spec fn travel_together(messages: [Message], a: Operation, b: Operation) -> Bool {
+  every message in messages {
+    if message is :operations(packet) { packet.has(a) == packet.has(b) }
+  }
 }
 
 spec fn starts_no_edit_after(operations: [Operation], count: Int) -> Bool {
@@ -218,21 +281,32 @@ fn Node.apply(edit self, operations: List<Operation>) {
 
 fn packets(operations: List<Operation>) -> List<Message> {
   claim operations_in(result) == operations
-  claim every i, message in result {
-    message is :operations(packet)
-      and packet.size >= (if i == result.size - 1 { 1 } else { 256 })
-      and starts_no_edit_after(packet, 256)
-  }
+  claim are_packets(result, is_finished: true)
+  claim are_cut_between_edits(result, operations)
 
   var messages = List<Message>(), start = 0
   for end in 1..operations.size + 1 {
     invariant 0 <= start < end and operations_in(messages) == operations[..start]
+    invariant start == 0 or start == operations.size or operations[start].starts_edit
+    invariant are_packets(messages, is_finished: start == operations.size)
+    invariant every i in start + 256..min(end, operations.size) { not operations[i].starts_edit }
+    invariant are_cut_between_edits(messages, operations)
 
     if end == operations.size or (end - start >= packet_size and operations[end].starts_edit) {
+      proof cut_parts_no_neighbors(operations, start, end)
       messages.push(:operations(copy operations[start..end]))
       start = end
     }
   }
 
   messages
+}
+
+// Each ends with the edit that fills it, but the last of a finished answer needn't be full.
+spec fn are_packets(messages: [Message], is_finished: Bool) -> Bool {
+  every i, message in messages {
+    message is :operations(packet)
+      and packet.size >= (if is_finished and i == messages.size - 1 { 1 } else { 256 })
+      and starts_no_edit_after(packet, 256)
+  }
 }

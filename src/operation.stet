@@ -17,6 +17,11 @@ pub data Operation { id: Id, serial: Size, starts_edit: Bool, change: Change }
 
 pub Operation is Bytes
 
+// This is the operation that comes after `previous` in one edit.
+pub spec fn Operation.continues(self, previous: Operation) -> Bool {
+  not @starts_edit and @id.author == previous.id.author and @serial == previous.serial + 1
+}
+
 // Returns the character that has to appear before this change can apply.
 pub fn Change.needs(self) -> Id? {
   match self {

@@ -62,16 +62,25 @@ pub fn RunSet.missing_from(
     if @includes(number) and not other.includes(number) { result.has(number) }
   }
 
-  var missing = List<Size>()
-  for at, run in @runs {
-    invariant every each: Size {
-      if at > 0 and each < @runs[at - 1].end and @includes(each) and not other.includes(each) {
-        missing.has(each)
+  claim every a: Size {
+    every b: Size {
+      if b == a + 1
+          and @is_missing_from(other, a)
+          and @is_missing_from(other, b)
+          and not is_boundary(b) {
+        stay_together(result, a, b)
       }
     }
+  }
+
+  var missing = List<Size>()
+  for at, run in @runs {
+    invariant @are_missing_below(other, if at > 0 { @runs[at - 1].end } else { 0 }, missing)
 
     var number = run.start
     while number < run.end {
+      invariant run.start <= number and @are_missing_below(other, min(number, run.end), missing)
+
       if other.run_around(number) is some(shared) {
         number = shared.end
       } else {
@@ -83,6 +92,29 @@ pub fn RunSet.missing_from(
   }
 
   missing
+}
+
+// Each `a` has a `b` right after it, and each `b` has an `a` right before it.
+pub spec fn stay_together<T: Exact + Equal>(items: [T], a: T, b: T) -> Bool {
+  every i, item in items {
+    (item != a or (i + 1 < items.size and items[i + 1] == b))
+      and (item != b or (i > 0 and items[i - 1] == a))
+  }
+}
+
+spec fn RunSet.is_missing_from(self, other: RunSet, number: Int) -> Bool {
+  @includes(number) and not other.includes(number)
+}
+
+// They're all the missing numbers below `end`, in order.
+spec fn RunSet.are_missing_below(self, other: RunSet, end: Int, numbers: [Size]) -> Bool {
+  (every j in 0..numbers.size {
+    every i in 0..j { numbers[i] < numbers[j] }
+  })
+    and (every each in numbers { each < end and @is_missing_from(other, each) })
+    and every each: Size {
+      if each < end and @is_missing_from(other, each) { numbers.has(each) }
+    }
 }
 
 // There's only one way to write a set as runs, so `==` compares the numbers in two sets.

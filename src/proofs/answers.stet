@@ -1,0 +1,61 @@
+// Why no message of an answer parts two neighbors in an edit. They're side by side in the answer,
+// and that's only cut where an edit starts.
+part of node
+
+proof fn neighbors_stay_together(node: Node, peer: Summary, missing: [Id], answer: [Operation]) {
+  spec held = node.replica.held
+
+  require if node.inventory.lists_nothing_twice() {
+    node.inventory.keeps_edits_together(peer, missing)
+  }
+
+  require answer.size == missing.size, every i, id in missing { held.get(id) == answer[i] }
+
+  claim every _, a in held {
+    every _, b in held {
+      if has_unique_serials(held) and are_lacking_neighbors(a, b, peer) {
+        stay_together(answer, a, b)
+      }
+    }
+  }
+
+  prove node.inventory.lists_nothing_twice()
+  prove every _, a in held {
+    every _, b in held {
+      if has_unique_serials(held) and are_lacking_neighbors(a, b, peer) {
+        node.inventory.ids.get((a.id.author, a.serial)) == a.id
+          and node.inventory.ids.get((b.id.author, b.serial)) == b.id
+          and not node.inventory.edit_starts.has((b.id.author, b.serial))
+          and stay_together(missing, a.id, b.id)
+      }
+    }
+  }
+}
+
+spec fn are_cut_between_edits(messages: [Message], operations: [Operation]) -> Bool {
+  every message in messages {
+    if message is :operations(packet) { parts_no_neighbors(packet, operations) }
+  }
+}
+
+spec fn parts_no_neighbors(packet: [Operation], operations: [Operation]) -> Bool {
+  every a: Operation {
+    every b: Operation {
+      if b.continues(a) and stay_together(operations, a, b) { packet.has(a) == packet.has(b) }
+    }
+  }
+}
+
+proof fn cut_parts_no_neighbors(operations: [Operation], start: Int, end: Int) {
+  require 0 <= start < end <= operations.size
+  require start == 0 or operations[start].starts_edit
+  require end == operations.size or operations[end].starts_edit
+  claim parts_no_neighbors(operations[start..end], operations)
+
+  packet = operations[start..end]
+  prove every a: Operation {
+    every b: Operation {
+      if b.continues(a) and stay_together(operations, a, b) { stay_together(packet, a, b) }
+    }
+  }
+}
