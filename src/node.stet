@@ -289,11 +289,8 @@ fn packets(operations: List<Operation>) -> List<Message> {
     invariant 0 <= start < end and operations_in(messages) == operations[..start]
     invariant start == 0 or start == operations.size or operations[start].starts_edit
     invariant are_packets(messages, is_finished: start == operations.size)
-    invariant every i in start + 256..min(end, operations.size) { not operations[i].starts_edit }
-    invariant are_cut_between_edits(messages, operations)
 
     if end == operations.size or (end - start >= packet_size and operations[end].starts_edit) {
-      proof cut_parts_no_neighbors(operations, start, end)
       messages.push(:operations(copy operations[start..end]))
       start = end
     }

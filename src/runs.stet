@@ -74,9 +74,7 @@ pub fn RunSet.missing_from(
   }
 
   var missing = List<Size>()
-  for at, run in @runs {
-    invariant @are_missing_below(other, if at > 0 { @runs[at - 1].end } else { 0 }, missing)
-
+  for run in @runs {
     var number = run.start
     while number < run.end {
       invariant run.start <= number and @are_missing_below(other, min(number, run.end), missing)

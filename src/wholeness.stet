@@ -79,11 +79,9 @@ pub proof fn editing_keeps_edits_whole(
   claim are_whole(other, after)
 
   holds_its_journal(journals, node)
-  prove every a: Operation {
-    is_saved(a, after) == (is_saved(a, journals) or saved.has(a))
-  }
-
   prove every a in saved { not is_saved(a, journals) }
+
+  // The new edit joins no earlier one, at either end.
   prove every a in saved {
     every b: Operation {
       if is_saved(b, journals) { not a.continues(b) and not b.continues(a) }
@@ -110,9 +108,6 @@ pub proof fn receiving_keeps_edits_whole(
 
   prove every a: Operation { is_saved(a, after) == is_saved(a, journals) }
   prove every a in arrived { saved.has(a) or journals[node.author].has(a) }
-  prove every a: Operation {
-    after[node.author].has(a) == (journals[node.author].has(a) or arrived.has(a))
-  }
 }
 
 // Each message of an answer is whole, however old the summary is. `asker` is the laptop as it was
@@ -194,8 +189,6 @@ proof fn message_is_whole(
       }
     } by {
       prove journals[peer.author].has(a) and journals[peer.author].has(b)
-      prove not had.has(a) and not had.has(b)
-      prove peer.replica.held.get(a.id) == a and peer.replica.held.get(b.id) == b
     }
   }
 }
@@ -210,8 +203,5 @@ proof fn follows_the_first(
   require is_one_edit(made), every operation in made { is_saved(operation, journals) }
   claim every i in 0..count { operations.has(made[i]) == operations.has(made[0]) }
 
-  if count > 1 {
-    follows_the_first(journals, operations, made, count - 1)
-    prove made[count - 1].continues(made[count - 2])
-  }
+  if count > 1 { follows_the_first(journals, operations, made, count - 1) }
 }

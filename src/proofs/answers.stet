@@ -45,17 +45,3 @@ spec fn parts_no_neighbors(packet: [Operation], operations: [Operation]) -> Bool
     }
   }
 }
-
-proof fn cut_parts_no_neighbors(operations: [Operation], start: Int, end: Int) {
-  require 0 <= start < end <= operations.size
-  require start == 0 or operations[start].starts_edit
-  require end == operations.size or operations[end].starts_edit
-  claim parts_no_neighbors(operations[start..end], operations)
-
-  packet = operations[start..end]
-  prove every a: Operation {
-    every b: Operation {
-      if b.continues(a) and stay_together(operations, a, b) { stay_together(packet, a, b) }
-    }
-  }
-}

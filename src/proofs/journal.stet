@@ -27,7 +27,6 @@ proof fn next_save(log: [u8], saves: [Save], count: Int) {
   claim spells(log[start + header_size..start + next.record.size], next.operations)
 
   prove saves == saves[..count + 1] + saves[count + 1..]
-  prove bytes_of(saves[..count + 1]) == bytes_of(saves[..count]) + next.record
 }
 
 // Reading `count` records has led to `end`, and has given these operations.

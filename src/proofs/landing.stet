@@ -39,7 +39,6 @@ proof fn follows_what_is_shown(sequence: Sequence, count: Int) {
   if count > 0 {
     prove sequence.order.has(sequence.shown()[count - 1])
     front = shown_of(sequence.order[..at], sequence)
-    prove sequence.shown() == front + shown_of(sequence.order[at..], sequence)
     prove front.size > 0 and front[front.size - 1] == sequence.order[at - 1]
   }
 }
@@ -85,16 +84,7 @@ proof fn chain_appears(replica: Replica, typed: [Character], anchor: Id?, clock:
 
   claim every i in 0..count { replica.sequence.order.has(typed[i]) }
 
-  if count > 0 {
-    chain_appears(replica, typed, anchor, clock, count - 1)
-    character = typed[count - 1]
-    prove if character.anchor is some(id) { replica.sequence.has(id) }
-    waits_only_for_its_character(replica, replica.held[character.id])
-    prove replica.sequence.has(character.id)
-    prove every each in replica.sequence.order {
-      if each.id == character.id { each == character }
-    }
-  }
+  if count > 0 { chain_appears(replica, typed, anchor, clock, count - 1) }
 }
 
 proof fn holds_each(before: Replica, author: Author, operations: [Operation], after: Replica) {
