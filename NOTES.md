@@ -15,9 +15,14 @@ None.
 6. What I type appears where I typed it, and nobody's edit reorders the text that's already there.
 7. Laptops that can reach each other, even through a third, end up with all of each other's edits.
 8. My laptop never holds just a part of your edit, so I can't split your words unless I type inside
-   them on purpose. An edit is one `append`, `insert`, `delete` or `replace`.
+   them on purpose. An edit is one `append`, `insert`, `delete`, `replace` or `resolve`.
 9. My replacement stands where the old passage stood, even if that was one character. What you added
    just before the passage stays before it, and what you added just after stays after.
+10. If my laptop holds the same operations as yours, we list the same clashes, whatever order they
+    came in, and whoever has crashed.
+11. No collision is cleared until someone who had both edits in one clash resolves it, and then it
+    never comes back.
+12. Resolving never takes away words that I hadn't seen.
 
 ## Other rules
 - Laptops trust each other. A message may be lost, late or repeated, but is never altered or forged.
@@ -46,7 +51,25 @@ None.
   nobody can reach anybody.
 - `crash while saving` waits for the next write, whether of an own edit or of a peer's operations,
   and even across a restart. The interrupted save may turn out to be on the disk, whole.
-- A crashed laptop can't edit, crash or be checked by `expect`, and a running one can't restart.
+- An edit's place runs from the character that its author saw just before it to the one just after,
+  or the manuscript's end on that side. Places overlap if each starts before the other ends, hidden
+  characters included.
+- Two edits collide if their places overlap, at least one typed text, and each was made before the
+  other had wholly taken effect on the laptop that made it. For that, it's enough that all of the
+  other's operations had taken effect there, even if an end of its place hadn't appeared.
+- A laptop counts an edit once all of it has taken effect, and both ends of its place have appeared.
+- An edit that neither removes nor types anything collides with nothing. That includes a resolve that
+  accepts the prose, or that replaces an empty stretch with no text.
+- A clash is all the edits that are joined by collisions. Its stretch is the prose now shown from the
+  first to the last character, hidden or not, that they typed or removed.
+- A clash's edits go in the order of `authors`, and then oldest first. Clashes go by their first
+  character, and on a tie, by their first edits in that same order.
+- A resolve is one edit: the operations of its replace, if any, and then one that names the clash's
+  edits and waits for nothing. So it clears their collisions even while its replace is waiting.
+- Clashes are numbered from 1, so `resolve 0` is a step that can't be done. A clash's number is read
+  as a position is, so a script with `resolve -1` can't be read.
+- A crashed laptop can't edit, list or resolve clashes, crash or be checked by `expect`, and a running
+  one can't restart.
 - "The copies agree" compares the prose of the running laptops, and "lacks" counts the operations
   that other running laptops hold.
 - "Waiting for" lists only characters that haven't arrived. Those that have arrived and are waiting
