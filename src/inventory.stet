@@ -4,13 +4,21 @@
 // laptop that has missed nothing describes it with one run for each author.
 import ./identity { Author, Id }
 import ./operation { Operation }
-import ./runs { RunSet, same_numbers_same_runs, stay_together }
+import ./runs { Run, RunSet, same_numbers_same_runs, stay_together }
 
-// The serial numbers of the operations that a laptop holds.
+// The serial numbers of some operations, such as those that a laptop holds.
 pub data Summary { serials: Map<Author, RunSet> = Map() }
 
 pub spec fn Summary.includes(self, author: Author, serial: Size) -> Bool {
   @serials.get(author) is some(serials) and serials.includes(serial)
+}
+
+pub fn Summary.add(edit self, operation: Operation) {
+  @serials.get_or_insert(operation.id.author, RunSet.new()).add(operation.serial)
+}
+
+pub fn Summary.includes_all(self, author: Author, run: Run) -> Bool {
+  @serials.get(author) is some(serials) and run.is_within(serials.runs)
 }
 
 pub type Inventory {
@@ -38,7 +46,7 @@ pub fn Inventory.add(edit self, operation: Operation) {
   claim every other: (Author, Size) { other == added or @ids.get(other) == (old @ids).get(other) }
 
   author = operation.id.author
-  @summary.serials.get_or_insert(author, RunSet.new()).add(operation.serial)
+  @summary.add(operation)
   @ids[(author, operation.serial)] = operation.id
   if operation.starts_edit { @edit_starts.add((author, operation.serial)) }
 }

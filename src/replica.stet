@@ -1,5 +1,6 @@
 // One copy of the manuscript: the operations that it holds, and the prose that they add up to.
 import ./identity { Id }
+import ./inventory { Summary }
 import ./operation { Operation }
 import ./sequence { Character, Sequence, code_points, includes, text_of }
 
@@ -8,6 +9,8 @@ pub type Replica {
   pub readonly sequence: Sequence = Sequence.new(),
   // The operations that can't apply yet, under the character that each one needs.
   pub readonly waiting: Map<Id, List<Operation>> = Map(),
+  // The operations that have taken effect.
+  pub readonly applied: Summary = Summary {},
   // The latest clock of any operation that's held.
   pub readonly clock: Size = 0,
 }
@@ -122,6 +125,7 @@ pub fn Replica.receive(edit self, operation: Operation) {
     }
 
     next = ready.remove(ready.size - 1)
+    @applied.add(next)
     if next.change.hides() is some(target) { @sequence.delete(target) }
     if character_of(next) is some(character) and not @sequence.has(next.id) {
       @sequence.insert(character)

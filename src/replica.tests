@@ -1,11 +1,12 @@
 import random
+import ./runs { Run }
 
 const ann = 0
 const bo = 1
 
 fn id(clock: Size, author: Size) -> Id { Id { clock, author } }
 
-// A replica doesn't look at serial numbers, or at where edits start.
+// The prose doesn't depend on serial numbers, or on where edits start.
 fn insertion(own: Id, anchor: Id?, symbol: Char) -> Operation {
   Operation { id: own, serial: 0, starts_edit: true, change: :insert(anchor, symbol) }
 }
@@ -38,6 +39,15 @@ test "a deletion waits for its character, which is then never shown" {
   expect replica.waiting.keys() == [id(1, ann)]
   replica.receive(insertion(id(1, ann), none, 'a'))
   expect replica.text() == "" and replica.waiting.is_empty()
+}
+
+test "an operation is listed as applied once it has taken effect, and not while it waits" {
+  typed = insertion(id(2, bo), none, 'b')
+  var replica = replica_of([typed, Operation { ..deletion(id(3, bo), id(1, ann)), serial: 1 }])
+  expect replica.applied.includes_all(bo, Run { start: 0, end: 1 })
+  expect not replica.applied.includes_all(bo, Run { start: 0, end: 2 })
+  replica.receive(insertion(id(1, ann), none, 'a'))
+  expect replica.applied.includes_all(bo, Run { start: 0, end: 2 })
 }
 
 test "a repeated insertion doesn't bring a deleted character back" {

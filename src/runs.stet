@@ -27,6 +27,13 @@ fn RunSet.run_around(self, number: Size) -> Run? {
   if run.start <= number { run } else { none }
 }
 
+// Returns whether a RunSet with these runs has every number of this one.
+pub fn Run.is_within(self, runs: [Run]) -> Bool {
+  runs.get(runs.partition_point(each => each.end <= @start)) is some(run)
+    and run.start <= @start
+    and @end <= run.end
+}
+
 pub fn RunSet.add(edit self, number: Size) {
   claim every other: Size {
     @includes(other) == (other == number or (old self).includes(other))

@@ -23,3 +23,9 @@ test "what's missing matches a plain list" (ours: List<Small>, theirs: List<Smal
   expect set_of(ours).missing_from(set_of(theirs), limit, number => number % step == 0)
     == expected.first_items(count)
 }
+
+test "a run is within a set exactly if all of its numbers are" (numbers: List<Small>) {
+  (start, size) = (each(0..12), each(1..5))
+  expect Run { start, end: start + size }.is_within(set_of(numbers).runs)
+    == (Set.of(numbers).count(number => start <= number < start + size) == size)
+}
