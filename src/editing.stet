@@ -2,7 +2,7 @@
 part proofs/editing
 
 import ./identity { Author, Id }
-import ./operation { Operation }
+import ./operation { Heading, Operation }
 import ./replica { Replica, character_of }
 import ./sequence { Character, code_points, decodes_back, encoded, text_of }
 
@@ -77,12 +77,13 @@ pub fn draft(
   claim if succeeds { is_draft_of(change, replica, author, result) }
   claim if succeeds {
     every i, operation in result {
-      operation.serial == first_serial + i and operation.starts_edit == (i == 0)
+      operation.serial == first_serial + i and operation.starts_edit() == (i == 0)
     }
   }
 
   visible = replica.sequence.visible()
   span = locate(visible, change.place)
+  heading = Frozen.of(heading_for(replica, visible, span, change.text))
   var operations = List<Operation>()
   for at in span.from..span.to {
     invariant operations.size == at - span.from
@@ -93,7 +94,7 @@ pub fn draft(
     operations.push(Operation {
       id: Id { clock: replica.clock + 1 + operations.size, author },
       serial: first_serial + operations.size,
-      starts_edit: operations.is_empty(),
+      heading: if operations.is_empty() { heading } else { none },
       change: :delete(visible[at].id),
     })
   }
@@ -115,7 +116,7 @@ pub fn draft(
     operations.push(Operation {
       id,
       serial: first_serial + operations.size,
-      starts_edit: operations.is_empty(),
+      heading: if operations.is_empty() { heading } else { none },
       change: if follows_deletion and anchor is some(target) {
         :replace(target, symbol)
       } else {
@@ -182,6 +183,16 @@ spec fn deletes_only(operations: [Operation], characters: [Character]) -> Bool {
     if operation.change.hides() is some(target) {
       any character in characters { character.id == target }
     }
+  }
+}
+
+fn heading_for(replica: Replica, visible: [Character], span: Span, text: Str) -> Heading {
+  Heading {
+    before: visible.get(span.from - 1)?.id,
+    after: visible.get(span.to)?.id,
+    removed: span.to - span.from,
+    typed: text.char_count(),
+    seen: replica.applied.runs_by_author(),
   }
 }
 

@@ -1,4 +1,5 @@
 import random
+import ./runs { Run }
 
 // Makes the edit on this copy, and returns its operations.
 fn make(edit replica: Replica, author: Author, change: Edit) -> List<Operation> {
@@ -118,6 +119,34 @@ test "a place that isn't in the text is refused" {
   replica = replica_with("abc")
   expect draft(replica, 0, 0, Edit { place: :after("x") }) fails :no_phrase("x")
   expect draft(replica, 0, 0, Edit { place: :span(caret(4)) }) fails :past_the_end(3)
+}
+
+test "an edit's heading has its visible neighbors, and leaves out an operation that's waiting" {
+  var replica = Replica.new(), ahead = Replica.new(), serial = 0
+  for (change, arrives) in [
+    (Edit { place: :end, text: "abcde" }, true),
+    (Edit { place: :phrase("b") }, true),
+    (Edit { place: :end, text: "f" }, false),
+    (Edit { place: :end, text: "g" }, true),
+    (Edit { place: :phrase("d") }, true),
+  ] {
+    for operation in draft(ahead, 0, serial, change) {
+      ahead.receive(operation)
+      if arrives { replica.receive(operation) }
+      serial += 1
+    }
+  }
+
+  operations = draft(replica, 1, 0, Edit { place: :phrase("c"), text: "é!" })
+  expect operations.filter_map(operation => operation.heading) == [
+    Frozen.of(Heading {
+      before: Id { clock: 1, author: 0 },
+      after: Id { clock: 5, author: 0 },
+      removed: 1,
+      typed: 2,
+      seen: [[Run { start: 0, end: 6 }, Run { start: 8, end: 9 }]],
+    }),
+  ]
 }
 
 data Splice { author: Bool, from: u8, count: u8, text: Text }

@@ -21,6 +21,15 @@ pub fn Summary.includes_all(self, author: Author, run: Run) -> Bool {
   @serials.get(author) is some(serials) and run.is_within(serials.runs)
 }
 
+pub fn Summary.runs_by_author(self) -> List<List<Run>> {
+  last = @serials.keys().max() else return []
+  List.filled_by(last + 1, author => if @serials.get(author) is some(serials) {
+    copy serials.runs
+  } else {
+    List<Run>()
+  })
+}
+
 pub type Inventory {
   pub readonly summary: Summary = Summary {},
   pub readonly ids: Map<(Author, Size), Id> = Map(),
@@ -48,7 +57,7 @@ pub fn Inventory.add(edit self, operation: Operation) {
   author = operation.id.author
   @summary.add(operation)
   @ids[(author, operation.serial)] = operation.id
-  if operation.starts_edit { @edit_starts.add((author, operation.serial)) }
+  if operation.starts_edit() { @edit_starts.add((author, operation.serial)) }
 }
 
 // Returns the serial number after the last one that's held from this author.

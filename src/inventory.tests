@@ -1,3 +1,5 @@
+import ./operation { Heading }
+
 // Each pair is an author and a serial number. The clock is ten times the serial number.
 fn inventory_of(held: [(Author, Size)], edit_size: Size = 1) -> Inventory {
   var inventory = Inventory.new()
@@ -5,7 +7,7 @@ fn inventory_of(held: [(Author, Size)], edit_size: Size = 1) -> Inventory {
     inventory.add(Operation {
       id: Id { clock: serial * 10, author },
       serial,
-      starts_edit: serial % edit_size == 0,
+      heading: if serial % edit_size == 0 { Frozen.of(Heading {}) } else { none },
       change: :insert(none, 'x'),
     })
   }

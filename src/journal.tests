@@ -1,12 +1,13 @@
 import ./drive { Drive }
 import ./identity { Id }
+import ./operation { Heading }
 
 fn typed(first: Size, text: Str) -> List<Operation> {
   symbols = text.char_list()
   List.filled_by(symbols.size, i => Operation {
     id: Id { clock: first + i, author: 0 },
     serial: first + i,
-    starts_edit: true,
+    heading: Frozen.of(Heading { typed: 1 }),
     change: :insert(none, symbols[i]),
   })
 }

@@ -45,7 +45,7 @@ spec fn is_inventory_of(inventory: Inventory, held: Map<Id, Operation>) -> Bool 
     })
     and every key: (Author, Size) {
       inventory.edit_starts.has(key) == any id, operation in held {
-        key == (id.author, operation.serial) and operation.starts_edit
+        key == (id.author, operation.serial) and operation.starts_edit()
       }
     }
 }
@@ -131,7 +131,7 @@ pub spec fn are_new(operations: [Operation], author: Author, held: Map<Id, Opera
 
 pub spec fn is_one_edit(operations: [Operation]) -> Bool {
   every i, operation in operations {
-    if i == 0 { operation.starts_edit } else { operation.continues(operations[i - 1]) }
+    if i == 0 { operation.starts_edit() } else { operation.continues(operations[i - 1]) }
   }
 }
 
@@ -248,7 +248,7 @@ spec fn travel_together(messages: [Message], a: Operation, b: Operation) -> Bool
 }
 
 spec fn starts_no_edit_after(operations: [Operation], count: Int) -> Bool {
-  every i, operation in operations { i < count or not operation.starts_edit }
+  every i, operation in operations { i < count or not operation.starts_edit() }
 }
 
 pub fn Node.holds_the_same_as(self, other: Node) -> Bool {
@@ -287,10 +287,10 @@ fn packets(operations: List<Operation>) -> List<Message> {
   var messages = List<Message>(), start = 0
   for end in 1..operations.size + 1 {
     invariant 0 <= start < end and operations_in(messages) == operations[..start]
-    invariant start == 0 or start == operations.size or operations[start].starts_edit
+    invariant start == 0 or start == operations.size or operations[start].starts_edit()
     invariant are_packets(messages, is_finished: start == operations.size)
 
-    if end == operations.size or (end - start >= packet_size and operations[end].starts_edit) {
+    if end == operations.size or (end - start >= packet_size and operations[end].starts_edit()) {
       messages.push(:operations(copy operations[start..end]))
       start = end
     }

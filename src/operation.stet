@@ -1,6 +1,7 @@
 // What edits are made of: one character inserted, or one deleted.
 import bytes { Bytes }
-import ./identity { Id }
+import ./identity { Author, Id }
+import ./runs { Run }
 
 // `replace` inserts the first character of a replacement. Its target is its anchor, and the first
 // character of the passage that its edit deletes.
@@ -9,17 +10,36 @@ pub type Change =
   | delete(target: Id)
   | replace(target: Id, symbol: Char)
 
+// What an edit's first operation says about the whole edit. Only its author's laptop could know
+// this, and every other needs it to find the same clashes.
+pub data Heading {
+  // The characters that the author saw on each side of it. None is an end of the manuscript.
+  before: Id? = none,
+  after: Id? = none,
+  // It has this many deletions, and then this many insertions.
+  removed: Size = 0,
+  typed: Size = 0,
+  // For each author, the serial numbers of the operations that had taken effect on that laptop.
+  seen: List<List<Run>> = [],
+}
+
+pub fn Heading.had_seen(self, author: Author, run: Run) -> Bool {
+  @seen.get(author) is some(runs) and run.is_within(runs)
+}
+
 // An insertion's identity is also that of its character. The serial number counts the operations
-// that its author made before it. An edit is an operation that's marked as its start, and those
-// that its author made after that one, up to the next mark.
-pub data Operation { id: Id, serial: Size, starts_edit: Bool, change: Change }
+// that its author made before it. An edit is an operation that has a heading, and those that its
+// author made after that one, up to the next heading.
+pub data Operation { id: Id, serial: Size, heading: Frozen<Heading>?, change: Change }
   where id.can_refer_to(change.needs())
 
 pub Operation is Bytes
 
+pub fn Operation.starts_edit(self) -> Bool { @heading is not none }
+
 // This is the operation that comes after `previous` in one edit.
 pub spec fn Operation.continues(self, previous: Operation) -> Bool {
-  not @starts_edit and @id.author == previous.id.author and @serial == previous.serial + 1
+  not @starts_edit() and @id.author == previous.id.author and @serial == previous.serial + 1
 }
 
 // Returns the character that has to appear before this change can apply.

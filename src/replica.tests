@@ -8,15 +8,15 @@ fn id(clock: Size, author: Size) -> Id { Id { clock, author } }
 
 // The prose doesn't depend on serial numbers, or on where edits start.
 fn insertion(own: Id, anchor: Id?, symbol: Char) -> Operation {
-  Operation { id: own, serial: 0, starts_edit: true, change: :insert(anchor, symbol) }
+  Operation { id: own, serial: 0, heading: none, change: :insert(anchor, symbol) }
 }
 
 fn deletion(own: Id, target: Id) -> Operation {
-  Operation { id: own, serial: 0, starts_edit: true, change: :delete(target) }
+  Operation { id: own, serial: 0, heading: none, change: :delete(target) }
 }
 
 fn replacement(own: Id, target: Id, symbol: Char) -> Operation {
-  Operation { id: own, serial: 0, starts_edit: true, change: :replace(target, symbol) }
+  Operation { id: own, serial: 0, heading: none, change: :replace(target, symbol) }
 }
 
 fn replica_of(operations: [Operation]) -> Replica {
