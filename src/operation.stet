@@ -27,6 +27,11 @@ pub fn Heading.had_seen(self, author: Author, run: Run) -> Bool {
   @seen.get(author) is some(runs) and run.is_within(runs)
 }
 
+// Returns the first of an author's serial numbers that hadn't taken effect.
+pub fn Heading.first_unseen(self, author: Author) -> Size {
+  if @seen.get(author) is some([Run { start: 0, end }, ..]) { end } else { 0 }
+}
+
 // An insertion's identity is also that of its character. The serial number counts the operations
 // that its author made before it. An edit is an operation that has a heading, and those that its
 // author made after that one, up to the next heading.

@@ -179,6 +179,32 @@ pub fn Sequence.visible(self) -> List<Character> {
   visible
 }
 
+// Where each character stands. An index counts the characters before it, hidden ones included.
+pub type Layout {
+  pub readonly sequence: read Sequence,
+  indexes: List<Size>,  // By slot.
+  // How many characters are shown before each index, and then how many are shown in all.
+  pub readonly shown_before: List<Size>,
+}
+
+pub fn Sequence.layout(self) -> Layout {
+  var indexes = List<Size>.filled(@cells.size, 0), shown_before = List<Size>()
+  var shown: Size = 0, next = @first
+  while next is some(slot) {
+    cell = @cells[slot]
+    indexes[slot] = shown_before.size
+    shown_before.push(shown)
+    if not cell.is_deleted { shown += 1 }
+    next = cell.next
+  }
+
+  shown_before.push(shown)
+  Layout { sequence: self, indexes, shown_before }
+}
+
+// Returns none if the character hasn't appeared.
+pub fn Layout.index_of(self, id: Id) -> Size? { @indexes[try @sequence.slots.get(id)] }
+
 pub spec fn code_points(characters: [Character]) -> [Int] {
   characters.map(character => Int(u32(character.symbol)))
 }

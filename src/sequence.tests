@@ -38,3 +38,13 @@ test "a deleted character is hidden, and still serves as an anchor" {
   sequence.type_after(Id { clock: 2, author: ann }, 4, bo, "é")
   expect text_of(sequence.visible()) == "aéc"
 }
+
+test "a layout counts a hidden character in the indexes, and not among those that are shown" {
+  var sequence = Sequence.new()
+  sequence.type_after(none, 1, ann, "ac")
+  sequence.type_after(Id { clock: 1, author: ann }, 3, ann, "b")
+  sequence.delete(Id { clock: 3, author: ann })
+  layout = sequence.layout()
+  expect [1, 3, 2, 4].map(clock => layout.index_of(Id { clock, author: ann })) == [0, 1, 2, none]
+  expect layout.shown_before == [0, 1, 1, 2]
+}

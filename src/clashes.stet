@@ -1,0 +1,133 @@
+// Finds the places where coauthors edited without knowing of each other.
+//
+// Clashes aren't stored. They're worked out from the operations that a copy holds, so they can't
+// depend on the order that those came in.
+import graph { UnionFind }
+import ./editing { Span }
+import ./identity { Author, Id }
+import ./operation { Heading, Operation }
+import ./replica { Replica }
+import ./runs { Run }
+import ./sequence { Layout }
+
+// An edit goes by the identity of its first operation. They're by author, and then oldest first.
+pub data Clash { stretch: Span, edits: List<Id> }
+
+// Two indexes in a copy's Layout.
+data Extent { first: Int, last: Int }
+
+// An edit that a copy counts, and where it stands there.
+data Footprint {
+  id: Id,
+  serials: Run,
+  heading: Frozen<Heading>,
+  // The characters that its author saw on each side of it.
+  place: Extent,
+  // The characters that it typed or removed.
+  touched: Extent,
+}
+
+pub fn clashes_in(replica: Replica) -> List<Clash> {
+  layout = replica.sequence.layout()
+  edits = landmarks(replica).filter_map(operation => footprint(replica, layout, operation))
+  clashes_among(edits, layout.shown_before)
+}
+
+// Returns the operations that start edits, by author and then oldest first.
+fn landmarks(replica: Replica) -> List<Operation> {
+  var found = List<Operation>()
+  for _, operation in replica.held {
+    if operation.starts_edit() { found.push(operation) }
+  }
+
+  found.sort_by(operation => (operation.id.author, operation.id.clock))
+  found
+}
+
+// Returns none unless the operation starts an edit that has wholly taken effect, and both ends of
+// whose place have appeared.
+fn footprint(replica: Replica, layout: Layout, start: Operation) -> Footprint? {
+  (id, heading) = (start.id, try start.heading)
+  size = heading.removed + heading.typed
+  serials = Run { start: start.serial, end: start.serial + size }
+  if not replica.applied.includes_all(id.author, serials) { return none }
+  place = Extent {
+    first: if heading.before is some(before) { try layout.index_of(before) } else { -1 },
+    last: if heading.after is some(after) { try layout.index_of(after) } else { Int.max_value() },
+  }
+
+  // A replacement's text follows the first character that it removed, so either may end last.
+  touched = Extent {
+    first: index_touched(replica, layout, id, 0),
+    last: max(
+      index_touched(replica, layout, id, max(heading.removed - 1, 0)),
+      index_touched(replica, layout, id, size - 1),
+    ),
+  }
+
+  Footprint { id, serials, heading, place, touched }
+}
+
+// Returns the character that an edit's operation at this offset typed or removed.
+fn character_touched(replica: Replica, start: Id, offset: Size) -> Id {
+  operation = replica.held[Id { ..start, clock: start.clock + offset }]
+  if operation.change is :delete(target) { target } else { operation.id }
+}
+
+fn index_touched(replica: Replica, layout: Layout, start: Id, offset: Size) -> Size {
+  layout.index_of(character_touched(replica, start, offset)) else panic("the edit has taken effect")
+}
+
+fn collide(a: Footprint, b: Footprint) -> Bool {
+  a.place.first < b.place.last
+    and b.place.first < a.place.last
+    and (a.heading.typed > 0 or b.heading.typed > 0)
+    and not a.heading.had_seen(b.id.author, b.serials)
+    and not b.heading.had_seen(a.id.author, a.serials)
+}
+
+// The edits are by author, and then oldest first.
+fn clashes_among(edits: [Footprint], shown_before: [Size]) -> List<Clash> {
+  var groups = Map<Size, Group>()
+  for at, label in join_colliding(edits) {
+    touched = edits[at].touched
+    edit group = groups.get_or_insert(label, Group { touched })
+    group.touched.first = min(group.touched.first, touched.first)
+    group.touched.last = max(group.touched.last, touched.last)
+    group.edits.push(edits[at].id)
+  }
+
+  // The sort is stable, so a tie goes by their first edits.
+  found = groups.values().filter(group => group.edits.size > 1)
+  found.sorted_by(group => group.touched.first).map(group => Clash {
+    stretch: Span {
+      from: shown_before[group.touched.first],
+      to: shown_before[group.touched.last + 1],
+    },
+    edits: group.edits,
+  })
+}
+
+data Group { touched: Extent, edits: List<Id> = [] }
+
+// Returns a label for each edit, which it shares with those that it's joined to by collisions.
+//
+// An edit is only tried against older ones, and not against those that its author was up to date
+// with. So authors who keep in touch cost next to nothing, even if they all type at the end.
+fn join_colliding(edits: [Footprint]) -> List<Size> {
+  var sets = UnionFind.new(), offset = 0
+  for theirs in edits.chunks_by(each => each.id.author) {
+    for at, newer in edits {
+      seen = newer.heading.first_unseen(theirs[0].id.author)
+      from = theirs.partition_point(each => each.serials.end <= seen)
+      to = theirs.partition_point(each => newer.id.is_newer_than(each.id))
+      for i in from..to {
+        if collide(newer, theirs[i]) { _ = sets.union(at, offset + i) }
+      }
+    }
+
+    offset += theirs.size
+  }
+
+  sets.labels(edits.size)
+}
