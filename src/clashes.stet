@@ -6,12 +6,14 @@ import graph { UnionFind }
 import ./editing { Span }
 import ./identity { Author, Id }
 import ./operation { Heading, Operation }
-import ./replica { Replica }
+import ./replica { Replica, character_of }
 import ./runs { Run }
 import ./sequence { Layout }
 
 // An edit goes by the identity of its first operation. They're by author, and then oldest first.
 pub data Clash { stretch: Span, edits: List<Id> }
+
+pub data Wording { removed: Text = "", typed: Text = "" }
 
 // Two indexes in a copy's Layout.
 data Extent { first: Int, last: Int }
@@ -31,6 +33,20 @@ pub fn clashes_in(replica: Replica) -> List<Clash> {
   layout = replica.sequence.layout()
   edits = landmarks(replica).filter_map(operation => footprint(replica, layout, operation))
   clashes_among(edits, layout.shown_before)
+}
+
+// Returns all that an edit in one of this copy's clashes removed and typed.
+pub fn wording_of(replica: Replica, start: Id) -> Wording {
+  heading = replica.held[start].heading else panic("an edit starts with its heading")
+  var wording = Wording {}
+  for offset in 0..heading.removed + heading.typed {
+    insertion = replica.held[character_touched(replica, start, offset)]
+    character = character_of(insertion) else panic("the edit has taken effect")
+    edit text = if offset < heading.removed { wording.removed } else { wording.typed }
+    text.push_char(character.symbol)
+  }
+
+  wording
 }
 
 // Returns the operations that start edits, by author and then oldest first.

@@ -85,6 +85,7 @@ test "a step that can't be done stops the script, shows the copies and exits wit
     stdout = lines(["tick 0: the running copies agree", `  ann  "Hi"`, "  bo   (crashed)"])
     for (step, message) in [
       (`bo append "x"`, "bo has crashed, and needs a restart"),
+      ("bo clashes", "bo has crashed, and needs a restart"),
       ("ann restart", "ann is already running"),
       (`ann delete "Ho"`, `"Ho" isn't in this author's copy`),
       ("ann delete 1..3", "this author's copy ends at position 2"),
@@ -126,9 +127,9 @@ test "half an emoji is refused, and not typed as another character" with scenari
   })
 }
 
-// Plays a script, which has to end at that tick with this prose on every laptop.
-fn expect_agreement(authors: [Str], steps: [Str], tick: Int, prose: Str) {
-  copies = authors.map(name => "  {name.pad_end(3)}  \"{prose}\"\n").join("")
+// Plays a script, which has to end at that tick with this prose and these notes on every laptop.
+fn expect_agreement(authors: [Str], steps: [Str], tick: Int, prose: Str, notes: Str = "") {
+  copies = authors.map(name => "  {name.pad_end(3)}  \"{prose}\"{notes}\n").join("")
   expect run_command("", input: "authors {authors.join(" ")}\n" + lines(steps))
     == CommandResult { stdout: "tick {tick}: the copies agree\n{copies}" }
 }
@@ -185,7 +186,7 @@ test "a replaced full stop stays before what a coauthor appends" with scenarios 
       "settle",
     ]
 
-    expect_agreement(["ann", "bo"], steps, 2, "She had left! Rain fell.")
+    expect_agreement(["ann", "bo"], steps, 2, "She had left! Rain fell.", "  (1 clash)")
   })
 }
 
@@ -205,7 +206,7 @@ test "words stay on their side of a replaced letter, even after a restart" with 
       "ann restart",
     ]
 
-    expect_agreement(["ann", "bo"], steps, 12, "No. We never saw a cat on the mat")
+    expect_agreement(["ann", "bo"], steps, 12, "No. We never saw a cat on the mat", "  (1 clash)")
   })
 }
 
@@ -221,7 +222,7 @@ test "two replacements keep their order, and both go before a plain insertion" w
       "settle",
     ]
 
-    expect_agreement(["ann", "bo", "cy"], steps, 2, "She had left?! Rain fell.")
+    expect_agreement(["ann", "bo", "cy"], steps, 2, "She had left?! Rain fell.", "  (1 clash)")
   })
 }
 
@@ -244,16 +245,16 @@ test "a replacement that had to wait for its anchor still goes first" with scena
 
     shown = [
       "tick 2: the copies differ",
-      `  ann  "Go home! Now."`,
-      `  bo   "Go home! Now."`,
-      `  cy   "Go home! Now."`,
+      `  ann  "Go home! Now."  (1 clash)`,
+      `  bo   "Go home! Now."  (1 clash)`,
+      `  cy   "Go home! Now."  (1 clash)`,
       `  dee  ""  (lacks 3 operations)`,
       "       waiting for ann:2-3, to apply 11 insertions and 1 deletion",
       "tick 12: the copies agree",
-      `  ann  "Go home! Now."`,
-      `  bo   "Go home! Now."`,
-      `  cy   "Go home! Now."`,
-      `  dee  "Go home! Now."`,
+      `  ann  "Go home! Now."  (1 clash)`,
+      `  bo   "Go home! Now."  (1 clash)`,
+      `  cy   "Go home! Now."  (1 clash)`,
+      `  dee  "Go home! Now."  (1 clash)`,
     ]
 
     expect run_command("", input: lines(script)) == CommandResult { stdout: lines(shown) }
@@ -272,7 +273,7 @@ test "a replacement goes before what a coauthor adds after the passage's first c
       "settle",
     ]
 
-    expect_agreement(["ann", "bo"], steps, 2, "I can just see dogs barking")
+    expect_agreement(["ann", "bo"], steps, 2, "I can just see dogs barking", "  (1 clash)")
   })
 }
 
@@ -286,7 +287,92 @@ test "replacing an empty range is a plain insertion" with scenarios {
       "settle",
     ]
 
-    expect_agreement(["ann", "bo"], steps, 2, "a big black cat")
+    expect_agreement(["ann", "bo"], steps, 2, "a big black cat", "  (1 clash)")
+  })
+}
+
+test "edits that touch clash, two deletions don't, and mending by hand clears nothing"
+    with scenarios {
+  with_tool(() => {
+    script = [
+      "authors ann bo",
+      `ann append "We walk to the very big old inn."`,
+      "settle",
+      `ann delete "very big "`,
+      `bo delete "big old "`,
+      `ann insert "(" at 0`,
+      `bo insert "h" at 1`,
+      "settle",
+      `bo replace "(Whe" with "We"`,
+      "settle",
+      "ann clashes",
+      `ann replace "walk" with "walked"`,
+      `bo insert "ed" after "walk"`,
+      "settle",
+      "ann clashes",
+      "bo delete 9..11",
+      "settle",
+      "ann clashes",
+    ]
+
+    shown = [
+      "tick 3: ann has 0 clashes",
+      "tick 4: ann has 1 clash",
+      `  1 at 3..11: "We " "walkeded" " to the inn."`,
+      `    ann replaced "walk" with "walked"`,
+      `    bo inserted "ed"`,
+      "tick 5: ann has 1 clash",
+      `  1 at 3..9: "We " "walked" " to the inn."`,
+      `    ann replaced "walk" with "walked"`,
+      `    bo inserted "ed"`,
+      "tick 5: the copies agree",
+      `  ann  "We walked to the inn."  (1 clash)`,
+      `  bo   "We walked to the inn."  (1 clash)`,
+    ]
+
+    expect run_command("", input: lines(script)) == CommandResult { stdout: lines(shown) }
+  })
+}
+
+test "an edit isn't in a clash until all of it has taken effect" with scenarios {
+  with_tool(() => {
+    script = [
+      "authors ann bo cy",
+      `ann append "Call me"`,
+      "settle",
+      "cut ann cy",
+      `ann append " Ishmael"`,
+      "wait 1",
+      `bo replace "me Ish" with "him Is"`,
+      "wait 1",
+      "cy clashes",
+      `cy insert "to " before "him"`,
+      "cy clashes",
+      "show",
+      "mend ann cy",
+      "settle",
+      "cy clashes",
+    ]
+
+    shown = [
+      "tick 3: cy has 0 clashes",
+      "tick 3: cy has 0 clashes",
+      "tick 3: the copies differ",
+      `  ann  "Call him Ismael"  (lacks 3 operations)`,
+      `  bo   "Call him Ismael"  (lacks 3 operations)`,
+      `  cy   "Call to him Is"  (lacks 8 operations)`,
+      "       waiting for ann:8-11, to apply 4 deletions",
+      "tick 12: cy has 1 clash",
+      `  1 at 5..14: "Call " "to him Is" "mael"`,
+      `    bo replaced "me Ish" with "him Is"`,
+      `    cy inserted "to "`,
+      "tick 12: the copies agree",
+      `  ann  "Call to him Ismael"  (1 clash)`,
+      `  bo   "Call to him Ismael"  (1 clash)`,
+      `  cy   "Call to him Ismael"  (1 clash)`,
+    ]
+
+    expect run_command("", input: lines(script)) == CommandResult { stdout: lines(shown) }
   })
 }
 

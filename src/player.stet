@@ -2,7 +2,7 @@
 import ./editing { NoSuchPlace }
 import ./identity { Author }
 import ./network { Envelope, Fate, Traffic }
-import ./report { describe, quote }
+import ./report { describe, describe_clashes, quote }
 import ./script { Action, Command, LineError, Script }
 import ./simulator { Outages, Simulator, WrongState }
 
@@ -46,13 +46,14 @@ fn run(edit simulator: Simulator, command: Command, names: [Text]) {
     :wait(ticks) => simulator.wait(ticks)
     :settle => simulator.settle()
     :show => show(simulator, names)
-    :act(author, action) => act(edit simulator, author, action)
+    :act(author, action) => act(edit simulator, author, action, names)
   }
 }
 
-fn act(edit simulator: Simulator, author: Author, action: Action) {
+fn act(edit simulator: Simulator, author: Author, action: Action, names: [Text]) {
   match action {
     :make(change) => simulator.make(author, change)
+    :list_clashes => for line in describe_clashes(simulator, author, names) { Console.print(line) }
     :set_online(is_online) => simulator.network.set_online(author, is_online)
     :crash => simulator.crash(author)
     :crash_while_saving => simulator.crash_during_next_save(author)

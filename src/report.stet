@@ -1,8 +1,13 @@
-// Describes each copy of the manuscript, and what it's waiting for.
+// Describes each copy of the manuscript, what it's waiting for, and its clashes.
 import json
-import ./identity { Id }
+import ./clashes { Wording, clashes_in, wording_of }
+import ./identity { Author, Id }
 import ./replica { Replica }
+import ./sequence { text_of }
 import ./simulator { Simulator }
+
+// The most characters that are quoted on each side of a clash.
+const context_size = 20
 
 // Characters that a copy has never received, with consecutive clocks, and all that they hold up.
 data Gap { first: Id, last: Id, insertions: Size = 0, deletions: Size = 0 }
@@ -26,12 +31,44 @@ pub fn describe(simulator: Simulator, names: [Text]) -> List<Text> {
       notes.push("lacks {lacking.with_noun("operation", "operations")}")
     }
 
+    clash_count = clashes_in(node.replica).size
+    if clash_count > 0 { notes.push(clash_count.with_noun("clash", "clashes")) }
     suffix = if notes.is_empty() { "" } else { "  ({notes.join(", ")})" }
     lines.push(label + quote(node.replica.text()) + suffix)
     for gap in gaps(node.replica) { lines.push(indent + gap.describe(names)) }
   }
 
   lines
+}
+
+// Returns a heading, and then a line for each clash in this author's copy, with its edits below it.
+pub fn describe_clashes(simulator: Simulator, author: Author, names: [Text]) -> List<Text> {
+  replica = simulator.running_node(author).replica
+  (found, visible) = (clashes_in(replica), replica.sequence.visible())
+  count = found.size.with_noun("clash", "clashes")
+  var lines: List<Text> = ["tick {simulator.now}: {names[author]} has {count}"]
+  for index, clash in found {
+    (from, to) = (clash.stretch.from, clash.stretch.to)
+    parts = [
+      visible[..from].last_items(context_size),
+      visible[from..to],
+      visible[to..].first_items(context_size),
+    ]
+
+    quoted = parts.map(characters => quote(text_of(characters)))
+    lines.push("  {index + 1} at {from}..{to}: {quoted.join(" ")}")
+    for id in clash.edits {
+      lines.push("    {names[id.author]} {describe_edit(wording_of(replica, id))}")
+    }
+  }
+
+  lines
+}
+
+fn describe_edit(wording: Wording) -> Text {
+  if wording.removed.is_empty() { return "inserted {quote(wording.typed)}" }
+  if wording.typed.is_empty() { return "deleted {quote(wording.removed)}" }
+  "replaced {quote(wording.removed)} with {quote(wording.typed)}"
 }
 
 // Shows prose on one line, as a script would spell it. JSON leaves some characters alone that could

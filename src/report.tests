@@ -51,6 +51,15 @@ test "characters of two authors aren't shown as one run, though their clocks are
   ]
 }
 
+test "the count of clashes is a copy's last note" {
+  var simulator = Simulator.new(3, 1)
+  for author in 0..2 { simulator.make(author, Edit { place: :end, text: "x" }) }
+  simulator.settle()
+  simulator.network.set_online(1, false)
+  simulator.make(0, Edit { place: :end, text: "yz" })
+  expect describe(simulator, names)[2] == `  bo   "xx"  (offline, lacks 2 operations, 1 clash)`
+}
+
 test "prose can't send control codes to the terminal" {
   expect quote("\u{1b}[2J\u{9b}\u{202e}é") == `"\u001b[2J\u009b\u202eé"`
   expect quote("\u{10fe80}") == `"\udbff\ude80"`

@@ -20,6 +20,7 @@ pub type Condition = loss(Percent) | repeat(Percent) | delay(Delay)
 
 pub type Action =
   | make(Edit)
+  | list_clashes
   | set_online(Bool)
   | crash
   | crash_while_saving
@@ -121,6 +122,7 @@ fn parse_action(words: [Str]) -> Action {
     ["insert", text, "after", phrase] => edit_at(:after(parse_phrase(phrase)), text)
     ["delete", passage] => :make(Edit { place: parse_passage(passage) })
     ["replace", passage, "with", text] => edit_at(parse_passage(passage), text)
+    ["clashes"] => :list_clashes
     ["offline"] => :set_online(false)
     ["online"] => :set_online(true)
     ["crash"] => :crash

@@ -13,6 +13,7 @@ test command_in {
   "wait 7"                           => :wait(7)
   "\tsettle# now"                    => :settle
   "show"                             => :show
+  "bo clashes"                       => :act(1, :list_clashes)
   "bo offline"                       => :act(1, :set_online(false))
   "bo online"                        => :act(1, :set_online(true))
   "ann crash"                        => :act(0, :crash)

@@ -26,9 +26,9 @@ awk 'BEGIN {
 }' > script
 
 cat > expected <<'END'
-  ann  "Still here."
-  bo   "Still here."
-  cy   "Still here."
+  ann  "Still here."  (1 clash)
+  bo   "Still here."  (1 clash)
+  cy   "Still here."  (1 clash)
 END
 
 "$PROGRAM" script > out
