@@ -3,7 +3,7 @@
 // Clashes aren't stored. They're worked out from the operations that a copy holds, so they can't
 // depend on the order that those came in.
 import graph { UnionFind }
-import ./editing { Span }
+import ./editing { Edit, Span, caret }
 import ./identity { Author, Id }
 import ./operation { Heading, Operation }
 import ./replica { Replica, character_of }
@@ -14,6 +14,8 @@ import ./sequence { Layout }
 pub data Clash { stretch: Span, edits: List<Id> }
 
 pub data Wording { removed: Text = "", typed: Text = "" }
+
+pub data NoSuchClash { number: Size, count: Size }
 
 // Two indexes in a copy's Layout.
 data Extent { first: Int, last: Int }
@@ -27,12 +29,25 @@ data Footprint {
   place: Extent,
   // The characters that it typed or removed.
   touched: Extent,
+  // The resolves that name it.
+  resolved_by: List<Id>,
 }
 
 pub fn clashes_in(replica: Replica) -> List<Clash> {
   layout = replica.sequence.layout()
-  edits = landmarks(replica).filter_map(operation => footprint(replica, layout, operation))
+  operations = landmarks(replica)
+  resolves = resolves_by_edit(operations)
+  edits = operations.filter_map(operation => footprint(replica, layout, resolves, operation))
   clashes_among(edits, layout.shown_before)
+}
+
+// Returns the edit that resolves the clash with this number, counting from 1. With no text, it
+// leaves the prose as it stands.
+pub fn resolution(replica: Replica, number: Size, text: Text?) -> Edit {
+  found = clashes_in(replica)
+  clash = found.get(number - 1) else fail NoSuchClash { number, count: found.size }
+  span = if text is none { caret(clash.stretch.from) } else { clash.stretch }
+  Edit { place: :span(span), text: text else "", resolves: clash.edits }
 }
 
 // Returns all that an edit in one of this copy's clashes removed and typed.
@@ -49,22 +64,39 @@ pub fn wording_of(replica: Replica, start: Id) -> Wording {
   wording
 }
 
-// Returns the operations that start edits, by author and then oldest first.
+// Returns the operations that start edits or resolve them, by author and then oldest first.
 fn landmarks(replica: Replica) -> List<Operation> {
   var found = List<Operation>()
   for _, operation in replica.held {
-    if operation.starts_edit() { found.push(operation) }
+    if operation.starts_edit() or operation.change is :resolve(_) { found.push(operation) }
   }
 
   found.sort_by(operation => (operation.id.author, operation.id.clock))
   found
 }
 
+fn resolves_by_edit(operations: [Operation]) -> Map<Id, List<Id>> {
+  var resolves = Map<Id, List<Id>>()
+  for operation in operations {
+    if operation.change is :resolve(edits) {
+      for id in edits { resolves.get_or_insert(id, []).push(operation.id) }
+    }
+  }
+
+  resolves
+}
+
 // Returns none unless the operation starts an edit that has wholly taken effect, and both ends of
-// whose place have appeared.
-fn footprint(replica: Replica, layout: Layout, start: Operation) -> Footprint? {
+// whose place have appeared. A resolve that changes no prose has no place.
+fn footprint(
+  replica: Replica,
+  layout: Layout,
+  resolves: Map<Id, List<Id>>,
+  start: Operation,
+) -> Footprint? {
   (id, heading) = (start.id, try start.heading)
   size = heading.removed + heading.typed
+  if size == 0 { return none }
   serials = Run { start: start.serial, end: start.serial + size }
   if not replica.applied.includes_all(id.author, serials) { return none }
   place = Extent {
@@ -81,7 +113,7 @@ fn footprint(replica: Replica, layout: Layout, start: Operation) -> Footprint? {
     ),
   }
 
-  Footprint { id, serials, heading, place, touched }
+  Footprint { id, serials, heading, place, touched, resolved_by: resolves.get(id) else [] }
 }
 
 // Returns the character that an edit's operation at this offset typed or removed.
@@ -98,6 +130,7 @@ fn collide(a: Footprint, b: Footprint) -> Bool {
   a.place.first < b.place.last
     and b.place.first < a.place.last
     and (a.heading.typed > 0 or b.heading.typed > 0)
+    and not a.resolved_by.any(resolve => b.resolved_by.has(resolve))
     and not a.heading.had_seen(b.id.author, b.serials)
     and not b.heading.had_seen(a.id.author, a.serials)
 }

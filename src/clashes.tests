@@ -116,3 +116,42 @@ test "two clashes that start at one character go by the authors of their first e
   expected: List<Text> = ["1..3 [1, 3]", "1..2 [2, 4]"]
   expect desk.listed(cy) == if left == ann { expected } else { expected.reversed() }
 }
+
+fn Desk.resolve(edit self, author: Author, text: Text?) -> ignorable Size {
+  @make(author, resolution(@copies[author], 1, text))
+}
+
+test "a resolve clears its clash at once, even where its replace has to wait" {
+  var desk = Desk.new("abc")
+  desk.type_over(ann, 1, 1, "x")
+  desk.type_over(bo, 1, 1, "y")
+  desk.share()
+  desk.type_over(ann, 2, 2, "-")
+  desk.deliver(desk.resolve(ann, "z"), bo)
+  expect desk.listed(bo) == [] and desk.copies[bo].waiting.size == 1
+}
+
+test "a resolve leaves the words that a coauthor was adding inside its stretch" {
+  var desk = Desk.new("abc")
+  desk.type_over(ann, 1, 1, "x")
+  desk.type_over(bo, 1, 1, "y")
+  desk.share()
+  desk.type_over(cy, 2, 2, "new")
+  desk.resolve(ann, "")
+  desk.share()
+  expect desk.copies[ann].text() == "anewbc" and desk.listed(ann) == ["1..4 [4, 3]"]
+}
+
+test "a resolve that changes no prose collides with nothing" {
+  var desk = Desk.new("abc")
+  desk.type_over(ann, 1, 1, "x")
+  desk.type_over(bo, 1, 1, "y")
+  desk.share()
+  desk.type_over(ann, 1, 3, "")
+  desk.share()
+  expect desk.listed(ann) == ["1..1 [1, 2]"]
+  desk.type_over(cy, 1, 1, "new")
+  number = desk.resolve(ann, each<Text?>(none, ""))
+  desk.share()
+  expect desk.made[number].size == 1 and desk.listed(ann) == []
+}

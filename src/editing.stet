@@ -12,8 +12,8 @@ pub type Place = span(Span) | phrase(Text) | before(Text) | after(Text) | end
 // Positions count the characters that the author sees, from 0. `to` is the first that's left out.
 pub data Span { from: Size, to: Size } where from <= to
 
-// Replaces whatever is at the place with the text.
-pub data Edit { place: Place, text: Text = "" }
+// Replaces whatever is at the place with the text. A resolve also names the edits of its clash.
+pub data Edit { place: Place, text: Text = "", resolves: List<Id>? = none }
 
 pub type NoSuchPlace = no_phrase(Text) | past_the_end(size: Size)
 
@@ -126,6 +126,15 @@ pub fn draft(
 
     anchor = id
     spec typed = typed + [Int(u32(symbol))]
+  }
+
+  if change.resolves is some(edits) {
+    operations.push(Operation {
+      id: Id { clock: replica.clock + 1 + operations.size, author },
+      serial: first_serial + operations.size,
+      heading: if operations.is_empty() { heading } else { none },
+      change: :resolve(edits),
+    })
   }
 
   operations

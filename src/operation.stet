@@ -1,14 +1,16 @@
-// What edits are made of: one character inserted, or one deleted.
+// What edits are made of: one character inserted, one deleted, or one clash resolved.
 import bytes { Bytes }
 import ./identity { Author, Id }
 import ./runs { Run }
 
 // `replace` inserts the first character of a replacement. Its target is its anchor, and the first
-// character of the passage that its edit deletes.
+// character of the passage that its edit deletes. `resolve` says that no two of these edits collide
+// any more, and names each by its first operation.
 pub type Change =
   | insert(anchor: Id?, symbol: Char)
   | delete(target: Id)
   | replace(target: Id, symbol: Char)
+  | resolve(edits: List<Id>)
 
 // What an edit's first operation says about the whole edit. Only its author's laptop could know
 // this, and every other needs it to find the same clashes.
@@ -16,7 +18,7 @@ pub data Heading {
   // The characters that the author saw on each side of it. None is an end of the manuscript.
   before: Id? = none,
   after: Id? = none,
-  // It has this many deletions, and then this many insertions.
+  // It has this many deletions, and then this many insertions. A `resolve` may follow them.
   removed: Size = 0,
   typed: Size = 0,
   // For each author, the serial numbers of the operations that had taken effect on that laptop.
@@ -52,6 +54,7 @@ pub fn Change.needs(self) -> Id? {
   match self {
     :insert(anchor, _) => anchor
     :delete(target) | :replace(target, _) => target
+    :resolve(_) => none
   }
 }
 
@@ -59,7 +62,7 @@ pub fn Change.needs(self) -> Id? {
 // anchor, so no copy may show that anchor, whether or not it has applied the deletion yet.
 pub fn Change.hides(self) -> Id? {
   match self {
-    :insert(_, _) => none
+    :insert(_, _) | :resolve(_) => none
     :delete(target) | :replace(target, _) => target
   }
 }

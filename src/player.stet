@@ -1,4 +1,5 @@
 // Plays a script on the simulator, and prints what it asks to see.
+import ./clashes { NoSuchClash, resolution }
 import ./editing { NoSuchPlace }
 import ./identity { Author }
 import ./network { Envelope, Fate, Traffic }
@@ -22,6 +23,7 @@ pub fn play(script: Script, seed: u64, is_tracing: Bool) {
           WrongState(:is_running(author)) => "{names[author]} is already running"
           NoSuchPlace(:no_phrase(phrase)) => "{quote(phrase)} isn't in this author's copy"
           NoSuchPlace(:past_the_end(size)) => "this author's copy ends at position {size}"
+          NoSuchClash(missing) => "there's no clash {missing.number}, as this author's copy has {missing.count.with_noun("clash", "clashes")}"
           WrongText(wrong) => "expected {names[wrong.author]} to have {quote(wrong.expected)}, but found {quote(wrong.found)}"
         }
 
@@ -54,6 +56,10 @@ fn act(edit simulator: Simulator, author: Author, action: Action, names: [Text])
   match action {
     :make(change) => simulator.make(author, change)
     :list_clashes => for line in describe_clashes(simulator, author, names) { Console.print(line) }
+    :resolve(number, text) => {
+      change = resolution(simulator.running_node(author).replica, number, text)
+      simulator.make(author, change)
+    }
     :set_online(is_online) => simulator.network.set_online(author, is_online)
     :crash => simulator.crash(author)
     :crash_while_saving => simulator.crash_during_next_save(author)

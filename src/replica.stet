@@ -55,6 +55,7 @@ pub spec fn is_applied(sequence: Sequence, operation: Operation) -> Bool {
     :insert(_, _) => sequence.has(operation.id)
     :delete(target) => sequence.is_deleted(target)
     :replace(target, _) => sequence.has(operation.id) and sequence.is_deleted(target)
+    :resolve(_) => true
   }
 }
 
@@ -140,7 +141,7 @@ pub fn character_of(operation: Operation) -> Character? {
   match operation.change {
     :insert(anchor, symbol) => Character { id, anchor, symbol }
     :replace(anchor, symbol) => Character { id, anchor, symbol, is_replacement: true }
-    :delete(_) => none
+    :delete(_) | :resolve(_) => none
   }
 }
 

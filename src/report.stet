@@ -121,6 +121,7 @@ fn Gap.extend_to(edit self, missing: Id, replica: Replica) {
           @insertions += 1
           absent.push(operation.id)
         }
+        :resolve(_) => panic("a resolve waits for nothing")
       }
     }
   }

@@ -21,6 +21,7 @@ pub type Condition = loss(Percent) | repeat(Percent) | delay(Delay)
 pub type Action =
   | make(Edit)
   | list_clashes
+  | resolve(number: Size, text: Text?)
   | set_online(Bool)
   | crash
   | crash_while_saving
@@ -123,6 +124,8 @@ fn parse_action(words: [Str]) -> Action {
     ["delete", passage] => :make(Edit { place: parse_passage(passage) })
     ["replace", passage, "with", text] => edit_at(parse_passage(passage), text)
     ["clashes"] => :list_clashes
+    ["resolve", number] => :resolve(parse_clash_number(number), none)
+    ["resolve", number, "with", text] => :resolve(parse_clash_number(number), parse_text(text))
     ["offline"] => :set_online(false)
     ["online"] => :set_online(true)
     ["crash"] => :crash
@@ -180,9 +183,13 @@ fn parse_passage(word: Str) -> Place {
   :span(Span { from, to })
 }
 
-fn parse_position(word: Str) -> Size {
-  if word.parse_digits(10) is some(number) and Size.of(number) is some(position) { return position }
-  fail expected("a position", word)
+fn parse_position(word: Str) -> Size { parse_size(word, "a position") }
+
+fn parse_clash_number(word: Str) -> Size { parse_size(word, "a clash's number") }
+
+fn parse_size(word: Str, what: Str) -> Size {
+  if word.parse_digits(10) is some(number) and Size.of(number) is some(size) { return size }
+  fail expected(what, word)
 }
 
 fn parse_ticks(word: Str) -> u32 {

@@ -14,6 +14,8 @@ test command_in {
   "\tsettle# now"                    => :settle
   "show"                             => :show
   "bo clashes"                       => :act(1, :list_clashes)
+  "bo resolve 2"                     => :act(1, :resolve(2, none))
+  `bo resolve 1 with ""`             => :act(1, :resolve(1, ""))
   "bo offline"                       => :act(1, :set_online(false))
   "bo online"                        => :act(1, :set_online(true))
   "ann crash"                        => :act(0, :crash)
@@ -23,13 +25,13 @@ test command_in {
 }
 
 test edit_in {
-  `ann append "x"`            => Edit { place: :end, text: "x" }
-  `ann append "\ud83d\ude00"` => Edit { place: :end, text: "😀" }
-  `ann insert "x" at 2`       => Edit { place: :span(caret(2)), text: "x" }
-  `ann insert "x" before "y"` => Edit { place: :before("y"), text: "x" }
-  `ann insert "x" after "y"`  => Edit { place: :after("y"), text: "x" }
-  `ann delete "1..2"`         => Edit { place: :phrase("1..2"), text: "" }
-  `ann replace 1..2 with "x"` => Edit { place: :span(Span { from: 1, to: 2 }), text: "x" }
+  `ann append "x"`            => Edit { place: :end, text: "x", resolves: none }
+  `ann append "\ud83d\ude00"` => Edit { place: :end, text: "😀", resolves: none }
+  `ann insert "x" at 2`       => Edit { place: :span(caret(2)), text: "x", resolves: none }
+  `ann insert "x" before "y"` => Edit { place: :before("y"), text: "x", resolves: none }
+  `ann insert "x" after "y"`  => Edit { place: :after("y"), text: "x", resolves: none }
+  `ann delete "1..2"`         => Edit { place: :phrase("1..2"), text: "", resolves: none }
+  `ann replace 1..2 with "x"` => Edit { place: :span(Span { from: 1, to: 2 }), text: "x", resolves: none }
 }
 
 fn mistake_in(text: Str) -> Text {
@@ -48,21 +50,23 @@ test mistake_in {
 }
 
 test mistake_in_step {
-  "cy crash"          => "4: expected an author's name, but found: cy"
-  "ann"               => "4: expected an action after the author's name"
-  "ann dance now"     => "4: can't read this action: dance now"
-  "settle down"       => "4: can't read this command: settle down"
-  "cut ann ann"       => "4: a link joins two different authors"
-  `ann append "x\"`   => "4: a closing quote is missing"
-  "ann append x"      => "4: expected text in quotes, with escapes as in JSON, but found: x"
-  `ann delete ""`     => `4: expected a phrase to look for, but found: ""`
-  "ann delete 3"      => "4: expected a phrase in quotes or a range such as 3..7, but found: 3"
-  "ann delete 3..2"   => "4: expected a range that runs forward, but found: 3..2"
-  "ann delete -1..2"  => "4: expected a position, but found: -1"
-  "wait 4294967296"   => "4: expected a number of ticks, up to 4294967295, but found: 4294967296"
-  "network loss 101%" => "4: expected a rate from 0% to 100%, but found: 101%"
-  "network loss"      => "4: can't read this network condition: loss"
-  "network delay 0"   => "4: expected a delay of at least 1, such as 3 or 1..5, but found: 0"
+  "cy crash"           => "4: expected an author's name, but found: cy"
+  "ann"                => "4: expected an action after the author's name"
+  "ann dance now"      => "4: can't read this action: dance now"
+  "settle down"        => "4: can't read this command: settle down"
+  "cut ann ann"        => "4: a link joins two different authors"
+  `ann append "x\"`    => "4: a closing quote is missing"
+  "ann append x"       => "4: expected text in quotes, with escapes as in JSON, but found: x"
+  `ann delete ""`      => `4: expected a phrase to look for, but found: ""`
+  "ann delete 3"       => "4: expected a phrase in quotes or a range such as 3..7, but found: 3"
+  "ann delete 3..2"    => "4: expected a range that runs forward, but found: 3..2"
+  "ann delete -1..2"   => "4: expected a position, but found: -1"
+  "ann resolve -1"     => "4: expected a clash's number, but found: -1"
+  "ann resolve 1 with" => "4: can't read this action: resolve 1 with"
+  "wait 4294967296"    => "4: expected a number of ticks, up to 4294967295, but found: 4294967296"
+  "network loss 101%"  => "4: expected a rate from 0% to 100%, but found: 101%"
+  "network loss"       => "4: can't read this network condition: loss"
+  "network delay 0"    => "4: expected a delay of at least 1, such as 3 or 1..5, but found: 0"
 }
 
 test "any line is either read or refused" (line: Text) {
