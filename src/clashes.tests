@@ -1,3 +1,7 @@
+import random
+import ./network { Delay }
+import ./report { describe_clashes }
+import ./simulator { Simulator }
 import ./editing { Edit, draft }
 
 const ann = 0
@@ -154,4 +158,210 @@ test "a resolve that changes no prose collides with nothing" {
   number = desk.resolve(ann, each<Text?>(none, ""))
   desk.share()
   expect desk.made[number].size == 1 and desk.listed(ann) == []
+}
+
+// What an author saw and did, noted at the time and without reading any heading. No symbol is typed
+// twice, so a symbol stands for its character. Other edits go by their places in the diary.
+data Entry {
+  author: Author,
+  operations: List<Operation>,
+  before: Char?,
+  after: Char?,
+  removed: Text,
+  typed: Text,
+  seen: List<Int>,
+  resolves: List<Int>,
+}
+
+data ModelClash { first: Int, from: Size, to: Size, members: List<Int> }
+
+const names: List<Text> = ["ann", "bo", "cy", "dee", "eve"]
+
+// Every character that has appeared after this anchor, hidden or not, in the textbook's order.
+fn model_order(replica: Replica, anchor: Id? = none) -> List<Char> {
+  rivals =
+    replica.held.filter_map((_, each) => character_of(each)).filter(each => each.anchor == anchor)
+  ranked = rivals.sorted_by(each => (not each.is_replacement, -each.id.clock, -each.id.author))
+  var order = List<Char>()
+  for rival in ranked {
+    order.push(rival.symbol)
+    order.append(model_order(replica, rival.id))
+  }
+
+  order
+}
+
+fn Entry.is_held(self, replica: Replica) -> Bool {
+  @operations.all(operation => replica.held.has(operation.id))
+}
+
+// Returns the edits to the prose that have wholly taken effect.
+fn in_effect(diary: [Entry], replica: Replica, order: [Char]) -> List<Int> {
+  List<Int>.filled_by(diary.size, number => number).filter(number => {
+    entry = diary[number]
+    touched = (entry.removed + entry.typed).char_list()
+    entry.is_held(replica) and touched.size > 0 and touched.all(symbol => order.has(symbol))
+  })
+}
+
+fn index_in(order: [Char], symbol: Char) -> Int { order.find(symbol) else panic("it has appeared") }
+
+fn starts_before_end(a: Entry, b: Entry, order: [Char]) -> Bool {
+  (some(start), some(end)) = (a.before, b.after) else return true
+  index_in(order, start) < index_in(order, end)
+}
+
+// The ticket's definition, tried on every pair of edits.
+fn model_clashes(diary: [Entry], replica: Replica) -> List<ModelClash> {
+  (order, prose) = (model_order(replica), replica.text().char_list())
+  resolves = diary.filter(entry => entry.is_held(replica)).map(entry => entry.resolves)
+  counted = in_effect(diary, replica, order).filter(
+    number => [diary[number].before, diary[number].after]
+      .filter_map(end => end)
+      .all(end => order.has(end))
+  )
+
+  var found = List<ModelClash>()
+  for number in counted {
+    joined = graph.reachable([number], i => counted.filter(j => {
+      (a, b) = (diary[i], diary[j])
+      not a.seen.has(j)
+        and not b.seen.has(i)
+        and starts_before_end(a, b, order)
+        and starts_before_end(b, a, order)
+        and a.typed + b.typed != ""
+        and not resolves.any(members => members.has(i) and members.has(j))
+    }))
+
+    members = joined.keys().sorted_by(i => (diary[i].author, i))
+    if members.size == 1 or members[0] != number { continue }
+    touched = members.flat_map(i => (diary[i].removed + diary[i].typed).char_list())
+    indexes = touched.map(symbol => index_in(order, symbol)).sorted()
+    found.push(ModelClash {
+      first: indexes[0],
+      from: order[..indexes[0]].count(symbol => prose.has(symbol)),
+      to: order[..indexes[indexes.size - 1] + 1].count(symbol => prose.has(symbol)),
+      members,
+    })
+  }
+
+  found.sorted_by(clash => (clash.first, diary[clash.members[0]].author, clash.members[0]))
+}
+
+fn spelled(symbols: [Char]) -> Text { symbols.map(symbol => "{symbol}").join("") }
+
+fn model_listing(diary: [Entry], replica: Replica) -> List<Text> {
+  prose = replica.text().char_list()
+  var lines = List<Text>()
+  for index, clash in model_clashes(diary, replica) {
+    left = spelled(prose[max(clash.from - 20, 0)..clash.from])
+    middle = spelled(prose[clash.from..clash.to])
+    right = spelled(prose[clash.to..min(clash.to + 20, prose.size)])
+    lines.push("  {index + 1} at {clash.from}..{clash.to}: \"{left}\" \"{middle}\" \"{right}\"")
+    for number in clash.members {
+      entry = diary[number]
+      lines.push(
+        "    {names[entry.author]} " + match (entry.removed[..], entry.typed[..]) {
+          ("", typed) => "inserted \"{typed}\""
+          (removed, "") => "deleted \"{removed}\""
+          (removed, typed) => "replaced \"{removed}\" with \"{typed}\""
+        }
+      )
+    }
+  }
+
+  lines
+}
+
+// Authors who edit and resolve at random, while their network and their laptops fail at random.
+type Session {
+  simulator: Simulator,
+  rng: random.Rng,
+  diary: List<Entry> = [],
+  typed_count: Int = 0,
+}
+
+fn Session.fresh_text(edit self) -> Text {
+  var text = ""
+  for _ in 0..@rng.below(4) {
+    text.push_char(Char.of(u32(0x4e00 + @typed_count)) else panic("no session types this much"))
+    @typed_count += 1
+  }
+
+  text
+}
+
+fn Session.random_edit(edit self, author: Author) {
+  replica = copy @simulator.running_node(author).replica
+  (prose, listed) = (replica.text().char_list(), model_clashes(@diary, replica))
+  var from = @rng.between(0, prose.size), typed = @fresh_text(), resolves = List<Int>()
+  var to = min(from + @rng.below(2) * @rng.below(4), prose.size)
+  var change = Edit { place: :span(Span { from, to }), text: typed }
+  if listed.size > 0 and @rng.below(3) == 0 {
+    (index, accepts) = (@rng.below(listed.size), @rng.below(2) == 0)
+    change = resolution(replica, index + 1, if accepts { none } else { typed })
+    (from, to, resolves) = (listed[index].from, listed[index].to, listed[index].members)
+    if accepts { (to, typed) = (from, "") }
+  }
+
+  @simulator.make(author, change)
+  lost_power = @simulator.laptops[author].node is none
+  if lost_power { @simulator.restart(author) }
+  edited = @simulator.running_node(author).replica
+  operations = edited.held.values().filter(operation => not replica.held.has(operation.id))
+  if lost_power and operations.is_empty() { return }
+  expect edited.text().char_list() == prose[..from] + typed.char_list() + prose[to..]
+  expect operations.size == to - from + typed.char_count() + min(resolves.size, 1)
+  if operations.is_empty() { return }
+  @diary.push(Entry {
+    author,
+    operations,
+    before: prose[..from].last(),
+    after: prose[to..].first(),
+    removed: spelled(prose[from..to]),
+    typed,
+    seen: in_effect(@diary, replica, model_order(replica)),
+    resolves,
+  })
+}
+
+fn Session.random_step(edit self, author: Author) {
+  if @simulator.laptops[author].node is none { @simulator.restart(author) }
+  other = @rng.below(@simulator.laptops.size)
+  match @rng.below(16) {
+    0 => @simulator.network.set_online(author, @rng.below(2) == 0)
+    1 | 2 => @simulator.network.set_link(author, other, @rng.below(2) == 0)
+    3 => @simulator.crash(author)
+    4 => @simulator.crash_during_next_save(author)
+    5..=8 => @simulator.wait(u32(@rng.below(5)))
+    else => @random_edit(author)
+  }
+}
+
+fn Session.check(self, author: Author) {
+  node = @simulator.laptops[author].node else return
+  expect describe_clashes(@simulator, author, names)[1..] == model_listing(@diary, node.replica)
+
+  // A character is gone only if an author who saw it removed it.
+  held = @diary.filter(entry => entry.is_held(node.replica))
+  removed = held.flat_map(entry => entry.removed.char_list())
+  expect node.replica.text().char_list()
+    == model_order(node.replica).filter(symbol => not removed.has(symbol))
+}
+
+test "in random sessions, every laptop lists the clashes that the model does" (seed: u64) {
+  set_time_limit(120s)
+  var rng = random.new(seed), author_count = each(2, 3, 5)
+  var simulator = Simulator.new(author_count, rng.next())
+  (simulator.network.loss, simulator.network.repeat) = (rng.below(50), rng.below(50))
+  simulator.network.delay = Delay { shortest: 1, longest: u32(rng.between(1, 6)) }
+  var session = Session { simulator, rng }
+  for _ in 0..70 {
+    author = session.rng.below(author_count)
+    session.random_step(author)
+    session.check(author)
+  }
+
+  session.simulator.settle()
+  for author in 0..author_count { session.check(author) }
 }
