@@ -107,6 +107,16 @@ test "an edit isn't counted until both ends of its place have appeared" {
   expect desk.listed(bo) == ["1..3 [3, 2]"]
 }
 
+test "that goes for the start of its place too" {
+  var desk = Desk.new("def")
+  neighbor = desk.type_over(ann, 0, 0, "abc")
+  desk.type_over(bo, 2, 2, "y")
+  desk.deliver(desk.type_over(ann, 3, 5, "x"), bo)
+  expect desk.listed(bo) == []
+  desk.deliver(neighbor, bo)
+  expect desk.listed(bo) == ["3..5 [3, 2]"]
+}
+
 test "two clashes that start at one character go by the authors of their first edits" {
   var desk = Desk.new("abcdef")
   (left, right) = each((ann, bo), (bo, ann))
