@@ -140,7 +140,8 @@ pub fn draft(
   operations
 }
 
-// These operations delete each character of the passage, and then type the text in its place.
+// These operations delete each character of the passage, and then type the text in its place. A
+// resolve has one more, which names the edits of its clash.
 pub spec fn is_draft_of(
   change: Edit,
   replica: Replica,
@@ -150,15 +151,19 @@ pub spec fn is_draft_of(
   shown = replica.sequence.shown()
   passage = passage_at(replica.prose(), change.place) else return false
   count = passage.to - passage.from
-  count <= operations.size
+  end = count + utf8_chars(change.text).size
+  operations.size == end + (if change.resolves is none { 0 } else { 1 })
     and are_numbered(operations, replica.clock, author)
     and (every i in 0..count { operations[i].change == :delete(shown[passage.from + i].id) })
     and are_typing(
-      operations[count..],
+      operations[count..end],
       utf8_chars(change.text),
       anchor_of(shown, passage),
       count > 0,
     )
+    and if change.resolves is some(edits) {
+      operations[end].change is :resolve(named) and named == edits
+    }
 }
 
 // Each inserts the next code point, after the one before. Only the first can be a replacement.

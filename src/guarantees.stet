@@ -111,7 +111,8 @@ pub proof fn edit_lands(
 
   if passage_at(before.prose(), change.place) is some(passage) {
     count = passage.to - passage.from
-    typed = operations[count..].map(operation => typed_by(operation))
+    typed =
+      operations[count..count + utf8_chars(change.text).size].map(operation => typed_by(operation))
     kept = if count > 0 { passage.from + 1 } else { passage.from }
     at = position_after(before.sequence, kept)
     follows_what_is_shown(before.sequence, kept)

@@ -100,7 +100,8 @@ proof fn holds_each(before: Replica, author: Author, operations: [Operation], af
   }
 }
 
-// The first `count` operations are deletions, and the rest insert `typed`.
+// The first `count` operations are deletions, the next insert `typed`, and any others insert
+// nothing.
 proof fn takes_its_place(
   before: Replica,
   author: Author,
@@ -114,21 +115,22 @@ proof fn takes_its_place(
 
   require are_numbered(operations, before.clock, author),
     is_extended(before.held, operations, after.held)
-  require 0 <= count and count + typed.size == operations.size, 0 <= at <= order.size
+  require 0 <= count and count + typed.size <= operations.size, 0 <= at <= order.size
   require every i in 0..count { operations[i].change is :delete(_) }
   require every i, each in typed { character_of(operations[count + i]) == each }
+  require every i in count + typed.size..operations.size { character_of(operations[i]) is none }
   require if id_before(order, at) is some(anchor) { not before.sequence.is_deleted(anchor) }
   require is_chain(typed, id_before(order, at), before.clock + count)
 
   claim after.sequence.order == order[..at] + typed + order[at..]
 
   expected = order[..at] + typed + order[at..]
-  holds_each(before, author, operations, after)
   prove every each in order { each.id.clock <= before.clock }
+  chain_stays_arranged(order, at, typed, before.clock + count, typed.size)
+  holds_each(before, author, operations, after)
   places_the_same(before, after, before.clock, order.size)
   places_the_same(after, before, before.clock, after.sequence.order.size)
   chain_appears(after, typed, id_before(order, at), before.clock + count, typed.size)
-  chain_stays_arranged(order, at, typed, before.clock + count, typed.size)
   prove every each in after.sequence.order {
     if each.id.clock > before.clock {
       0 <= each.id.clock - before.clock - 1 - count < typed.size
