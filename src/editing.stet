@@ -3,7 +3,8 @@ part proofs/editing
 
 import ./identity { Author, Id }
 import ./operation { Heading, Operation }
-import ./replica { Replica, character_of }
+import ./replica { Replica, applied_is_exact, character_of }
+import ./runs { Run }
 import ./sequence { Character, code_points, decodes_back, encoded, text_of }
 
 // A part of the text, which may be empty. A phrase stands for its first occurrence.
@@ -80,6 +81,8 @@ pub fn draft(
       operation.serial == first_serial + i and operation.starts_edit() == (i == 0)
     }
   }
+
+  claim if succeeds { is_headed_truly(result, change, replica) }
 
   visible = replica.sequence.visible()
   span = locate(visible, change.place)
@@ -166,6 +169,27 @@ pub spec fn is_draft_of(
     }
 }
 
+// The heading gives the edit's neighbors and its size, and just what had taken effect in this copy.
+pub spec fn is_headed_truly(operations: [Operation], change: Edit, replica: Replica) -> Bool {
+  first = operations.first() else return true
+  heading = first.heading else return false
+  passage = passage_at(replica.prose(), change.place) else return false
+  shown = replica.sequence.shown()
+  heading.before == shown.get(passage.from - 1)?.id
+    and heading.after == shown.get(passage.to)?.id
+    and heading.removed == passage.to - passage.from
+    and heading.typed == utf8_chars(change.text).size
+    and has_seen_just(heading.value, replica)
+}
+
+spec fn has_seen_just(heading: Heading, replica: Replica) -> Bool {
+  every author: Author {
+    every run: Run {
+      heading.had_seen(author, run) == replica.has_applied(author, run)
+    }
+  }
+}
+
 // Each inserts the next code point, after the one before. Only the first can be a replacement.
 pub spec fn are_typing(
   operations: [Operation],
@@ -201,6 +225,16 @@ spec fn deletes_only(operations: [Operation], characters: [Character]) -> Bool {
 }
 
 fn heading_for(replica: Replica, visible: [Character], span: Span, text: Str) -> Heading {
+  claim has_seen_just(result, replica)
+
+  prove every author: Author {
+    every run: Run {
+      replica.applied.includes_all(author, run) == replica.has_applied(author, run)
+    }
+  } by {
+    applied_is_exact(replica, author, run)
+  }
+
   Heading {
     before: visible.get(span.from - 1)?.id,
     after: visible.get(span.to)?.id,

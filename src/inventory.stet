@@ -14,6 +14,14 @@ pub spec fn Summary.includes(self, author: Author, serial: Size) -> Bool {
 }
 
 pub fn Summary.add(edit self, operation: Operation) {
+  claim every author: Author {
+    every serial: Size {
+      @includes(author, serial)
+        == ((author == operation.id.author and serial == operation.serial)
+          or (old self).includes(author, serial))
+    }
+  }
+
   @serials.get_or_insert(operation.id.author, RunSet.new()).add(operation.serial)
 }
 
@@ -22,6 +30,12 @@ pub fn Summary.includes_all(self, author: Author, run: Run) -> Bool {
 }
 
 pub fn Summary.runs_by_author(self) -> List<List<Run>> {
+  claim every author, serials in @serials {
+    author < result.size and result[author] == serials.runs
+  }
+
+  claim every author, runs in result { @serials.has(author) or runs.is_empty() }
+
   last = @serials.keys().max() else return []
   List.filled_by(last + 1, author => if @serials.get(author) is some(serials) {
     copy serials.runs

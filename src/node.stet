@@ -5,7 +5,7 @@
 // That's also why identities aren't reused: after a restart, the clock is past all that was sent.
 part proofs/answers
 
-import ./editing { Edit, draft, is_draft_of, passage_at }
+import ./editing { Edit, draft, is_draft_of, is_headed_truly, passage_at }
 import ./guarantees { edit_lands, is_edited }
 import ./identity { Author, Id }
 import ./inventory { Inventory, Summary, summaries_compare_serials }
@@ -95,6 +95,9 @@ pub fn Node.make(edit self, change: Edit) -> List<Message> {
   // They delete the passage and type the text. Retyping more would give the same prose here, but
   // would displace a coauthor's words.
   claim before journal.save(saved) { is_draft_of(change, old @replica, old @author, saved) }
+
+  // They tell other laptops what this one had seen, and where the edit was made.
+  claim before journal.save(saved) { is_headed_truly(saved, change, old @replica) }
 
   // The operations that it saves, holds and sends are the same ones.
   claim if succeeds {

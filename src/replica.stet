@@ -1,7 +1,8 @@
 // One copy of the manuscript: the operations that it holds, and the prose that they add up to.
-import ./identity { Id }
+import ./identity { Author, Id }
 import ./inventory { Summary }
 import ./operation { Operation }
+import ./runs { Run, within_means_included }
 import ./sequence { Character, Sequence, code_points, includes, text_of }
 
 pub type Replica {
@@ -21,6 +22,29 @@ pub type Replica {
   claim every _, operation in @held {
     is_applied(@sequence, operation) or waits(@waiting, operation)
   }
+  // `applied` lists the operations that aren't waiting, and no others.
+  claim lists_only_applied(@applied, @sequence, @held)
+  claim every _, operation in @held {
+    @applied.includes(operation.id.author, operation.serial) or waits(@waiting, operation)
+  }
+
+spec fn lists_only_applied(applied: Summary, sequence: Sequence, held: Map<Id, Operation>) -> Bool {
+  every author: Author {
+    every serial: Size {
+      if applied.includes(author, serial) {
+        any _, operation in held {
+          operation.id.author == author
+            and operation.serial == serial
+            and can_apply(sequence, operation)
+        }
+      }
+    }
+  }
+}
+
+spec fn can_apply(sequence: Sequence, operation: Operation) -> Bool {
+  if operation.change.needs() is some(needed) { sequence.has(needed) } else { true }
+}
 
 // Nothing is inserted or deleted except by an operation that's held.
 spec fn comes_from(sequence: Sequence, held: Map<Id, Operation>) -> Bool {
@@ -120,6 +144,11 @@ pub fn Replica.receive(edit self, operation: Operation) {
       is_applied(@sequence, each) or waits(@waiting, each) or ready.has(each)
     }
 
+    invariant lists_only_applied(@applied, @sequence, @held)
+    invariant every _, each in @held {
+      @applied.includes(each.id.author, each.serial) or waits(@waiting, each) or ready.has(each)
+    }
+
     invariant @sequence.order.filter(each => before.has(each.id)) == before.order
     invariant every id: Id {
       if before.has(id) { @sequence.has(id) }
@@ -132,6 +161,35 @@ pub fn Replica.receive(edit self, operation: Operation) {
       @sequence.insert(character)
       if @waiting.swap_remove(next.id) is some(released) { ready.extend(released) }
     }
+  }
+}
+
+// Each of these serial numbers is that of an operation that has taken effect here.
+pub spec fn Replica.has_applied(self, author: Author, run: Run) -> Bool {
+  every serial: Size {
+    if run.start <= serial < run.end { @has_applied_serial(author, serial) }
+  }
+}
+
+spec fn Replica.has_applied_serial(self, author: Author, serial: Size) -> Bool {
+  any _, operation in @held {
+    operation.id.author == author
+      and operation.serial == serial
+      and is_applied(@sequence, operation)
+  }
+}
+
+pub proof fn applied_is_exact(replica: Replica, author: Author, run: Run) {
+  claim replica.applied.includes_all(author, run) == replica.has_applied(author, run)
+
+  prove every serial: Size {
+    replica.applied.includes(author, serial) == replica.has_applied_serial(author, serial)
+  }
+
+  if replica.applied.serials.get(author) is some(serials) {
+    within_means_included(run, serials)
+  } else {
+    prove not replica.applied.includes(author, run.start)
   }
 }
 
