@@ -2,13 +2,16 @@
 //
 // Clashes aren't stored. They're worked out from the operations that a copy holds, so they can't
 // depend on the order that those came in.
+part proofs/clashes
+
 import graph { UnionFind }
-import ./editing { Edit, Span, caret }
+import ./editing { Edit, Span, caret, is_draft_of }
+import ./guarantees { hidden_only_if_named, same_operations_same_sequence }
 import ./identity { Author, Id }
 import ./operation { Heading, Operation }
-import ./replica { Replica, character_of }
+import ./replica { Replica, applied_is_exact, character_of, is_extended }
 import ./runs { Run }
-import ./sequence { Layout }
+import ./sequence { Character, Layout, Sequence, includes }
 
 // An edit goes by the identity of its first operation. They're by author, and then oldest first.
 pub data Clash { stretch: Span, edits: List<Id> }
@@ -35,15 +38,23 @@ data Footprint {
 
 pub fn clashes_in(replica: Replica) -> List<Clash> {
   layout = replica.sequence.layout()
-  operations = landmarks(replica)
-  resolves = resolves_by_edit(operations)
-  edits = operations.filter_map(operation => footprint(replica, layout, resolves, operation))
-  clashes_among(edits, layout.shown_before)
+  clashes_among(footprints(replica, layout, landmarks(replica)), layout.shown_before)
 }
 
 // Returns the edit that resolves the clash with this number, counting from 1. With no text, it
 // leaves the prose as it stands.
 pub fn resolution(replica: Replica, number: Size, text: Text?) -> Edit {
+  spec listed = clashes_in(replica)
+  claim succeeds == (1 <= number <= listed.size)
+  claim if succeeds { result.resolves == listed[number - 1].edits }
+  claim if succeeds and text is some(typed) {
+    result.place == :span(listed[number - 1].stretch) and result.text == typed
+  }
+
+  claim if succeeds and text is none {
+    result.place is :span(span) and span.from == span.to and result.text.is_empty()
+  }
+
   found = clashes_in(replica)
   clash = found.get(number - 1) else fail NoSuchClash { number, count: found.size }
   span = if text is none { caret(clash.stretch.from) } else { clash.stretch }
@@ -64,22 +75,72 @@ pub fn wording_of(replica: Replica, start: Id) -> Wording {
   wording
 }
 
+// Returns the edits that these operations start, as far as the copy counts them.
+fn footprints(replica: Replica, layout: Layout, operations: [Operation]) -> List<Footprint> {
+  claim every start in operations {
+    footprint(replica, layout, resolves_by_edit(operations), start) returns _
+  }
+
+  claim result == operations.filter_map(
+    start => footprint(replica, layout, resolves_by_edit(operations), start)
+  )
+
+  resolves = resolves_by_edit(operations)
+  operations.filter_map(start => footprint(replica, layout, resolves, start))
+}
+
 // Returns the operations that start edits or resolve them, by author and then oldest first.
 fn landmarks(replica: Replica) -> List<Operation> {
+  claim every operation in result {
+    replica.held.get(operation.id) == operation and is_landmark(operation)
+  }
+
+  claim every _, operation in replica.held { not is_landmark(operation) or result.has(operation) }
+  claim result.strictly_sorted((a, b) => is_listed_before(a.id, b.id))
+
   var found = List<Operation>()
   for _, operation in replica.held {
-    if operation.starts_edit() or operation.change is :resolve(_) { found.push(operation) }
+    invariant every each in found {
+      replica.held.get(each.id) == each and is_landmark(each) and not _rest.has(each.id)
+    }
+
+    invariant every id, each in replica.held {
+      _rest.has(id) or not is_landmark(each) or found.has(each)
+    }
+
+    invariant found.all_distinct(each => each.id)
+
+    if is_landmark(operation) { found.push(operation) }
   }
 
   found.sort_by(operation => (operation.id.author, operation.id.clock))
   found
 }
 
+fn is_landmark(operation: Operation) -> Bool {
+  operation.starts_edit() or operation.change is :resolve(_)
+}
+
 fn resolves_by_edit(operations: [Operation]) -> Map<Id, List<Id>> {
+  claim are_resolves_of(result, operations)
+
   var resolves = Map<Id, List<Id>>()
-  for operation in operations {
+  for at, operation in operations {
+    invariant are_resolves_of(resolves, operations[..at])
+
     if operation.change is :resolve(edits) {
-      for id in edits { resolves.get_or_insert(id, []).push(operation.id) }
+      spec earlier = resolves
+      for count, id in edits {
+        invariant every named: Id {
+          every resolve: Id {
+            is_under(resolves, named, resolve)
+              == (is_under(earlier, named, resolve)
+                or (resolve == operation.id and edits[..count].has(named)))
+          }
+        }
+
+        resolves.get_or_insert(id, []).push(operation.id)
+      }
     }
   }
 
@@ -137,6 +198,8 @@ fn collide(a: Footprint, b: Footprint) -> Bool {
 
 // The edits are by author, and then oldest first.
 fn clashes_among(edits: [Footprint], shown_before: [Size]) -> List<Clash> {
+  claim every clash in result { clash.edits.size >= 2 }
+
   var groups = Map<Size, Group>()
   for at, label in join_colliding(edits) {
     touched = edits[at].touched

@@ -13,21 +13,28 @@ pub proof fn same_operations_same_text(a: Replica, b: Replica) {
   claim a.sequence.shown() == b.sequence.shown()
   claim if a.text() returns text_a and b.text() returns text_b { text_a == text_b }
 
-  places_the_same(a, b, a.clock, a.sequence.order.size)
-  places_the_same(b, a, b.clock, b.sequence.order.size)
-  only_one_arrangement(a.sequence.order, b.sequence.order)
-  prove every character in a.sequence.order {
+  same_operations_same_sequence(a, b)
+  filter_same(
+    a.sequence.order,
+    each => not a.sequence.is_deleted(each.id),
+    each => not b.sequence.is_deleted(each.id),
+  )
+}
+
+// They also agree on the characters that are hidden.
+pub proof fn same_operations_same_sequence(a: Replica, b: Replica) {
+  require a.held == b.held
+  claim a.sequence.order == b.sequence.order
+  claim every character in a.sequence.order {
     a.sequence.is_deleted(character.id) == b.sequence.is_deleted(character.id)
   } by {
     hidden_only_if_named(a, character.id)
     hidden_only_if_named(b, character.id)
   }
 
-  filter_same(
-    a.sequence.order,
-    each => not a.sequence.is_deleted(each.id),
-    each => not b.sequence.is_deleted(each.id),
-  )
+  places_the_same(a, b, a.clock, a.sequence.order.size)
+  places_the_same(b, a, b.clock, b.sequence.order.size)
+  only_one_arrangement(a.sequence.order, b.sequence.order)
 }
 
 // An operation that's held has taken effect exactly if the character that it needs has appeared.

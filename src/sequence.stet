@@ -186,11 +186,38 @@ pub type Layout {
   // How many characters are shown before each index, and then how many are shown in all.
   pub readonly shown_before: List<Size>,
 }
+  claim has_laid_out(@sequence, @sequence.order.size, @indexes)
+  claim @shown_before.size == @sequence.order.size + 1 and counts_shown(@sequence, @shown_before)
+
+spec fn has_laid_out(sequence: Sequence, count: Int, indexes: [Size]) -> Bool {
+  every i, character in sequence.order {
+    i >= count
+      or (sequence.slots.get(character.id) is some(slot)
+        and slot < indexes.size
+        and indexes[slot] == i)
+  }
+}
+
+spec fn counts_shown(sequence: Sequence, counts: [Size]) -> Bool {
+  every i, count in counts { count == sequence.count_shown_before(i) }
+}
+
+pub spec fn Sequence.count_shown_before(self, index: Int) -> Int {
+  if not 0 < index <= @order.size { return 0 }
+  @count_shown_before(index - 1) + if @is_deleted(@order[index - 1].id) { 0 } else { 1 }
+}
 
 pub fn Sequence.layout(self) -> Layout {
+  claim identical(result.sequence, self)
+
   var indexes = List<Size>.filled(@cells.size, 0), shown_before = List<Size>()
   var shown: Size = 0, next = @first
   while next is some(slot) {
+    invariant shown_before.size <= @order.size
+      and next == slot_at(@slots, @order, shown_before.size)
+    invariant indexes.size == @cells.size and has_laid_out(self, shown_before.size, indexes)
+    invariant counts_shown(self, shown_before) and shown == @count_shown_before(shown_before.size)
+
     cell = @cells[slot]
     indexes[slot] = shown_before.size
     shown_before.push(shown)
@@ -203,7 +230,15 @@ pub fn Sequence.layout(self) -> Layout {
 }
 
 // Returns none if the character hasn't appeared.
-pub fn Layout.index_of(self, id: Id) -> Size? { @indexes[try @sequence.slots.get(id)] }
+pub fn Layout.index_of(self, id: Id) -> Size? {
+  claim if result is some(index) {
+    index < @sequence.order.size and @sequence.order[index].id == id
+  } else {
+    not @sequence.has(id)
+  }
+
+  @indexes[try @sequence.slots.get(id)]
+}
 
 pub spec fn code_points(characters: [Character]) -> [Int] {
   characters.map(character => Int(u32(character.symbol)))

@@ -1,0 +1,245 @@
+// What the list of clashes promises to authors, proved for every replica that can exist.
+part of clashes
+
+// Two copies that hold the same operations list the same clashes.
+pub proof fn same_operations_same_clashes(a: Replica, b: Replica) {
+  require a.held == b.held
+  claim if clashes_in(a) returns ours and clashes_in(b) returns theirs { ours == theirs }
+
+  if not (clashes_in(a) returns _ and clashes_in(b) returns _) { return }
+  same_operations_same_sequence(a, b)
+  (layout_a, layout_b) = (a.sequence.layout(), b.sequence.layout())
+  count_alike(a.sequence, b.sequence, a.sequence.order.size)
+  prove layout_a.shown_before == layout_b.shown_before
+  operations = landmarks(a)
+  same_members_sorted(operations, landmarks(b), (x, y) => is_listed_before(x.id, y.id))
+  same_footprints(a, layout_a, b, layout_b, resolves_by_edit(operations), operations)
+  prove footprints(a, layout_a, operations) == footprints(b, layout_b, operations)
+}
+
+// The copy counts the edits that these two operations start, and finds that they collide.
+fn collide_in(replica: Replica, a: Operation, b: Operation) -> Bool {
+  (layout, resolves) = (replica.sequence.layout(), resolves_by_edit(landmarks(replica)))
+  footprint(replica, layout, resolves, a) is some(one)
+    and footprint(replica, layout, resolves, b) is some(other)
+    and collide(one, other)
+}
+
+spec fn names_edit(operation: Operation, start: Id) -> Bool {
+  operation.change is :resolve(edits) and edits.has(start)
+}
+
+// A copy that holds a resolve finds no collision between two edits that it names, whatever else
+// that copy holds or is waiting for.
+pub proof fn resolved_edits_never_collide(
+  replica: Replica,
+  resolve: Operation,
+  a: Operation,
+  b: Operation,
+) {
+  require replica.held.get(resolve.id) == resolve,
+    names_edit(resolve, a.id),
+    names_edit(resolve, b.id)
+  claim if collide_in(replica, a, b) returns is_colliding { not is_colliding }
+
+  if resolves_by_edit(landmarks(replica)) returns resolves {
+    prove is_under(resolves, a.id, resolve.id) and is_under(resolves, b.id, resolve.id)
+  }
+}
+
+// No operation clears a collision, except a resolve that names both edits. The conditions are what
+// `Replica.receive` claims.
+pub proof fn only_a_resolve_clears(
+  before: Replica,
+  received: Operation,
+  after: Replica,
+  a: Operation,
+  b: Operation,
+) {
+  require is_extended(before.held, [received], after.held),
+    keeps_order(before.sequence, after.sequence)
+  claim if collide_in(before, a, b) returns true and collide_in(after, a, b) returns false {
+    names_edit(received, a.id) and names_edit(received, b.id)
+  }
+
+  if not (collide_in(before, a, b) returns _ and collide_in(after, a, b) returns _) { return }
+  if not collide_in(before, a, b) or collide_in(after, a, b) { return }
+  (layout, resolves) = (before.sequence.layout(), resolves_by_edit(landmarks(before)))
+  (new_layout, new_resolves) = (after.sequence.layout(), resolves_by_edit(landmarks(after)))
+  indexes_keep_order(layout, new_layout)
+  stays_applied(before, received, after, a.id.author)
+  stays_applied(before, received, after, b.id.author)
+  prove footprint(after, new_layout, new_resolves, a) is not none
+  prove footprint(after, new_layout, new_resolves, b) is not none
+  prove any resolve: Id {
+    is_under(new_resolves, a.id, resolve) and is_under(new_resolves, b.id, resolve)
+  }
+
+  prove every _, resolve in before.held {
+    if names_edit(resolve, a.id) and names_edit(resolve, b.id) { false }
+  } by {
+    resolved_edits_never_collide(before, resolve, a, b)
+  }
+
+  prove every resolve: Id {
+    not (is_under(resolves, a.id, resolve) and is_under(resolves, b.id, resolve))
+  }
+
+  prove every resolve: Id {
+    if is_under(new_resolves, a.id, resolve) and is_under(new_resolves, b.id, resolve) {
+      after.held.get(resolve) is some(operation)
+        and names_edit(operation, a.id)
+        and names_edit(operation, b.id)
+    }
+  }
+
+  prove any _, resolve in after.held { names_edit(resolve, a.id) and names_edit(resolve, b.id) }
+  prove every id, operation in after.held {
+    before.held.get(id) == operation or operation == received
+  }
+}
+
+// On any copy, an edit hides only characters that its author saw. A resolve is an edit.
+pub proof fn takes_nothing_unseen(
+  change: Edit,
+  edited: Replica,
+  author: Author,
+  made: [Operation],
+  before: Replica,
+  after: Replica,
+) {
+  require is_draft_of(change, edited, author, made), is_extended(before.held, made, after.held)
+  claim every character in before.sequence.shown() {
+    if after.sequence.is_deleted(character.id) { includes(edited.sequence.shown(), character.id) }
+  } by {
+    hidden_only_if_named(before, character.id)
+    prove every _, operation in before.held { operation.change.hides() != character.id }
+    prove any _, operation in after.held { operation.change.hides() == character.id }
+    prove any operation in made { operation.change.hides() == character.id }
+  }
+
+  prove every operation in made {
+    if operation.change.hides() is some(target) { includes(edited.sequence.shown(), target) }
+  }
+}
+
+spec fn keeps_order(before: Sequence, after: Sequence) -> Bool {
+  after.order.filter(each => before.has(each.id)) == before.order
+}
+
+proof fn stays_applied(before: Replica, received: Operation, after: Replica, author: Author) {
+  require is_extended(before.held, [received], after.held),
+    keeps_order(before.sequence, after.sequence)
+  claim every run: Run {
+    if before.applied.includes_all(author, run) { after.applied.includes_all(author, run) }
+  } by {
+    applied_is_exact(before, author, run)
+    applied_is_exact(after, author, run)
+  }
+
+  prove every id: Id {
+    if before.sequence.has(id) { after.sequence.has(id) }
+  }
+}
+
+proof fn indexes_keep_order(before: Layout, after: Layout) {
+  require keeps_order(before.sequence, after.sequence)
+  claim every a: Id {
+    every b: Id {
+      if before.index_of(a) is some(i) and before.index_of(b) is some(j) {
+        after.index_of(a) is some(k) and after.index_of(b) is some(l) and (i < j) == (k < l)
+      }
+    }
+  } by {
+    prove after.sequence.has(a) and after.sequence.has(b)
+    if after.index_of(a) is some(k) and after.index_of(b) is some(l) {
+      filter_keeps_order(after.sequence.order, before.sequence, min(k, l), max(k, l))
+    }
+  }
+}
+
+proof fn filter_keeps_order(order: [Character], kept: Sequence, i: Int, j: Int) {
+  require 0 <= i <= j < order.size, kept.has(order[i].id), kept.has(order[j].id)
+  require order.filter(each => kept.has(each.id)) == kept.order
+
+  spec first = order[..i].filter(each => kept.has(each.id)).size
+  spec second = order[..j].filter(each => kept.has(each.id)).size
+  claim first <= second < kept.order.size
+    and kept.order[first] == order[i]
+    and kept.order[second] == order[j]
+
+  prove order == order[..i] + [order[i]] + order[i + 1..]
+  prove order == order[..j] + [order[j]] + order[j + 1..]
+  prove order[..j] == order[..i] + order[i..j]
+}
+
+spec fn is_under(resolves: Map<Id, List<Id>>, start: Id, resolve: Id) -> Bool {
+  resolves.get(start) is some(list) and list.has(resolve)
+}
+
+spec fn are_resolves_of(resolves: Map<Id, List<Id>>, operations: [Operation]) -> Bool {
+  every start: Id {
+    every resolve: Id {
+      is_under(resolves, start, resolve)
+        == any each in operations { each.id == resolve and names_edit(each, start) }
+    }
+  }
+}
+
+spec fn is_listed_before(a: Id, b: Id) -> Bool { (a.author, a.clock) < (b.author, b.clock) }
+
+proof fn count_alike(a: Sequence, b: Sequence, count: Int) {
+  require a.order == b.order,
+    every each in a.order { a.is_deleted(each.id) == b.is_deleted(each.id) }
+  claim every i in 0..=count { a.count_shown_before(i) == b.count_shown_before(i) }
+
+  if count > 0 { count_alike(a, b, count - 1) }
+}
+
+proof fn same_footprints(
+  a: Replica,
+  layout_a: Layout,
+  b: Replica,
+  layout_b: Layout,
+  resolves: Map<Id, List<Id>>,
+  operations: [Operation],
+) {
+  require a.held == b.held,
+    identical(layout_a.sequence, a.sequence),
+    identical(layout_b.sequence, b.sequence)
+  require every start in operations { footprint(a, layout_a, resolves, start) returns _ }
+  require every start in operations { footprint(b, layout_b, resolves, start) returns _ }
+  claim operations.filter_map(start => footprint(a, layout_a, resolves, start))
+    == operations.filter_map(start => footprint(b, layout_b, resolves, start))
+
+  if operations.last() is some(last) {
+    same_footprints(a, layout_a, b, layout_b, resolves, operations[..operations.size - 1])
+    same_footprint(a, layout_a, b, layout_b, resolves, last)
+  }
+}
+
+proof fn same_footprint(
+  a: Replica,
+  layout_a: Layout,
+  b: Replica,
+  layout_b: Layout,
+  resolves: Map<Id, List<Id>>,
+  start: Operation,
+) {
+  require a.held == b.held,
+    identical(layout_a.sequence, a.sequence),
+    identical(layout_b.sequence, b.sequence)
+  claim if footprint(a, layout_a, resolves, start) returns ours
+      and footprint(b, layout_b, resolves, start) returns theirs {
+    ours == theirs
+  }
+
+  same_operations_same_sequence(a, b)
+  prove every id: Id { layout_a.index_of(id) == layout_b.index_of(id) }
+  prove every run: Run {
+    a.applied.includes_all(start.id.author, run) == b.applied.includes_all(start.id.author, run)
+  } by {
+    applied_is_exact(a, start.id.author, run)
+    applied_is_exact(b, start.id.author, run)
+  }
+}
