@@ -38,10 +38,6 @@ pub proof fn within_means_included(run: Run, set: RunSet) {
   claim run.is_within(set.runs) == every number: Size {
     if run.start <= number < run.end { set.includes(number) }
   }
-
-  prove set.includes(run.start) == (set.run_around(run.start) is not none)
-
-  if set.run_around(run.start) is some(found) { prove not set.includes(found.end) }
 }
 
 pub fn RunSet.add(edit self, number: Size) {

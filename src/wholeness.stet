@@ -79,7 +79,6 @@ pub proof fn editing_keeps_edits_whole(
   claim are_whole(other, after)
 
   holds_its_journal(journals, node)
-  prove every a in saved { not is_saved(a, journals) }
 
   // The new edit joins no earlier one, at either end.
   prove every a in saved {

@@ -10,11 +10,9 @@ pub proof fn same_operations_same_clashes(a: Replica, b: Replica) {
   same_operations_same_sequence(a, b)
   (layout_a, layout_b) = (a.sequence.layout(), b.sequence.layout())
   count_alike(a.sequence, b.sequence, a.sequence.order.size)
-  prove layout_a.shown_before == layout_b.shown_before
   operations = landmarks(a)
   same_members_sorted(operations, landmarks(b), (x, y) => is_listed_before(x.id, y.id))
   same_footprints(a, layout_a, b, layout_b, resolves_by_edit(operations), operations)
-  prove footprints(a, layout_a, operations) == footprints(b, layout_b, operations)
 }
 
 // The copy counts the edits that these two operations start, and finds that they collide.
@@ -64,38 +62,27 @@ pub proof fn only_a_resolve_clears(
 
   if not (collide_in(before, a, b) returns _ and collide_in(after, a, b) returns _) { return }
   if not collide_in(before, a, b) or collide_in(after, a, b) { return }
-  (layout, resolves) = (before.sequence.layout(), resolves_by_edit(landmarks(before)))
   (new_layout, new_resolves) = (after.sequence.layout(), resolves_by_edit(landmarks(after)))
-  indexes_keep_order(layout, new_layout)
+  indexes_keep_order(before.sequence.layout(), new_layout)
   stays_applied(before, received, after, a.id.author)
   stays_applied(before, received, after, b.id.author)
+
+  // Both edits are still counted and still overlap, so it's a resolve that parts them.
   prove footprint(after, new_layout, new_resolves, a) is not none
   prove footprint(after, new_layout, new_resolves, b) is not none
   prove any resolve: Id {
     is_under(new_resolves, a.id, resolve) and is_under(new_resolves, b.id, resolve)
   }
 
-  prove every _, resolve in before.held {
-    if names_edit(resolve, a.id) and names_edit(resolve, b.id) { false }
-  } by {
-    resolved_edits_never_collide(before, resolve, a, b)
-  }
-
-  prove every resolve: Id {
-    not (is_under(resolves, a.id, resolve) and is_under(resolves, b.id, resolve))
-  }
-
-  prove every resolve: Id {
-    if is_under(new_resolves, a.id, resolve) and is_under(new_resolves, b.id, resolve) {
-      after.held.get(resolve) is some(operation)
-        and names_edit(operation, a.id)
-        and names_edit(operation, b.id)
-    }
-  }
-
   prove any _, resolve in after.held { names_edit(resolve, a.id) and names_edit(resolve, b.id) }
-  prove every id, operation in after.held {
-    before.held.get(id) == operation or operation == received
+
+  // It wasn't held before.
+  prove every _, resolve in before.held {
+    not (names_edit(resolve, a.id) and names_edit(resolve, b.id))
+  } by {
+    if names_edit(resolve, a.id) and names_edit(resolve, b.id) {
+      resolved_edits_never_collide(before, resolve, a, b)
+    }
   }
 }
 
@@ -170,7 +157,6 @@ proof fn filter_keeps_order(order: [Character], kept: Sequence, i: Int, j: Int) 
 
   prove order == order[..i] + [order[i]] + order[i + 1..]
   prove order == order[..j] + [order[j]] + order[j + 1..]
-  prove order[..j] == order[..i] + order[i..j]
 }
 
 spec fn is_under(resolves: Map<Id, List<Id>>, start: Id, resolve: Id) -> Bool {
