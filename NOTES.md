@@ -11,7 +11,8 @@ None.
 3. Deleting a passage removes only the characters that I could see. The words that you were adding
    inside it stay.
 4. An edit that was saved is still there after a crash.
-5. No two characters ever get the same identity, even if their author crashed in between.
+5. No two characters ever get the same identity, even if their author crashed or got a new laptop in
+   between.
 6. What I type appears where I typed it, and nobody's edit reorders the text that's already there.
 7. Laptops that can reach each other, even through a third, end up with all of each other's edits.
 8. My laptop never holds just a part of your edit, so I can't split your words unless I type inside
@@ -23,6 +24,8 @@ None.
 11. No collision is cleared until someone who had both edits in one clash resolves it, and then it
     never comes back.
 12. Resolving never takes away words that I hadn't seen.
+13. My new laptop holds only the edits that were made on it or have reached it.
+14. Getting a new laptop takes nothing from a coauthor's copy.
 
 ## Other rules
 - Laptops trust each other. A message may be lost, late or repeated, but is never altered or forged.
@@ -68,6 +71,15 @@ None.
   edits and waits for nothing. So it clears their collisions even while its replace is waiting.
 - Clashes are numbered from 1, so `resolve 0` is a step that can't be done. A clash's number is read
   as a position is, so a script with `resolve -1` can't be read.
+- What was only on an old laptop is lost with it. So an operation that refers to a lost character waits
+  for good, an edit with a lost character at an end of its place is never counted, and a lost resolve
+  has cleared nothing.
+- A new laptop has seen only what has reached it. So its edits can collide with those that the same
+  author made on an earlier one, and it lists a resolved clash until the resolve reaches it too.
+- An edit on an author's earlier laptop is older than any on a later one, whatever their clocks. If
+  insertions from the two tie at one anchor, the later laptop's goes first.
+- "Waiting for" names a character by its author and its clock, whichever laptop it was typed on. Each
+  laptop's characters have lines of their own, the earlier laptop's first.
 - A crashed laptop can't edit, list or resolve clashes, crash or be checked by `expect`, and a running
   one can't restart.
 - "The copies agree" compares the prose of the running laptops, and "lacks" counts the operations
