@@ -7,7 +7,7 @@ part proofs/clashes
 import graph { UnionFind }
 import ./editing { Edit, Span, caret, is_draft_of }
 import ./guarantees { hidden_only_if_named, same_operations_same_sequence }
-import ./identity { Author, Id }
+import ./identity { Id, Origin }
 import ./operation { Heading, Operation }
 import ./replica { Replica, applied_is_exact, character_of, is_extended }
 import ./runs { Run }
@@ -113,7 +113,7 @@ fn landmarks(replica: Replica) -> List<Operation> {
     if is_landmark(operation) { found.push(operation) }
   }
 
-  found.sort_by(operation => (operation.id.author, operation.id.clock))
+  found.sort_by(operation => (operation.id.origin, operation.id.clock))
   found
 }
 
@@ -159,7 +159,7 @@ fn footprint(
   size = heading.removed + heading.typed
   if size == 0 { return none }
   serials = Run { start: start.serial, end: start.serial + size }
-  if not replica.applied.includes_all(id.author, serials) { return none }
+  if not replica.applied.includes_all(id.origin, serials) { return none }
   place = Extent {
     first: if heading.before is some(before) { try layout.index_of(before) } else { -1 },
     last: if heading.after is some(after) { try layout.index_of(after) } else { Int.max_value() },
@@ -192,11 +192,11 @@ fn collide(a: Footprint, b: Footprint) -> Bool {
     and b.place.first < a.place.last
     and (a.heading.typed > 0 or b.heading.typed > 0)
     and not a.resolved_by.any(resolve => b.resolved_by.has(resolve))
-    and not a.heading.had_seen(b.id.author, b.serials)
-    and not b.heading.had_seen(a.id.author, a.serials)
+    and not a.heading.had_seen(b.id.origin, b.serials)
+    and not b.heading.had_seen(a.id.origin, a.serials)
 }
 
-// The edits are by author, and then oldest first.
+// The edits are by origin, and then oldest first.
 fn clashes_among(edits: [Footprint], shown_before: [Size]) -> List<Clash> {
   claim every clash in result { clash.edits.size >= 2 }
 
@@ -227,18 +227,20 @@ data Group { touched: Extent, edits: List<Id> = [] }
 // An edit is only tried against older ones, and not against those that its author was up to date
 // with. So authors who keep in touch cost next to nothing, even if they all type at the end.
 fn join_colliding(edits: [Footprint]) -> List<Size> {
-  var sets = UnionFind.new(), offset = 0
-  for theirs in edits.chunks_by(each => each.id.author) {
-    for at, newer in edits {
-      seen = newer.heading.first_unseen(theirs[0].id.author)
+  var sets = UnionFind.new()
+  by_origin = edits.chunks_by(each => each.id.origin)
+  for at, newer in edits {
+    var offset = 0
+    for theirs in by_origin {
+      seen = newer.heading.first_unseen(theirs[0].id.origin)
       from = theirs.partition_point(each => each.serials.end <= seen)
       to = theirs.partition_point(each => newer.id.is_newer_than(each.id))
       for i in from..to {
         if collide(newer, theirs[i]) { _ = sets.union(at, offset + i) }
       }
-    }
 
-    offset += theirs.size
+      offset += theirs.size
+    }
   }
 
   sets.labels(edits.size)

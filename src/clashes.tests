@@ -1,4 +1,5 @@
 import random
+import ./identity { Author }
 import ./network { Delay }
 import ./report { describe_clashes }
 import ./simulator { Simulator }
@@ -21,8 +22,9 @@ fn Desk.new(text: Str) -> Desk {
 
 // Returns the edit's number.
 fn Desk.make(edit self, author: Author, change: Edit) -> ignorable Size {
-  serial = @copies[author].held.count((id, _) => id.author == author)
-  @made.push(draft(@copies[author], author, serial, change))
+  origin = Origin { author: u32(author) }
+  serial = @copies[author].held.count((id, _) => id.origin == origin)
+  @made.push(draft(@copies[author], origin, serial, change))
   @deliver(@made.size - 1, author)
   @made.size - 1
 }
@@ -191,7 +193,11 @@ const names: List<Text> = ["ann", "bo", "cy", "dee", "eve"]
 fn model_order(replica: Replica, anchor: Id? = none) -> List<Char> {
   rivals =
     replica.held.filter_map((_, each) => character_of(each)).filter(each => each.anchor == anchor)
-  ranked = rivals.sorted_by(each => (not each.is_replacement, -each.id.clock, -each.id.author))
+  ranked = rivals.sorted_by(each => {
+    origin = each.id.origin
+    (not each.is_replacement, -each.id.clock, -Int(origin.author), -Int(origin.laptop))
+  })
+
   var order = List<Char>()
   for rival in ranked {
     order.push(rival.symbol)

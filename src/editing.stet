@@ -1,7 +1,7 @@
 // Turns what an author does to the text that they see into operations.
 part proofs/editing
 
-import ./identity { Author, Id }
+import ./identity { Id, Origin }
 import ./operation { Heading, Operation }
 import ./replica { Replica, applied_is_exact, character_of }
 import ./runs { Run }
@@ -55,7 +55,7 @@ spec fn occurs_at(prose: [Int], phrase: [Int], at: Int) -> Bool {
 // Returns the operations that make an edit. It's up to the caller to save and apply them.
 pub fn draft(
   replica: Replica,
-  author: Author,
+  origin: Origin,
   first_serial: Size,
   change: Edit,
 ) -> List<Operation> {
@@ -65,7 +65,7 @@ pub fn draft(
   // Each has an identity of its own, which no operation here has yet.
   claim if succeeds {
     every i, operation in result {
-      operation.id.author == author
+      operation.id.origin == origin
         and not replica.held.has(operation.id)
         and every j in 0..i { result[j].id != operation.id }
     }
@@ -75,7 +75,7 @@ pub fn draft(
   claim if succeeds { deletes_only(result, replica.sequence.shown()) }
 
   // It deletes just the passage, and types just the text there.
-  claim if succeeds { is_draft_of(change, replica, author, result) }
+  claim if succeeds { is_draft_of(change, replica, origin, result) }
   claim if succeeds {
     every i, operation in result {
       operation.serial == first_serial + i and operation.starts_edit() == (i == 0)
@@ -95,7 +95,7 @@ pub fn draft(
     }
 
     operations.push(Operation {
-      id: Id { clock: replica.clock + 1 + operations.size, author },
+      id: Id { clock: replica.clock + 1 + operations.size, origin },
       serial: first_serial + operations.size,
       heading: if operations.is_empty() { heading } else { none },
       change: :delete(visible[at].id),
@@ -107,14 +107,14 @@ pub fn draft(
   spec first_anchor = anchor
   spec var typed = List<Int>()
   for symbol in change.text.chars {
-    invariant are_numbered(operations, replica.clock, author)
+    invariant are_numbered(operations, replica.clock, origin)
     invariant deletions.is_prefix_of(operations)
     invariant typed + utf8_chars(_rest) == utf8_chars(change.text)
     invariant are_typing(operations[deletions.size..], typed, first_anchor, span.from < span.to)
     invariant anchor
       == if typed.is_empty() { first_anchor } else { some(operations[operations.size - 1].id) }
 
-    id = Id { clock: replica.clock + 1 + operations.size, author }
+    id = Id { clock: replica.clock + 1 + operations.size, origin }
     follows_deletion = operations.last()?.change is some(:delete(_))
     operations.push(Operation {
       id,
@@ -133,7 +133,7 @@ pub fn draft(
 
   if change.resolves is some(edits) {
     operations.push(Operation {
-      id: Id { clock: replica.clock + 1 + operations.size, author },
+      id: Id { clock: replica.clock + 1 + operations.size, origin },
       serial: first_serial + operations.size,
       heading: if operations.is_empty() { heading } else { none },
       change: :resolve(edits),
@@ -148,7 +148,7 @@ pub fn draft(
 pub spec fn is_draft_of(
   change: Edit,
   replica: Replica,
-  author: Author,
+  origin: Origin,
   operations: [Operation],
 ) -> Bool {
   shown = replica.sequence.shown()
@@ -156,7 +156,7 @@ pub spec fn is_draft_of(
   count = passage.to - passage.from
   end = count + utf8_chars(change.text).size
   operations.size == end + (if change.resolves is none { 0 } else { 1 })
-    and are_numbered(operations, replica.clock, author)
+    and are_numbered(operations, replica.clock, origin)
     and (every i in 0..count { operations[i].change == :delete(shown[passage.from + i].id) })
     and are_typing(
       operations[count..end],
@@ -183,9 +183,9 @@ pub spec fn is_headed_truly(operations: [Operation], change: Edit, replica: Repl
 }
 
 spec fn has_seen_just(heading: Heading, replica: Replica) -> Bool {
-  every author: Author {
+  every origin: Origin {
     every run: Run {
-      heading.had_seen(author, run) == replica.has_applied(author, run)
+      heading.had_seen(origin, run) == replica.has_applied(origin, run)
     }
   }
 }
@@ -210,9 +210,9 @@ pub spec fn anchor_of(shown: [Character], passage: Passage) -> Id? {
   shown.get(if passage.from < passage.to { passage.from } else { passage.from - 1 })?.id
 }
 
-pub spec fn are_numbered(operations: [Operation], clock: Int, author: Author) -> Bool {
+pub spec fn are_numbered(operations: [Operation], clock: Int, origin: Origin) -> Bool {
   every i, operation in operations {
-    operation.id.author == author and operation.id.clock == clock + 1 + i
+    operation.id.origin == origin and operation.id.clock == clock + 1 + i
   }
 }
 
@@ -227,12 +227,12 @@ spec fn deletes_only(operations: [Operation], characters: [Character]) -> Bool {
 fn heading_for(replica: Replica, visible: [Character], span: Span, text: Str) -> Heading {
   claim has_seen_just(result, replica)
 
-  prove every author: Author {
+  prove every origin: Origin {
     every run: Run {
-      replica.applied.includes_all(author, run) == replica.has_applied(author, run)
+      replica.applied.includes_all(origin, run) == replica.has_applied(origin, run)
     }
   } by {
-    applied_is_exact(replica, author, run)
+    applied_is_exact(replica, origin, run)
   }
 
   Heading {
@@ -240,7 +240,7 @@ fn heading_for(replica: Replica, visible: [Character], span: Span, text: Str) ->
     after: visible.get(span.to)?.id,
     removed: span.to - span.from,
     typed: text.char_count(),
-    seen: replica.applied.runs_by_author(),
+    seen: replica.applied.runs_by_origin(),
   }
 }
 

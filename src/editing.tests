@@ -1,9 +1,12 @@
 import random
+import ./identity { Author }
 import ./runs { Run }
+
+const first_author = Origin { author: 0 }
 
 // Makes the edit on this copy, and returns its operations.
 fn make(edit replica: Replica, author: Author, change: Edit) -> List<Operation> {
-  operations = draft(replica, author, 0, change)
+  operations = draft(replica, Origin { author: u32(author) }, 0, change)
   for operation in operations { replica.receive(operation) }
   operations
 }
@@ -117,8 +120,8 @@ test "a phrase means its first occurrence, and positions count characters" {
 
 test "a place that isn't in the text is refused" {
   replica = replica_with("abc")
-  expect draft(replica, 0, 0, Edit { place: :after("x") }) fails :no_phrase("x")
-  expect draft(replica, 0, 0, Edit { place: :span(caret(4)) }) fails :past_the_end(3)
+  expect draft(replica, first_author, 0, Edit { place: :after("x") }) fails :no_phrase("x")
+  expect draft(replica, first_author, 0, Edit { place: :span(caret(4)) }) fails :past_the_end(3)
 }
 
 test "an edit's heading has its visible neighbors, and leaves out an operation that's waiting" {
@@ -130,21 +133,21 @@ test "an edit's heading has its visible neighbors, and leaves out an operation t
     (Edit { place: :end, text: "g" }, true),
     (Edit { place: :phrase("d") }, true),
   ] {
-    for operation in draft(ahead, 0, serial, change) {
+    for operation in draft(ahead, first_author, serial, change) {
       ahead.receive(operation)
       if arrives { replica.receive(operation) }
       serial += 1
     }
   }
 
-  operations = draft(replica, 1, 0, Edit { place: :phrase("c"), text: "é!" })
+  operations = draft(replica, Origin { author: 1 }, 0, Edit { place: :phrase("c"), text: "é!" })
   expect operations.filter_map(operation => operation.heading) == [
     Frozen.of(Heading {
-      before: Id { clock: 1, author: 0 },
-      after: Id { clock: 5, author: 0 },
+      before: Id { clock: 1, origin: first_author },
+      after: Id { clock: 5, origin: first_author },
       removed: 1,
       typed: 2,
-      seen: [[Run { start: 0, end: 6 }, Run { start: 8, end: 9 }]],
+      seen: Map.of_pairs([(first_author, [Run { start: 0, end: 6 }, Run { start: 8, end: 9 }])]),
     }),
   ]
 }
@@ -201,6 +204,6 @@ test "a phrase is found where a plain editor would find it, and never in deleted
     _ = make(edit replica, 1, change)
     expect replica.text() == "{left}{kept_before}!{kept_after}{right}"
   } else {
-    expect draft(replica, 1, 0, change) fails :no_phrase(sought)
+    expect draft(replica, Origin { author: 1 }, 0, change) fails :no_phrase(sought)
   }
 }

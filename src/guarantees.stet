@@ -2,7 +2,7 @@
 part proofs/landing
 
 import ./editing { Edit, Passage, anchor_of, are_numbered, are_typing, is_draft_of, passage_at }
-import ./identity { Author, Id }
+import ./identity { Id, Origin }
 import ./operation { Operation }
 import ./replica { Replica, character_of, is_applied, is_extended, is_named_by_deletion }
 import ./sequence { Character, Sequence, code_points, is_arranged, stays_arranged }
@@ -68,7 +68,7 @@ pub proof fn is_split_only_from_inside(replica: Replica, first: Int, between: In
 }
 
 // At one anchor, replacements go before plain insertions. Among those of one kind, the later clock
-// goes first, and on a tie, the later author.
+// goes first, and on a tie, the later author, and then that author's later laptop.
 pub proof fn rivals_are_in_order(replica: Replica, i: Int, j: Int) {
   spec order = replica.sequence.order
 
@@ -78,8 +78,11 @@ pub proof fn rivals_are_in_order(replica: Replica, i: Int, j: Int) {
     and replica.held.get(order[j].id) is some(second)
     and match (first.change, second.change) {
       (:replace(_, _), :insert(_, _)) => true
-      (:replace(_, _), :replace(_, _)) | (:insert(_, _), :insert(_, _)) =>
-        (first.id.clock, first.id.author) > (second.id.clock, second.id.author)
+      (:replace(_, _), :replace(_, _)) | (:insert(_, _), :insert(_, _)) => (
+        first.id.clock,
+        first.id.origin.author,
+        first.id.origin.laptop,
+      ) > (second.id.clock, second.id.origin.author, second.id.origin.laptop)
       else => false
     }
 }
@@ -108,11 +111,11 @@ pub proof fn replacement_stands_in_place(
 pub proof fn edit_lands(
   before: Replica,
   change: Edit,
-  author: Author,
+  origin: Origin,
   operations: [Operation],
   after: Replica,
 ) {
-  require is_draft_of(change, before, author, operations)
+  require is_draft_of(change, before, origin, operations)
   require is_extended(before.held, operations, after.held)
   claim is_edited(before.prose(), change, after.prose())
 
@@ -123,8 +126,8 @@ pub proof fn edit_lands(
     kept = if count > 0 { passage.from + 1 } else { passage.from }
     at = position_after(before.sequence, kept)
     follows_what_is_shown(before.sequence, kept)
-    takes_its_place(before, author, operations, count, typed, at, after)
-    hides_the_passage(before, author, operations, passage, after)
+    takes_its_place(before, origin, operations, count, typed, at, after)
+    hides_the_passage(before, origin, operations, passage, after)
     shows_the_rest(before.sequence, passage, kept, at, typed, after.sequence)
     prove code_points(typed) == utf8_chars(change.text)
   }

@@ -1,58 +1,52 @@
 // How a laptop tells others what it holds, and works out what they lack.
 //
 // Clocks have gaps, so this goes by serial numbers, which don't. However long the history is, a
-// laptop that has missed nothing describes it with one run for each author.
-import ./identity { Author, Id }
+// laptop that has missed nothing describes it with one run for each origin.
+import ./identity { Id, Origin }
 import ./operation { Operation }
 import ./runs { Run, RunSet, same_numbers_same_runs, stay_together }
 
 // The serial numbers of some operations, such as those that a laptop holds.
-pub data Summary { serials: Map<Author, RunSet> = Map() }
+pub data Summary { serials: Map<Origin, RunSet> = Map() }
 
-pub spec fn Summary.includes(self, author: Author, serial: Size) -> Bool {
-  @serials.get(author) is some(serials) and serials.includes(serial)
+pub spec fn Summary.includes(self, origin: Origin, serial: Size) -> Bool {
+  @serials.get(origin) is some(serials) and serials.includes(serial)
 }
 
 pub fn Summary.add(edit self, operation: Operation) {
-  claim every author: Author {
+  claim every origin: Origin {
     every serial: Size {
-      @includes(author, serial)
-        == ((author == operation.id.author and serial == operation.serial)
-          or (old self).includes(author, serial))
+      @includes(origin, serial)
+        == ((origin == operation.id.origin and serial == operation.serial)
+          or (old self).includes(origin, serial))
     }
   }
 
-  @serials.get_or_insert(operation.id.author, RunSet.new()).add(operation.serial)
+  @serials.get_or_insert(operation.id.origin, RunSet.new()).add(operation.serial)
 }
 
-pub fn Summary.includes_all(self, author: Author, run: Run) -> Bool {
-  @serials.get(author) is some(serials) and run.is_within(serials.runs)
+pub fn Summary.includes_all(self, origin: Origin, run: Run) -> Bool {
+  @serials.get(origin) is some(serials) and run.is_within(serials.runs)
 }
 
-pub fn Summary.runs_by_author(self) -> List<List<Run>> {
-  claim every author, serials in @serials {
-    author < result.size and result[author] == serials.runs
-  }
+pub fn Summary.runs_by_origin(self) -> Map<Origin, List<Run>> {
+  claim every origin, serials in @serials { result.get(origin) == serials.runs }
+  claim every origin, _ in result { @serials.has(origin) }
 
-  claim every author, runs in result { @serials.has(author) or runs.is_empty() }
-
-  last = @serials.keys().max() else return []
-  List.filled_by(last + 1, author => if @serials.get(author) is some(serials) {
-    copy serials.runs
-  } else {
-    List<Run>()
-  })
+  var runs = Map<Origin, List<Run>>()
+  for origin, serials in @serials { runs[origin] = serials.runs }
+  runs
 }
 
 pub type Inventory {
   pub readonly summary: Summary = Summary {},
-  pub readonly ids: Map<(Author, Size), Id> = Map(),
-  pub readonly edit_starts: Set<(Author, Size)> = Set(),
+  pub readonly ids: Map<(Origin, Size), Id> = Map(),
+  pub readonly edit_starts: Set<(Origin, Size)> = Set(),
 }
-  // The summary has just the serial numbers that have been added, and no author who has none.
-  claim every author: Author {
+  // The summary has just the serial numbers that have been added, and no origin that has none.
+  claim every origin: Origin {
     every serial: Size {
-      @summary.includes(author, serial) == @ids.has((author, serial))
+      @summary.includes(origin, serial) == @ids.has((origin, serial))
     }
   }
   claim every _, serials in @summary.serials { serials.runs.size > 0 }
@@ -64,25 +58,25 @@ pub fn Inventory.new() -> Inventory {
 }
 
 pub fn Inventory.add(edit self, operation: Operation) {
-  spec added = (operation.id.author, operation.serial)
+  spec added = (operation.id.origin, operation.serial)
   claim @ids.get(added) == operation.id
-  claim every other: (Author, Size) { other == added or @ids.get(other) == (old @ids).get(other) }
+  claim every other: (Origin, Size) { other == added or @ids.get(other) == (old @ids).get(other) }
 
-  author = operation.id.author
+  origin = operation.id.origin
   @summary.add(operation)
-  @ids[(author, operation.serial)] = operation.id
-  if operation.starts_edit() { @edit_starts.add((author, operation.serial)) }
+  @ids[(origin, operation.serial)] = operation.id
+  if operation.starts_edit() { @edit_starts.add((origin, operation.serial)) }
 }
 
-// Returns the serial number after the last one that's held from this author.
-pub fn Inventory.next_serial(self, author: Author) -> Size {
+// Returns the serial number after the last one that's held from this origin.
+pub fn Inventory.next_serial(self, origin: Origin) -> Size {
   claim every serial: Size {
-    if @ids.has((author, serial)) { serial < result }
+    if @ids.has((origin, serial)) { serial < result }
   }
 
-  claim result == 0 or @ids.has((author, result - 1))
+  claim result == 0 or @ids.has((origin, result - 1))
 
-  if @summary.serials.get(author) is some(serials) and serials.runs.last() is some(run) {
+  if @summary.serials.get(origin) is some(serials) and serials.runs.last() is some(run) {
     run.end
   } else {
     0
@@ -100,7 +94,7 @@ pub fn Inventory.missing_from(self, peer: Summary, limit: Size) -> List<Id> {
 
   var missing = List<Id>()
   nothing = RunSet.new()
-  for author, ours in @summary.serials {
+  for origin, ours in @summary.serials {
     invariant every i in limit..missing.size { @is_inside_edit(missing[i]) }
     invariant every id in missing { is_lacking(@ids, peer, id) }
     invariant if @lists_nothing_twice() { @keeps_edits_together(peer, missing) }
@@ -108,27 +102,27 @@ pub fn Inventory.missing_from(self, peer: Summary, limit: Size) -> List<Id> {
       _rest.has(key.0) or peer.includes(key.0, key.1) or missing.has(id)
     }
 
-    theirs = peer.serials.get(author) else nothing
+    theirs = peer.serials.get(origin) else nothing
     room = max(limit - missing.size, 0)  // The last edit may have gone past the limit.
-    serials = ours.missing_from(theirs, room, serial => @edit_starts.has((author, serial)))
+    serials = ours.missing_from(theirs, room, serial => @edit_starts.has((origin, serial)))
     spec earlier = missing
     for at, serial in serials {
       invariant missing.size == earlier.size + at
       invariant earlier.is_prefix_of(missing)
       invariant every i in earlier.size..missing.size {
-        @ids.get((author, serials[i - earlier.size])) == missing[i]
+        @ids.get((origin, serials[i - earlier.size])) == missing[i]
       }
 
       invariant every id in earlier { missing.has(id) }
       invariant every each in serials[..at] {
-        @ids.get((author, each)) is some(id) and missing.has(id)
+        @ids.get((origin, each)) is some(id) and missing.has(id)
       }
 
-      missing.push(@ids[(author, serial)])
+      missing.push(@ids[(origin, serial)])
     }
 
     prove missing.size >= limit or every key, id in @ids {
-      key.0 != author or peer.includes(key.0, key.1) or missing.has(id)
+      key.0 != origin or peer.includes(key.0, key.1) or missing.has(id)
     } by {
       prove every key, _ in @ids { @summary.includes(key.0, key.1) }
     }
@@ -162,31 +156,31 @@ spec fn Inventory.is_inside_edit(self, id: Id) -> Bool {
   any key, each in @ids { each == id and not @edit_starts.has(key) }
 }
 
-spec fn is_lacking(ids: Map<(Author, Size), Id>, peer: Summary, id: Id) -> Bool {
+spec fn is_lacking(ids: Map<(Origin, Size), Id>, peer: Summary, id: Id) -> Bool {
   any key, each in ids { each == id and not peer.includes(key.0, key.1) }
 }
 
 // Two summaries are equal exactly if they stand for the same serial numbers.
 pub proof fn summaries_compare_serials(a: Inventory, b: Inventory) {
-  claim (a.summary == b.summary) == every key: (Author, Size) { a.ids.has(key) == b.ids.has(key) }
+  claim (a.summary == b.summary) == every key: (Origin, Size) { a.ids.has(key) == b.ids.has(key) }
 
-  if every key: (Author, Size) { a.ids.has(key) == b.ids.has(key) } {
-    prove every author: Author {
-      a.summary.serials.get(author) == b.summary.serials.get(author)
+  if every key: (Origin, Size) { a.ids.has(key) == b.ids.has(key) } {
+    prove every origin: Origin {
+      a.summary.serials.get(origin) == b.summary.serials.get(origin)
     } by {
-      same_serials_of(a, b, author)
+      same_serials_of(a, b, origin)
     }
   }
 }
 
-proof fn same_serials_of(a: Inventory, b: Inventory, author: Author) {
-  require every key: (Author, Size) { a.ids.has(key) == b.ids.has(key) }
-  claim a.summary.serials.get(author) == b.summary.serials.get(author)
+proof fn same_serials_of(a: Inventory, b: Inventory, origin: Origin) {
+  require every key: (Origin, Size) { a.ids.has(key) == b.ids.has(key) }
+  claim a.summary.serials.get(origin) == b.summary.serials.get(origin)
 
-  if a.summary.serials.get(author) is some(ours) {
-    prove a.summary.includes(author, ours.runs[0].start)
-    if b.summary.serials.get(author) is some(theirs) { same_numbers_same_runs(ours, theirs) }
-  } else if b.summary.serials.get(author) is some(theirs) {
-    prove b.summary.includes(author, theirs.runs[0].start)
+  if a.summary.serials.get(origin) is some(ours) {
+    prove a.summary.includes(origin, ours.runs[0].start)
+    if b.summary.serials.get(origin) is some(theirs) { same_numbers_same_runs(ours, theirs) }
+  } else if b.summary.serials.get(origin) is some(theirs) {
+    prove b.summary.includes(origin, theirs.runs[0].start)
   }
 }

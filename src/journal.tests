@@ -1,11 +1,11 @@
 import ./drive { Drive }
-import ./identity { Id }
+import ./identity { Id, Origin }
 import ./operation { Heading }
 
 fn typed(first: Size, text: Str) -> List<Operation> {
   symbols = text.char_list()
   List.filled_by(symbols.size, i => Operation {
-    id: Id { clock: first + i, author: 0 },
+    id: Id { clock: first + i, origin: Origin { author: 0 } },
     serial: first + i,
     heading: Frozen.of(Heading { typed: 1 }),
     change: :insert(none, symbols[i]),

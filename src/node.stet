@@ -3,11 +3,12 @@
 //
 // An operation is saved before it's applied, so nobody ever sees one that a crash could take back.
 // That's also why identities aren't reused: after a restart, the clock is past all that was sent.
+// A node that starts on a blank disk has to be given an origin that no other has had.
 part proofs/answers
 
 import ./editing { Edit, draft, is_draft_of, is_headed_truly, passage_at }
 import ./guarantees { edit_lands, is_edited }
-import ./identity { Author, Id }
+import ./identity { Id, Origin }
 import ./inventory { Inventory, Summary, summaries_compare_serials }
 import ./journal
 import ./operation { Operation }
@@ -26,7 +27,7 @@ const answer_size = 64 * packet_size
 pub type Message = summary(Summary) | operations(List<Operation>)
 
 pub type Node {
-  pub readonly author: Author,
+  pub readonly origin: Origin,
   pub readonly replica: Replica = Replica.new(),
   inventory: Inventory = Inventory.new(),
 }
@@ -34,18 +35,18 @@ pub type Node {
   claim is_inventory_of(@inventory, @replica.held)
   // A running laptop never loses or alters an operation.
   claim every method {
-    @author == old @author
+    @origin == old @origin
       and every id, operation in old @replica.held { @replica.held.get(id) == operation }
   }
 
 spec fn is_inventory_of(inventory: Inventory, held: Map<Id, Operation>) -> Bool {
-  (every id, operation in held { inventory.ids.has((id.author, operation.serial)) })
+  (every id, operation in held { inventory.ids.has((id.origin, operation.serial)) })
     and (every key, id in inventory.ids {
-      held.get(id) is some(operation) and key == (id.author, operation.serial)
+      held.get(id) is some(operation) and key == (id.origin, operation.serial)
     })
-    and every key: (Author, Size) {
+    and every key: (Origin, Size) {
       inventory.edit_starts.has(key) == any id, operation in held {
-        key == (id.author, operation.serial) and operation.starts_edit()
+        key == (id.origin, operation.serial) and operation.starts_edit()
       }
     }
 }
@@ -66,13 +67,13 @@ spec fn is_journaled(before: Map<Id, Operation>, after: Map<Id, Operation>) -> B
 }
 
 // Starts a node from what's on its disk, whether for the first time or after a crash.
-pub fn Node.start(author: Author) -> Node {
+pub fn Node.start(origin: Origin) -> Node {
   // It holds just what was recovered.
-  claim result.author == author
+  claim result.origin == origin
   claim last journal.recover returned saved and is_extended(Map(), saved, result.replica.held)
   claim journal.save never called
 
-  var node = Node { author }
+  var node = Node { origin }
   node.apply(journal.recover())
   node
 }
@@ -87,14 +88,14 @@ pub fn Node.make(edit self, change: Edit) -> List<Message> {
 
   // It saves only new operations. That includes a save that loses power, and may be recovered.
   claim journal.save.calls.size <= 1
-  claim before journal.save(saved) { are_new(saved, old @author, old @replica.held) }
+  claim before journal.save(saved) { are_new(saved, old @origin, old @replica.held) }
 
   // They're marked as one edit, which joins no other.
   claim before journal.save(saved) { is_next_edit(saved, old @replica.held) }
 
   // They delete the passage and type the text. Retyping more would give the same prose here, but
   // would displace a coauthor's words.
-  claim before journal.save(saved) { is_draft_of(change, old @replica, old @author, saved) }
+  claim before journal.save(saved) { is_draft_of(change, old @replica, old @origin, saved) }
 
   // They tell other laptops what this one had seen, and where the edit was made.
   claim before journal.save(saved) { is_headed_truly(saved, change, old @replica) }
@@ -114,18 +115,18 @@ pub fn Node.make(edit self, change: Edit) -> List<Message> {
   claim fails == (passage_at((old @replica).prose(), change.place) is none or journal.save failed _)
 
   spec before = @replica
-  operations = draft(@replica, @author, @inventory.next_serial(@author), change)
+  operations = draft(@replica, @origin, @inventory.next_serial(@origin), change)
   @save_and_apply(operations)
-  proof edit_lands(before, change, @author, operations, @replica)
+  proof edit_lands(before, change, @origin, operations, @replica)
   if operations.is_empty() { [] } else { [:operations(operations)] }
 }
 
-// They're this author's, and each has an identity and a serial number that nothing else here has.
-pub spec fn are_new(operations: [Operation], author: Author, held: Map<Id, Operation>) -> Bool {
+// They're this laptop's, and each has an identity and a serial number that nothing else here has.
+pub spec fn are_new(operations: [Operation], origin: Origin, held: Map<Id, Operation>) -> Bool {
   every i, operation in operations {
-    operation.id.author == author
+    operation.id.origin == origin
       and not held.has(operation.id)
-      and not has_serial(held, (author, operation.serial))
+      and not has_serial(held, (origin, operation.serial))
       and every earlier in operations[..i] {
         earlier.id != operation.id and earlier.serial != operation.serial
       }
@@ -138,11 +139,11 @@ pub spec fn is_one_edit(operations: [Operation]) -> Bool {
   }
 }
 
-// They're one edit, and come after all that's held from their author.
+// They're one edit, and come after all that's held from their origin.
 pub spec fn is_next_edit(operations: [Operation], held: Map<Id, Operation>) -> Bool {
   is_one_edit(operations) and every operation in operations {
     every id, earlier in held {
-      id.author != operation.id.author or earlier.serial < operation.serial
+      id.origin != operation.id.origin or earlier.serial < operation.serial
     }
   }
 }
@@ -155,11 +156,11 @@ pub fn Node.summary(self) -> Message {
 }
 
 pub spec fn is_summary_of(summary: Summary, held: Map<Id, Operation>) -> Bool {
-  every key: (Author, Size) { summary.includes(key.0, key.1) == has_serial(held, key) }
+  every key: (Origin, Size) { summary.includes(key.0, key.1) == has_serial(held, key) }
 }
 
-pub spec fn has_serial(held: Map<Id, Operation>, key: (Author, Size)) -> Bool {
-  any id, operation in held { key == (id.author, operation.serial) }
+pub spec fn has_serial(held: Map<Id, Operation>, key: (Origin, Size)) -> Bool {
+  any id, operation in held { key == (id.origin, operation.serial) }
 }
 
 // Handles a peer's message, and returns the replies.
@@ -214,18 +215,18 @@ pub spec fn is_answer(answer: [Operation], held: Map<Id, Operation>, peer: Summa
   starts_no_edit_after(answer, 64 * 256)
     and (every operation in answer {
       held.get(operation.id) == operation
-        and not peer.includes(operation.id.author, operation.serial)
+        and not peer.includes(operation.id.origin, operation.serial)
     })
     and (answer.size >= 64 * 256 or every id, operation in held {
-      peer.includes(id.author, operation.serial) or any sent in answer {
-        sent.id.author == id.author and sent.serial == operation.serial
+      peer.includes(id.origin, operation.serial) or any sent in answer {
+        sent.id.origin == id.origin and sent.serial == operation.serial
       }
     })
 }
 
 pub spec fn has_unique_serials(held: Map<Id, Operation>) -> Bool {
   every _, a in held {
-    every _, b in held { a == b or a.id.author != b.id.author or a.serial != b.serial }
+    every _, b in held { a == b or a.id.origin != b.id.origin or a.serial != b.serial }
   }
 }
 
@@ -240,8 +241,8 @@ pub spec fn splits_no_edit(messages: [Message], held: Map<Id, Operation>, peer: 
 
 spec fn are_lacking_neighbors(a: Operation, b: Operation, peer: Summary) -> Bool {
   b.continues(a)
-    and not peer.includes(a.id.author, a.serial)
-    and not peer.includes(b.id.author, b.serial)
+    and not peer.includes(a.id.origin, a.serial)
+    and not peer.includes(b.id.origin, b.serial)
 }
 
 spec fn travel_together(messages: [Message], a: Operation, b: Operation) -> Bool {
@@ -255,7 +256,7 @@ spec fn starts_no_edit_after(operations: [Operation], count: Int) -> Bool {
 }
 
 pub fn Node.holds_the_same_as(self, other: Node) -> Bool {
-  claim result == every key: (Author, Size) {
+  claim result == every key: (Origin, Size) {
     has_serial(@replica.held, key) == has_serial(other.replica.held, key)
   }
 

@@ -1,16 +1,19 @@
 import random
 import ./drive { Drive }
 import ./editing { Span }
+import ./identity { Author }
 import ./journal { PowerCut, Storage }
 
 type Laptop { node: Node, drive: Drive }
 
-fn Laptop.new(author: Author, take drive: Drive = Drive.new()) -> Laptop {
-  node = with Storage = edit drive { Node.start(author) }
+fn Laptop.new(author: Author) -> Laptop { Laptop.start(Origin { author: u32(author) }) }
+
+fn Laptop.start(origin: Origin, take drive: Drive = Drive.new()) -> Laptop {
+  node = with Storage = edit drive { Node.start(origin) }
   Laptop { node, drive }
 }
 
-fn Laptop.restart(edit self) { self = Laptop.new(@node.author, @drive) }
+fn Laptop.restart(edit self) { self = Laptop.start(@node.origin, @drive) }
 
 fn Laptop.append(edit self, text: Str) -> List<Message> {
   with Storage = edit @drive { @node.make(Edit { place: :end, text }) }
@@ -122,6 +125,17 @@ test "edits from before and after a torn save all reach a coauthor" (seed: u64) 
   bo.catch_up(edit ann)
   expect bo.text() == ann.text()
   expect ann.text() == "one three" or ann.text() == "one two three"
+}
+
+test "two laptops of one author that use the same clocks both keep their words" {
+  var first = Laptop.new(0), second = Laptop.start(Origin { author: 0, laptop: 1 })
+  var bo = Laptop.new(1)
+  _ = bo.append("bo ")
+  bo.deliver(first.append("old"))
+  _ = second.append("new ")
+  bo.catch_up(edit second)
+  second.catch_up(edit bo)
+  expect bo.text() == "bo new old" and second.text() == bo.text()
 }
 
 fn contents(messages: [Message]) -> List<Operation> {

@@ -1,6 +1,6 @@
 // What edits are made of: one character inserted, one deleted, or one clash resolved.
 import bytes { Bytes }
-import ./identity { Author, Id }
+import ./identity { Id, Origin }
 import ./runs { Run }
 
 // `replace` inserts the first character of a replacement. Its target is its anchor, and the first
@@ -21,22 +21,22 @@ pub data Heading {
   // It has this many deletions, and then this many insertions. A `resolve` may follow them.
   removed: Size = 0,
   typed: Size = 0,
-  // For each author, the serial numbers of the operations that had taken effect on that laptop.
-  seen: List<List<Run>> = [],
+  // For each origin, the serial numbers of the operations that had taken effect on that laptop.
+  seen: Map<Origin, List<Run>> = Map(),
 }
 
-pub fn Heading.had_seen(self, author: Author, run: Run) -> Bool {
-  @seen.get(author) is some(runs) and run.is_within(runs)
+pub fn Heading.had_seen(self, origin: Origin, run: Run) -> Bool {
+  @seen.get(origin) is some(runs) and run.is_within(runs)
 }
 
-// Returns the first of an author's serial numbers that hadn't taken effect.
-pub fn Heading.first_unseen(self, author: Author) -> Size {
-  if @seen.get(author) is some([Run { start: 0, end }, ..]) { end } else { 0 }
+// Returns the first of a laptop's serial numbers that hadn't taken effect.
+pub fn Heading.first_unseen(self, origin: Origin) -> Size {
+  if @seen.get(origin) is some([Run { start: 0, end }, ..]) { end } else { 0 }
 }
 
 // An insertion's identity is also that of its character. The serial number counts the operations
-// that its author made before it. An edit is an operation that has a heading, and those that its
-// author made after that one, up to the next heading.
+// that its laptop made before it. An edit is an operation that has a heading, and those that its
+// laptop made after that one, up to the next heading.
 pub data Operation { id: Id, serial: Size, heading: Frozen<Heading>?, change: Change }
   where id.can_refer_to(change.needs())
 
@@ -46,7 +46,7 @@ pub fn Operation.starts_edit(self) -> Bool { @heading is not none }
 
 // This is the operation that comes after `previous` in one edit.
 pub spec fn Operation.continues(self, previous: Operation) -> Bool {
-  not @starts_edit() and @id.author == previous.id.author and @serial == previous.serial + 1
+  not @starts_edit() and @id.origin == previous.id.origin and @serial == previous.serial + 1
 }
 
 // Returns the character that has to appear before this change can apply.

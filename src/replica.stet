@@ -1,5 +1,5 @@
 // One copy of the manuscript: the operations that it holds, and the prose that they add up to.
-import ./identity { Author, Id }
+import ./identity { Id, Origin }
 import ./inventory { Summary }
 import ./operation { Operation }
 import ./runs { Run, within_means_included }
@@ -25,15 +25,15 @@ pub type Replica {
   // `applied` lists the operations that aren't waiting, and no others.
   claim lists_only_applied(@applied, @sequence, @held)
   claim every _, operation in @held {
-    @applied.includes(operation.id.author, operation.serial) or waits(@waiting, operation)
+    @applied.includes(operation.id.origin, operation.serial) or waits(@waiting, operation)
   }
 
 spec fn lists_only_applied(applied: Summary, sequence: Sequence, held: Map<Id, Operation>) -> Bool {
-  every author: Author {
+  every origin: Origin {
     every serial: Size {
-      if applied.includes(author, serial) {
+      if applied.includes(origin, serial) {
         any _, operation in held {
-          operation.id.author == author
+          operation.id.origin == origin
             and operation.serial == serial
             and can_apply(sequence, operation)
         }
@@ -146,7 +146,7 @@ pub fn Replica.receive(edit self, operation: Operation) {
 
     invariant lists_only_applied(@applied, @sequence, @held)
     invariant every _, each in @held {
-      @applied.includes(each.id.author, each.serial) or waits(@waiting, each) or ready.has(each)
+      @applied.includes(each.id.origin, each.serial) or waits(@waiting, each) or ready.has(each)
     }
 
     invariant @sequence.order.filter(each => before.has(each.id)) == before.order
@@ -165,31 +165,31 @@ pub fn Replica.receive(edit self, operation: Operation) {
 }
 
 // Each of these serial numbers is that of an operation that has taken effect here.
-pub spec fn Replica.has_applied(self, author: Author, run: Run) -> Bool {
+pub spec fn Replica.has_applied(self, origin: Origin, run: Run) -> Bool {
   every serial: Size {
-    if run.start <= serial < run.end { @has_applied_serial(author, serial) }
+    if run.start <= serial < run.end { @has_applied_serial(origin, serial) }
   }
 }
 
-spec fn Replica.has_applied_serial(self, author: Author, serial: Size) -> Bool {
+spec fn Replica.has_applied_serial(self, origin: Origin, serial: Size) -> Bool {
   any _, operation in @held {
-    operation.id.author == author
+    operation.id.origin == origin
       and operation.serial == serial
       and is_applied(@sequence, operation)
   }
 }
 
-pub proof fn applied_is_exact(replica: Replica, author: Author, run: Run) {
-  claim replica.applied.includes_all(author, run) == replica.has_applied(author, run)
+pub proof fn applied_is_exact(replica: Replica, origin: Origin, run: Run) {
+  claim replica.applied.includes_all(origin, run) == replica.has_applied(origin, run)
 
   prove every serial: Size {
-    replica.applied.includes(author, serial) == replica.has_applied_serial(author, serial)
+    replica.applied.includes(origin, serial) == replica.has_applied_serial(origin, serial)
   }
 
-  if replica.applied.serials.get(author) is some(serials) {
+  if replica.applied.serials.get(origin) is some(serials) {
     within_means_included(run, serials)
   } else {
-    prove not replica.applied.includes(author, run.start)
+    prove not replica.applied.includes(origin, run.start)
   }
 }
 

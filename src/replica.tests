@@ -1,10 +1,10 @@
 import random
 import ./runs { Run }
 
-const ann = 0
-const bo = 1
+const ann = Origin { author: 0 }
+const bo = Origin { author: 1 }
 
-fn id(clock: Size, author: Size) -> Id { Id { clock, author } }
+fn id(clock: Size, origin: Origin) -> Id { Id { clock, origin } }
 
 // The prose doesn't depend on serial numbers, or on where edits start.
 fn insertion(own: Id, anchor: Id?, symbol: Char) -> Operation {
@@ -68,7 +68,9 @@ test "what's typed on after a replacement goes with it, ahead of a newer inserti
 // all that follows them. Its replacements come first, then the plain insertions, each newest first.
 fn model_text(operations: [Operation], anchor: Id?) -> Text {
   var replacements = "", insertions = ""
-  for operation in operations.sorted_by(each => (-each.id.clock, -each.id.author)) {
+  oldest_first =
+    operations.sorted_by(each => (each.id.clock, each.id.origin.author, each.id.origin.laptop))
+  for operation in oldest_first.reversed() {
     match operation.change {
       :replace(target, symbol) if target == anchor =>
         replacements += model_text_from(operations, operation.id, symbol)
@@ -88,13 +90,15 @@ fn model_text_from(operations: [Operation], first: Id, symbol: Char) -> Text {
   if is_hidden { rest } else { "{symbol}{rest}" }
 }
 
-// Three authors make an operation at each clock, so there are many ties and shared anchors.
+const origins = [ann, Origin { ..ann, laptop: 1 }, bo, Origin { author: 2 }]
+
+// Each laptop makes an operation at each clock, so there are many ties and shared anchors.
 fn random_history(edit rng: random.Rng) -> List<Operation> {
   var operations = List<Operation>()
   for clock in 1..=6 {
     earlier = operations.filter(each => each.change is not :delete(_)).map(each => each.id)
-    for author in 0..3 {
-      own = id(clock, author)
+    for origin in origins {
+      own = id(clock, origin)
       other = if rng.below(5) == 0 { none } else { rng.choice(earlier) }
       operations.push(
         if other is some(target) and rng.below(4) == 0 {

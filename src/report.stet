@@ -58,7 +58,7 @@ pub fn describe_clashes(simulator: Simulator, author: Author, names: [Text]) -> 
     quoted = parts.map(characters => quote(text_of(characters)))
     lines.push("  {index + 1} at {from}..{to}: {quoted.join(" ")}")
     for id in clash.edits {
-      lines.push("    {names[id.author]} {describe_edit(wording_of(replica, id))}")
+      lines.push("    {names[id.origin.author]} {describe_edit(wording_of(replica, id))}")
     }
   }
 
@@ -98,9 +98,9 @@ fn verdict(simulator: Simulator) -> Str {
 fn gaps(replica: Replica) -> List<Gap> {
   missing = replica.waiting.keys().filter(id => not replica.held.has(id))
   var found = List<Gap>()
-  for id in missing.sorted_by(each => (each.author, each.clock)) {
+  for id in missing.sorted_by(each => (each.origin, each.clock)) {
     follows_last =
-      found.last() is some(gap) and gap.last.author == id.author and gap.last.clock + 1 == id.clock
+      found.last() is some(gap) and gap.last.origin == id.origin and gap.last.clock + 1 == id.clock
     if not follows_last { found.push(Gap { first: id, last: id }) }
     found[found.size - 1].extend_to(id, replica)
   }
@@ -128,7 +128,7 @@ fn Gap.extend_to(edit self, missing: Id, replica: Replica) {
 }
 
 fn Gap.describe(self, names: [Text]) -> Text {
-  var characters = "{names[@first.author]}:{@first.clock}"
+  var characters = "{names[@first.origin.author]}:{@first.clock}"
   if @last != @first { characters += "-{@last.clock}" }
   var held_up = List<Text>()
   if @insertions > 0 {

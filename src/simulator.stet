@@ -2,7 +2,7 @@
 import random
 import ./drive { Drive }
 import ./editing { Edit }
-import ./identity { Author, Id }
+import ./identity { Author, Id, Origin }
 import ./journal { PowerCut, Storage }
 import ./network { Envelope, Network, Traffic }
 import ./node { Message, Node }
@@ -18,8 +18,8 @@ pub port Outages {
   struck(now: Int, author: Author)
 }
 
-// A laptop that has crashed has only its drive.
-pub data Laptop { node: Node?, drive: Drive }
+// A laptop that has crashed has only its drive, and its origin, which comes with the machine.
+pub data Laptop { origin: Origin, node: Node?, drive: Drive }
 
 pub type WrongState = is_crashed(Author) | is_running(Author)
 
@@ -33,17 +33,18 @@ pub type Simulator {
 
 pub fn Simulator.new(author_count: Size, seed: u64) -> Simulator {
   var rng = random.new(seed)
-  laptops = List.filled_by(author_count, author => {
-    var laptop = Laptop { node: none, drive: Drive.new() }
-    laptop.start(author)
-    laptop
-  })
-
+  laptops = List.filled_by(author_count, author => Laptop.new(Origin { author: u32(author) }))
   Simulator { network: Network.new(rng.next()), laptops, rng }
 }
 
-fn Laptop.start(edit self, author: Author) {
-  @node = with Storage = edit @drive { Node.start(author) }
+fn Laptop.new(origin: Origin) -> Laptop {
+  var laptop = Laptop { origin, node: none, drive: Drive.new() }
+  laptop.start()
+  laptop
+}
+
+fn Laptop.start(edit self) {
+  @node = with Storage = edit @drive { Node.start(@origin) }
 }
 
 pub fn Simulator.running_node(self, author: Author) -> read Node {
@@ -74,7 +75,7 @@ pub fn Simulator.crash_during_next_save(edit self, author: Author) {
 
 pub fn Simulator.restart(edit self, author: Author) {
   if @laptops[author].node is not none { fail WrongState.is_running(author) }
-  @laptops[author].start(author)
+  @laptops[author].start()
 }
 
 pub fn Simulator.wait(edit self, ticks: u32) {

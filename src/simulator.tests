@@ -205,9 +205,9 @@ fn shared_with(text: [Char], other: [Char]) -> List<Char> {
 // Every operation that any laptop has ever held, which crashes don't erase.
 type Ledger {
   by_id: Map<Id, Operation> = Map(),
-  by_serial: Map<(Author, Size), Operation> = Map(),
+  by_serial: Map<(Origin, Size), Operation> = Map(),
   // What each laptop held when it was last seen running.
-  holdings: Map<Author, Set<Id>> = Map(),
+  holdings: Map<Origin, Set<Id>> = Map(),
   // The operations of each edit. No step makes two edits, so they're those that first show
   // together.
   edits: List<Set<Id>> = [],
@@ -222,22 +222,22 @@ fn Ledger.audit(edit self, simulator: Simulator) {
   var anywhere = Set<Id>()
   for node in nodes {
     held = Set.of(node.replica.held.keys())
-    if @holdings.get(node.author) is some(earlier) { expect held.has_all(earlier) }
+    if @holdings.get(node.origin) is some(earlier) { expect held.has_all(earlier) }
     anywhere.add_all(held)
-    @holdings[node.author] = held
+    @holdings[node.origin] = held
     for id, operation in node.replica.held {
       expect @by_id.get_or_insert(id, operation) == operation
-      expect @by_serial.get_or_insert((id.author, operation.serial), operation) == operation
+      expect @by_serial.get_or_insert((id.origin, operation.serial), operation) == operation
     }
   }
 
   for node in nodes {
-    held = @holdings[node.author]
+    held = @holdings[node.origin]
     expect simulator.count_lacking(node) == anywhere.size - held.size
-    expect @by_id.all((id, _) => id.author != node.author or held.has(id))
+    expect @by_id.all((id, _) => id.origin != node.origin or held.has(id))
     expect @edits.all(ids => held.has_all(ids) or not held.has_any(ids))
     for other in nodes {
-      expect node.holds_the_same_as(other) == (held == @holdings[other.author])
+      expect node.holds_the_same_as(other) == (held == @holdings[other.origin])
     }
   }
 }
@@ -311,7 +311,9 @@ fn Session.settle(edit self) {
   if @simulator.network.loss == 100 { return }  // Nobody can reach anybody.
   nodes = @simulator.laptops.filter_map(laptop => laptop.node)
   for one in nodes {
-    for other in nodes.filter(each => @simulator.network.connects(one.author, each.author)) {
+    for other in nodes.filter(
+      each => @simulator.network.connects(one.origin.author, each.origin.author)
+    ) {
       expect one.replica.held == other.replica.held
     }
   }

@@ -4,8 +4,8 @@
 // and so whole, and each kind of save keeps it whole. The conditions of these lemmas are what
 // `Node.make` and `Node.handle` claim.
 import ./editing { Edit, is_draft_of }
-import ./history { are_sound, holds_its_journal, runs_on }
-import ./identity { Author }
+import ./history { Journals, after_saving, are_sound, holds_its_journal, runs_on }
+import ./identity { Origin }
 import ./inventory { Summary }
 import ./node {
   Message, Node, are_new, has_serial, has_unique_serials, is_answer, is_next_edit, is_one_edit,
@@ -14,12 +14,12 @@ import ./node {
 import ./operation { Operation }
 import ./replica { Replica, is_extended }
 
-spec fn is_saved(operation: Operation, journals: [List<Operation>]) -> Bool {
-  operation.id.author < journals.size and journals[operation.id.author].has(operation)
+spec fn is_saved(operation: Operation, journals: Journals) -> Bool {
+  journals.has(operation.id.origin) and journals[operation.id.origin].has(operation)
 }
 
-// Their authors saved these operations, and of two neighbors in any edit, both or neither are here.
-pub spec fn are_whole(operations: [Operation], journals: [List<Operation>]) -> Bool {
+// Their origins saved these operations, and of two neighbors in any edit, both or neither are here.
+pub spec fn are_whole(operations: [Operation], journals: Journals) -> Bool {
   (every operation in operations { is_saved(operation, journals) }) and every a: Operation {
     every b: Operation {
       if is_saved(a, journals) and is_saved(b, journals) and b.continues(a) {
@@ -30,28 +30,28 @@ pub spec fn are_whole(operations: [Operation], journals: [List<Operation>]) -> B
 }
 
 // A laptop whose journal is whole holds all of an edit or none of it.
-pub proof fn holds_all_or_none(journals: [List<Operation>], node: Node, made: [Operation]) {
-  require are_sound(journals), runs_on(node, journals), are_whole(journals[node.author], journals)
+pub proof fn holds_all_or_none(journals: Journals, node: Node, made: [Operation]) {
+  require are_sound(journals), runs_on(node, journals), are_whole(journals[node.origin], journals)
   require is_one_edit(made), every operation in made { is_saved(operation, journals) }
   claim (every operation in made { node.replica.held.get(operation.id) == operation })
     or every operation in made { not node.replica.held.has(operation.id) }
 
   holds_its_journal(journals, node)
-  follows_the_first(journals, journals[node.author], made, made.size)
+  follows_the_first(journals, journals[node.origin], made, made.size)
 }
 
 // So a replacement never hides a character that no deletion on that laptop names.
 pub proof fn replacement_comes_with_its_deletion(
-  journals: [List<Operation>],
+  journals: Journals,
   node: Node,
   change: Edit,
   edited: Replica,
-  author: Author,
+  origin: Origin,
   made: [Operation],
 ) {
-  require are_sound(journals), runs_on(node, journals), are_whole(journals[node.author], journals)
+  require are_sound(journals), runs_on(node, journals), are_whole(journals[node.origin], journals)
   require is_one_edit(made), every operation in made { is_saved(operation, journals) }
-  require is_draft_of(change, edited, author, made)
+  require is_draft_of(change, edited, origin, made)
   claim every operation in made {
     if node.replica.held.has(operation.id) and operation.change is :replace(target, _) {
       node.replica.held.get(made[0].id) == made[0] and made[0].change == :delete(target)
@@ -61,21 +61,21 @@ pub proof fn replacement_comes_with_its_deletion(
   holds_all_or_none(journals, node, made)
 }
 
-// A new edit is whole, and so is its author's journal. So is all that was whole before, whether
+// A new edit is whole, and so is its laptop's journal. So is all that was whole before, whether
 // it's another journal, a message that's on its way, or what a summary that's on its way describes.
 pub proof fn editing_keeps_edits_whole(
-  journals: [List<Operation>],
+  journals: Journals,
   node: Node,
   saved: [Operation],
   other: [Operation],
 ) {
   require are_sound(journals), runs_on(node, journals)
-  require are_new(saved, node.author, node.replica.held), is_next_edit(saved, node.replica.held)
-  require are_whole(journals[node.author], journals), are_whole(other, journals)
+  require are_new(saved, node.origin, node.replica.held), is_next_edit(saved, node.replica.held)
+  require are_whole(journals[node.origin], journals), are_whole(other, journals)
 
-  spec after = journals.with_item_at(node.author, journals[node.author] + saved)
+  spec after = after_saving(journals, node.origin, saved)
   claim are_whole(saved, after)
-  claim are_whole(after[node.author], after)
+  claim are_whole(after[node.origin], after)
   claim are_whole(other, after)
 
   holds_its_journal(journals, node)
@@ -90,7 +90,7 @@ pub proof fn editing_keeps_edits_whole(
 
 // The same goes for saving what's new in a whole message.
 pub proof fn receiving_keeps_edits_whole(
-  journals: [List<Operation>],
+  journals: Journals,
   node: Node,
   arrived: [Operation],
   saved: [Operation],
@@ -99,27 +99,27 @@ pub proof fn receiving_keeps_edits_whole(
   require are_sound(journals), runs_on(node, journals), are_whole(arrived, journals)
   require every operation in saved { arrived.has(operation) }
   require every operation in arrived { saved.has(operation) or node.replica.held.has(operation.id) }
-  require are_whole(journals[node.author], journals), are_whole(other, journals)
+  require are_whole(journals[node.origin], journals), are_whole(other, journals)
 
-  spec after = journals.with_item_at(node.author, journals[node.author] + saved)
-  claim are_whole(after[node.author], after)
+  spec after = after_saving(journals, node.origin, saved)
+  claim are_whole(after[node.origin], after)
   claim are_whole(other, after)
 
   prove every a: Operation { is_saved(a, after) == is_saved(a, journals) }
-  prove every a in arrived { saved.has(a) or journals[node.author].has(a) }
+  prove every a in arrived { saved.has(a) or journals[node.origin].has(a) }
 }
 
 // Each message of an answer is whole, however old the summary is. `asker` is the laptop as it was
 // when it sent that, and `had` is what its journal had then.
 pub proof fn answers_are_whole(
-  journals: [List<Operation>],
+  journals: Journals,
   had: [Operation],
   asker: Node,
   summary: Summary,
   peer: Node,
   answer: [Message],
 ) {
-  require are_sound(journals), runs_on(peer, journals), are_whole(journals[peer.author], journals)
+  require are_sound(journals), runs_on(peer, journals), are_whole(journals[peer.origin], journals)
   require are_whole(had, journals), is_extended(Map(), had, asker.replica.held)
   require is_summary_of(summary, asker.replica.held),
     is_answer(operations_in(answer), peer.replica.held, summary)
@@ -134,10 +134,10 @@ pub proof fn answers_are_whole(
   holds_its_journal(journals, peer)
   prove has_unique_serials(peer.replica.held)
   prove every a: Operation {
-    if is_saved(a, journals) { summary.includes(a.id.author, a.serial) == had.has(a) }
+    if is_saved(a, journals) { summary.includes(a.id.origin, a.serial) == had.has(a) }
   } by {
-    prove summary.includes(a.id.author, a.serial)
-      == has_serial(asker.replica.held, (a.id.author, a.serial))
+    prove summary.includes(a.id.origin, a.serial)
+      == has_serial(asker.replica.held, (a.id.origin, a.serial))
   }
 
   prove every message in answer {
@@ -146,7 +146,7 @@ pub proof fn answers_are_whole(
     }
   }
 
-  prove every a in operations_in(answer) { journals[peer.author].has(a) and not had.has(a) }
+  prove every a in operations_in(answer) { journals[peer.origin].has(a) and not had.has(a) }
   prove every message in answer {
     if message is :operations(packet) { are_whole(packet, journals) }
   } by {
@@ -156,21 +156,21 @@ pub proof fn answers_are_whole(
 
 // The asker lacks the whole of any edit that's in the message, and the peer holds the whole of it.
 proof fn message_is_whole(
-  journals: [List<Operation>],
+  journals: Journals,
   had: [Operation],
   summary: Summary,
   peer: Node,
   message: Message,
 ) {
   require runs_on(peer, journals),
-    are_whole(journals[peer.author], journals),
+    are_whole(journals[peer.origin], journals),
     are_whole(had, journals)
-  require every a in journals[peer.author] {
-    peer.replica.held.get(a.id) == a and summary.includes(a.id.author, a.serial) == had.has(a)
+  require every a in journals[peer.origin] {
+    peer.replica.held.get(a.id) == a and summary.includes(a.id.origin, a.serial) == had.has(a)
   }
 
   require if message is :operations(packet) {
-    every a in packet { journals[peer.author].has(a) and not had.has(a) }
+    every a in packet { journals[peer.origin].has(a) and not had.has(a) }
   }
 
   require splits_no_edit([message], peer.replica.held, summary)
@@ -187,13 +187,13 @@ proof fn message_is_whole(
         }
       }
     } by {
-      prove journals[peer.author].has(a) and journals[peer.author].has(b)
+      prove journals[peer.origin].has(a) and journals[peer.origin].has(b)
     }
   }
 }
 
 proof fn follows_the_first(
-  journals: [List<Operation>],
+  journals: Journals,
   operations: [Operation],
   made: [Operation],
   count: Int,

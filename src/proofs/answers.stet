@@ -23,9 +23,9 @@ proof fn neighbors_stay_together(node: Node, peer: Summary, missing: [Id], answe
   prove every _, a in held {
     every _, b in held {
       if has_unique_serials(held) and are_lacking_neighbors(a, b, peer) {
-        node.inventory.ids.get((a.id.author, a.serial)) == a.id
-          and node.inventory.ids.get((b.id.author, b.serial)) == b.id
-          and not node.inventory.edit_starts.has((b.id.author, b.serial))
+        node.inventory.ids.get((a.id.origin, a.serial)) == a.id
+          and node.inventory.ids.get((b.id.origin, b.serial)) == b.id
+          and not node.inventory.edit_starts.has((b.id.origin, b.serial))
           and stay_together(missing, a.id, b.id)
       }
     }

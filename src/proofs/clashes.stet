@@ -64,8 +64,8 @@ pub proof fn only_a_resolve_clears(
   if not collide_in(before, a, b) or collide_in(after, a, b) { return }
   (new_layout, new_resolves) = (after.sequence.layout(), resolves_by_edit(landmarks(after)))
   indexes_keep_order(before.sequence.layout(), new_layout)
-  stays_applied(before, received, after, a.id.author)
-  stays_applied(before, received, after, b.id.author)
+  stays_applied(before, received, after, a.id.origin)
+  stays_applied(before, received, after, b.id.origin)
 
   // Both edits are still counted and still overlap, so it's a resolve that parts them.
   prove footprint(after, new_layout, new_resolves, a) is not none
@@ -90,12 +90,12 @@ pub proof fn only_a_resolve_clears(
 pub proof fn takes_nothing_unseen(
   change: Edit,
   edited: Replica,
-  author: Author,
+  origin: Origin,
   made: [Operation],
   before: Replica,
   after: Replica,
 ) {
-  require is_draft_of(change, edited, author, made), is_extended(before.held, made, after.held)
+  require is_draft_of(change, edited, origin, made), is_extended(before.held, made, after.held)
   claim every character in before.sequence.shown() {
     if after.sequence.is_deleted(character.id) { includes(edited.sequence.shown(), character.id) }
   } by {
@@ -114,14 +114,14 @@ spec fn keeps_order(before: Sequence, after: Sequence) -> Bool {
   after.order.filter(each => before.has(each.id)) == before.order
 }
 
-proof fn stays_applied(before: Replica, received: Operation, after: Replica, author: Author) {
+proof fn stays_applied(before: Replica, received: Operation, after: Replica, origin: Origin) {
   require is_extended(before.held, [received], after.held),
     keeps_order(before.sequence, after.sequence)
   claim every run: Run {
-    if before.applied.includes_all(author, run) { after.applied.includes_all(author, run) }
+    if before.applied.includes_all(origin, run) { after.applied.includes_all(origin, run) }
   } by {
-    applied_is_exact(before, author, run)
-    applied_is_exact(after, author, run)
+    applied_is_exact(before, origin, run)
+    applied_is_exact(after, origin, run)
   }
 
   prove every id: Id {
@@ -172,7 +172,7 @@ spec fn are_resolves_of(resolves: Map<Id, List<Id>>, operations: [Operation]) ->
   }
 }
 
-spec fn is_listed_before(a: Id, b: Id) -> Bool { (a.author, a.clock) < (b.author, b.clock) }
+spec fn is_listed_before(a: Id, b: Id) -> Bool { (a.origin, a.clock) < (b.origin, b.clock) }
 
 proof fn count_alike(a: Sequence, b: Sequence, count: Int) {
   require a.order == b.order,
@@ -223,9 +223,9 @@ proof fn same_footprint(
   same_operations_same_sequence(a, b)
   prove every id: Id { layout_a.index_of(id) == layout_b.index_of(id) }
   prove every run: Run {
-    a.applied.includes_all(start.id.author, run) == b.applied.includes_all(start.id.author, run)
+    a.applied.includes_all(start.id.origin, run) == b.applied.includes_all(start.id.origin, run)
   } by {
-    applied_is_exact(a, start.id.author, run)
-    applied_is_exact(b, start.id.author, run)
+    applied_is_exact(a, start.id.origin, run)
+    applied_is_exact(b, start.id.origin, run)
   }
 }

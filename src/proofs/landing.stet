@@ -87,8 +87,8 @@ proof fn chain_appears(replica: Replica, typed: [Character], anchor: Id?, clock:
   if count > 0 { chain_appears(replica, typed, anchor, clock, count - 1) }
 }
 
-proof fn holds_each(before: Replica, author: Author, operations: [Operation], after: Replica) {
-  require are_numbered(operations, before.clock, author),
+proof fn holds_each(before: Replica, origin: Origin, operations: [Operation], after: Replica) {
+  require are_numbered(operations, before.clock, origin),
     is_extended(before.held, operations, after.held)
   claim every operation in operations { after.held.get(operation.id) == operation }
   claim every id, operation in after.held {
@@ -104,7 +104,7 @@ proof fn holds_each(before: Replica, author: Author, operations: [Operation], af
 // nothing.
 proof fn takes_its_place(
   before: Replica,
-  author: Author,
+  origin: Origin,
   operations: [Operation],
   count: Int,
   typed: [Character],
@@ -113,7 +113,7 @@ proof fn takes_its_place(
 ) {
   spec order = before.sequence.order
 
-  require are_numbered(operations, before.clock, author),
+  require are_numbered(operations, before.clock, origin),
     is_extended(before.held, operations, after.held)
   require 0 <= count and count + typed.size <= operations.size, 0 <= at <= order.size
   require every i in 0..count { operations[i].change is :delete(_) }
@@ -127,7 +127,7 @@ proof fn takes_its_place(
   expected = order[..at] + typed + order[at..]
   prove every each in order { each.id.clock <= before.clock }
   chain_stays_arranged(order, at, typed, before.clock + count, typed.size)
-  holds_each(before, author, operations, after)
+  holds_each(before, origin, operations, after)
   places_the_same(before, after, before.clock, order.size)
   places_the_same(after, before, before.clock, after.sequence.order.size)
   chain_appears(after, typed, id_before(order, at), before.clock + count, typed.size)
@@ -149,7 +149,7 @@ spec fn is_in(shown: [Character], passage: Passage, id: Id) -> Bool {
 
 proof fn hides_the_passage(
   before: Replica,
-  author: Author,
+  origin: Origin,
   operations: [Operation],
   passage: Passage,
   after: Replica,
@@ -157,7 +157,7 @@ proof fn hides_the_passage(
   spec shown = before.sequence.shown()
   spec count = passage.to - passage.from
 
-  require are_numbered(operations, before.clock, author),
+  require are_numbered(operations, before.clock, origin),
     is_extended(before.held, operations, after.held)
   require 0 <= passage.from <= passage.to <= shown.size, count <= operations.size
   require every i in 0..count { operations[i].change == :delete(shown[passage.from + i].id) }
@@ -176,7 +176,7 @@ proof fn hides_the_passage(
     if id.clock > before.clock { not after.sequence.is_deleted(id) }
   }
 
-  holds_each(before, author, operations, after)
+  holds_each(before, origin, operations, after)
 
   prove every id: Id {
     is_named_by_deletion(after.held, id)
