@@ -64,6 +64,7 @@ fn act(edit simulator: Simulator, author: Author, action: Action, names: [Text])
     :crash => simulator.crash(author)
     :crash_while_saving => simulator.crash_during_next_save(author)
     :restart => simulator.restart(author)
+    :new_laptop => simulator.replace_laptop(author)
     :expect_text(expected) => {
       found = simulator.running_node(author).replica.text()
       if found != expected { fail WrongText { author, expected, found } }

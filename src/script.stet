@@ -26,6 +26,7 @@ pub type Action =
   | crash
   | crash_while_saving
   | restart
+  | new_laptop
   | expect_text(Text)
 
 pub data LineError { line: Int, message: Text }
@@ -131,6 +132,7 @@ fn parse_action(words: [Str]) -> Action {
     ["crash"] => :crash
     ["crash", "while", "saving"] => :crash_while_saving
     ["restart"] => :restart
+    ["new", "laptop"] => :new_laptop
     ["expect", text] => :expect_text(parse_text(text))
     [] => fail Mistake { message: "expected an action after the author's name" }
     else => fail unknown("action", words)

@@ -21,6 +21,7 @@ test command_in {
   "ann crash"                        => :act(0, :crash)
   "ann crash while saving"           => :act(0, :crash_while_saving)
   "ann restart"                      => :act(0, :restart)
+  "bo new laptop"                    => :act(1, :new_laptop)
   `ann expect "a # \"é\"\n\\" # why` => :act(0, :expect_text("a # \"é\"\n\\"))
 }
 
@@ -53,6 +54,7 @@ test mistake_in_step {
   "cy crash"           => "4: expected an author's name, but found: cy"
   "ann"                => "4: expected an action after the author's name"
   "ann dance now"      => "4: can't read this action: dance now"
+  "ann new"            => "4: can't read this action: new"
   "settle down"        => "4: can't read this command: settle down"
   "cut ann ann"        => "4: a link joins two different authors"
   `ann append "x\"`    => "4: a closing quote is missing"

@@ -78,6 +78,13 @@ pub fn Simulator.restart(edit self, author: Author) {
   @laptops[author].start()
 }
 
+// The old laptop is gone, with its drive. Messages are addressed to authors, so the network needn't
+// be told.
+pub fn Simulator.replace_laptop(edit self, author: Author) {
+  gone = @laptops[author].origin
+  @laptops[author] = Laptop.new(Origin { ..gone, laptop: gone.laptop + 1 })
+}
+
 pub fn Simulator.wait(edit self, ticks: u32) {
   end = @now + ticks
   while @next_event() <= end { @advance(until: end) }
