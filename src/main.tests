@@ -814,6 +814,116 @@ test "a new laptop can edit before it has caught up" with scenarios {
   })
 }
 
+test "an author's laptops can clash, and the earlier one's edit is listed first" with scenarios {
+  with_tool(() => {
+    steps = [
+      `ann append "Draft"`,
+      "ann delete 0..5",
+      `ann append "Old."`,
+      "ann new laptop",
+      `ann append "New."`,
+      "settle",
+      "ann clashes",
+      `ann resolve 1 with "Both."`,
+      "settle",
+    ]
+
+    expect play(steps).stdout == lines([
+      "tick 12: ann has 1 clash",
+      `  1 at 0..8: "" "Old.New." ""`,
+      `    ann inserted "Draft"`,
+      `    ann deleted "Draft"`,
+      `    ann inserted "Old."`,
+      `    ann inserted "New."`,
+      "tick 13: the copies agree",
+      `  ann  "Both."`,
+      `  bo   "Both."`,
+    ])
+  })
+}
+
+test "a tie goes by the order of authors, and only then by whose laptop is newer" with scenarios {
+  with_tool(() => {
+    steps = [
+      `bo append "b"`,
+      `ann append "1"`,
+      "ann new laptop",
+      `ann append "2"`,
+      "ann new laptop",
+      `ann append "3"`,
+      "settle",
+      "bo clashes",
+    ]
+
+    expect play(steps).stdout == lines([
+      "tick 12: bo has 1 clash",
+      `  1 at 0..4: "" "b321" ""`,
+      `    ann inserted "1"`,
+      `    ann inserted "2"`,
+      `    ann inserted "3"`,
+      `    bo inserted "b"`,
+      "tick 12: the copies agree",
+      `  ann  "b321"  (1 clash)`,
+      `  bo   "b321"  (1 clash)`,
+    ])
+  })
+}
+
+test "a new laptop that seems caught up doesn't displace words that only an absent coauthor has"
+    with scenarios {
+  with_tool(() => {
+    steps = [
+      `ann append "One."`,
+      "settle",
+      "cut ann bo",
+      `ann append " Two."`,
+      "wait 1",
+      "cy offline",
+      "mend ann bo",
+      "ann new laptop",
+      "settle",
+      `ann append " Three."`,
+      "ann crash",
+      "ann restart",
+      `ann append " Four."`,
+      "cy online",
+      "settle",
+    ]
+
+    expect_agreement(["ann", "bo", "cy"], steps, 22, "One. Three. Four. Two.", "  (1 clash)")
+  })
+}
+
+test "words that follow a lost character wait for good, and settling still ends" with scenarios {
+  with_tool(() => {
+    steps = [
+      "ann offline",
+      `ann append "a"`,
+      "ann online",
+      `ann append "b"`,
+      "ann new laptop",
+      "ann offline",
+      `ann append "cd"`,
+      "ann online",
+      `ann append "ef"`,
+      "ann new laptop",
+      `ann append "Again"`,
+      "settle",
+    ]
+
+    waiting = [
+      "       waiting for ann:1, to apply 1 insertion",
+      "       waiting for ann:2, to apply 2 insertions",
+    ]
+
+    expect play(steps).stdout
+      == lines(["tick 12: the copies agree", `  ann  "Again"`])
+        + lines(waiting)
+        + lines([`  bo   "Again"`])
+        + lines(waiting)
+  })
+}
+
 const examples = embed "../examples/"
 
 // Each example checks its own prose with `expect`.

@@ -83,6 +83,21 @@ test "a message is dropped if its recipient is crashed when it's due, and only t
   expect Traffic.note.calls.map(call => call.args.fate) == [:delivered, :unreachable]
 }
 
+test "the answer to an old laptop's summary goes to the new one, which then asks for the rest" {
+  var simulator = Simulator.new(2, 1)
+  simulator.append(bo, "one ")
+  simulator.settle()
+  simulator.network.set_online(ann, false)
+  simulator.append(bo, "two")
+  simulator.network.set_online(ann, true)
+  simulator.wait(9)
+  simulator.replace_laptop(ann)
+  simulator.wait(2)
+  expect simulator.text(ann) == "" and simulator.running_node(ann).replica.held.size == 3
+  simulator.settle()
+  expect simulator.now == 22 and simulator.text(ann) == "one two"
+}
+
 test "settling waits for a slow message that a later one overtook" {
   var simulator = Simulator.new(2, 1)
   simulator.network.delay = Delay { shortest: 7, longest: 7 }
