@@ -293,6 +293,7 @@ fn model_listing(diary: [Entry], replica: Replica) -> List<Text> {
 type Session {
   simulator: Simulator,
   rng: random.Rng,
+  loses_laptops: Bool,
   diary: List<Entry> = [],
   typed_count: Int = 0,
 }
@@ -350,6 +351,7 @@ fn Session.random_step(edit self, author: Author) {
     3 => @simulator.crash(author)
     4 => @simulator.crash_during_next_save(author)
     5..=8 => @simulator.wait(u32(@rng.below(5)))
+    9 if @loses_laptops => @simulator.replace_laptop(author)
     else => @random_edit(author)
   }
 }
@@ -371,7 +373,7 @@ test "in random sessions, every laptop lists the clashes that the model does" (s
   var simulator = Simulator.new(author_count, rng.next())
   (simulator.network.loss, simulator.network.repeat) = (rng.below(50), rng.below(50))
   simulator.network.delay = Delay { shortest: 1, longest: u32(rng.between(1, 6)) }
-  var session = Session { simulator, rng }
+  var session = Session { simulator, rng, loses_laptops: each(false, true) }
   for _ in 0..70 {
     author = session.rng.below(author_count)
     session.random_step(author)

@@ -190,10 +190,12 @@ test "a crashed laptop can't edit or crash, and a running one can't restart" {
 // symbol stands for its character.
 type Witness {
   typed_count: Int = 0,
-  saved: Set<Char> = Set(),
-  deleted: Set<Char> = Set(),
+  saved: List<SavedEdit> = [],
   texts_seen: List<List<Char>> = [],
 }
+
+// `anchor` is the symbol that its text has to wait for.
+data SavedEdit { first: Id, anchor: Char?, removed: List<Char>, typed: List<Char> }
 
 fn Witness.fresh_text(edit self, size: Size) -> Text {
   var text = ""
@@ -205,10 +207,31 @@ fn Witness.fresh_text(edit self, size: Size) -> Text {
   text
 }
 
-fn Witness.note_edit(edit self, before: List<Char>, after: List<Char>) {
-  @saved.extend(after)
-  @deleted.add_all(Set.of(before).difference(Set.of(after)))
-  @texts_seen.push(after)
+data Outcome { symbols: Set<Char>, is_waiting: Bool }
+
+// Returns what all should end with. An edit may only be lost if its laptop is gone, and no other
+// holds it.
+fn Witness.outcome(self, nodes: [Node]) -> Outcome {
+  var typed = Set<Char>(), removed = Set<Char>(), is_waiting = false
+  for made in @saved {
+    if nodes.all(
+      node => node.origin != made.first.origin and not node.replica.held.has(made.first)
+    ) {
+      continue
+    }
+
+    removed.extend(made.removed)
+    if made.anchor is some(anchor) and not typed.has(anchor) {
+      is_waiting = true
+    } else {
+      typed.extend(made.typed)
+    }
+  }
+
+  Outcome {
+    symbols: typed.difference(removed),
+    is_waiting: is_waiting or not typed.has_all(removed),
+  }
 }
 
 // Returns the symbols of `text` that are also in `other`, in the order that `text` has them.
@@ -257,21 +280,50 @@ fn Ledger.audit(edit self, simulator: Simulator) {
   }
 }
 
+// The operations that the network has brought to each laptop.
+type Mailroom { delivered: Set<(Origin, Id)> = Set(), notes_read: Int = 0 }
+
+// A laptop holds only what was made on it or has reached it. No step both delivers a message and
+// replaces a laptop, so the recipient is the one that's there now.
+fn Mailroom.audit(edit self, simulator: Simulator) {
+  for call in Traffic.note.calls[@notes_read..] {
+    envelope = call.args.envelope
+    if call.args.fate is :delivered and envelope.message is :operations(operations) {
+      recipient = simulator.laptops[envelope.to].origin
+      for operation in operations { @delivered.add((recipient, operation.id)) }
+    }
+
+    @notes_read += 1
+  }
+
+  for node in simulator.laptops.filter_map(laptop => laptop.node) {
+    expect node.replica.held.all(
+      (id, _) => id.origin == node.origin or @delivered.has((node.origin, id))
+    )
+  }
+}
+
 // Authors who edit at random, while their network and their laptops fail at random.
 type Session {
   simulator: Simulator,
   rng: random.Rng,
   // The most characters that one edit types, and the most that it deletes.
   longest_edit: Size,
+  loses_laptops: Bool,
   witness: Witness = Witness {},
 }
 
-fn Session.new(seed: u64, author_count: Size, longest_edit: Size) -> Session {
+fn Session.new(
+  seed: u64,
+  author_count: Size,
+  longest_edit: Size,
+  loses_laptops: Bool = false,
+) -> Session {
   var rng = random.new(seed)
   var simulator = Simulator.new(author_count, rng.next())
   (simulator.network.loss, simulator.network.repeat) = (rng.below(60), rng.below(50))
   simulator.network.delay = Delay { shortest: 1, longest: u32(rng.between(1, 12)) }
-  Session { simulator, rng, longest_edit }
+  Session { simulator, rng, longest_edit, loses_laptops }
 }
 
 fn Session.random_edit(edit self, author: Author) {
@@ -282,6 +334,8 @@ fn Session.random_edit(edit self, author: Author) {
   text = @witness.fresh_text(@rng.between(0, @longest_edit))
 
   after = before[..from] + text.char_list() + before[to..]
+  node = @simulator.running_node(author)
+  first = Id { clock: node.replica.clock + 1, origin: node.origin }
   @simulator.make(author, Edit { place: :span(Span { from, to }), text })
   if @simulator.laptops[author].node is none {
     // The power failed, so the edit may be lost, but only as a whole.
@@ -290,11 +344,25 @@ fn Session.random_edit(edit self, author: Author) {
   }
 
   expect @simulator.text(author).char_list() == after
-  @witness.note_edit(before, after)
+  @witness.texts_seen.push(after)
+  if after == before { return }
+  anchor = before.get(if from < to { from } else { from - 1 })
+  @witness.saved.push(SavedEdit {
+    first,
+    anchor,
+    removed: before[from..to],
+    typed: text.char_list(),
+  })
 }
 
 fn Session.random_step(edit self) {
   author = @rng.below(@simulator.laptops.size)
+  if @loses_laptops and @rng.below(12) == 0 {
+    @simulator.replace_laptop(author)
+    expect @simulator.running_node(author).replica.held.is_empty()
+    return
+  }
+
   if @simulator.laptops[author].node is none {
     if @rng.below(2) == 0 { @simulator.restart(author) }
     return
@@ -352,26 +420,31 @@ fn heal(edit simulator: Simulator) {
 
 // Whatever fails, all have to end with the saved words that nobody deleted, in the order seen.
 fn play_session(seed: u64, author_count: Size, longest_edit: Size, steps: Size) {
-  var session = Session.new(seed, author_count, longest_edit), ledger = Ledger {}
+  var session = Session.new(seed, author_count, longest_edit, loses_laptops: each(false, true))
+  var ledger = Ledger {}, mailroom = Mailroom {}
   for _ in 0..steps {
     session.random_step()
     ledger.audit(session.simulator)
+    mailroom.audit(session.simulator)
   }
 
   heal(edit session.simulator)
   ledger.audit(session.simulator)
 
-  Session { simulator, witness, .. } = session
+  Session { simulator, witness, loses_laptops, .. } = session
   text = simulator.text(ann).char_list()
-  expect text.sorted() == witness.saved.difference(witness.deleted).keys().sorted()
+  outcome = witness.outcome(simulator.laptops.filter_map(laptop => laptop.node))
+  expect text.sorted() == outcome.symbols.keys().sorted()
+  expect loses_laptops or not outcome.is_waiting
   for seen in witness.texts_seen { expect shared_with(seen, text) == shared_with(text, seen) }
   for author in 0..author_count {
     expect simulator.text(author) == simulator.text(ann)
-    expect simulator.running_node(author).replica.waiting.is_empty()
+    expect simulator.running_node(author).replica.waiting.is_empty() == not outcome.is_waiting
   }
 }
 
 test "random sessions of one to six authors lose no saved word, and reorder none" (seed: u64) {
+  set_time_limit(120s)
   play_session(seed, author_count: each(1, 2, 3, 6), longest_edit: 4, steps: 80)
 }
 
@@ -394,7 +467,9 @@ fn Session.change_network(edit self) {
 
 test "however many ticks a step spans, it takes a bounded number of messages" (seed: u64)
     with Traffic = Meter {} {
-  var session = Session.new(seed, author_count: 3, longest_edit: 4), ledger = Ledger {}
+  var session =
+    Session.new(seed, author_count: 3, longest_edit: 4, loses_laptops: each(false, true))
+  var ledger = Ledger {}
   for _ in 0..40 {
     Traffic.count = 0
     match session.rng.below(6) {
@@ -416,8 +491,10 @@ test "however many ticks a step spans, it takes a bounded number of messages" (s
 // Waits of one tick are too short to skip anything. This network leaves nothing to luck, so the
 // summaries that a long wait doesn't send can't change the fate of later messages.
 test "a long wait ends just as if every tick had been played" (seed: u64) with Traffic = Meter {} {
-  var quick = Session.new(seed, author_count: 3, longest_edit: 4), rng = random.new(seed)
-  var slow = Session.new(seed, author_count: 3, longest_edit: 4)
+  loses_laptops = each(false, true)
+  var quick = Session.new(seed, author_count: 3, longest_edit: 4, loses_laptops)
+  var slow = Session.new(seed, author_count: 3, longest_edit: 4, loses_laptops)
+  var rng = random.new(seed)
   for _ in 0..8 {
     // An edit may go out on a slow network, and land in the middle of a later wait.
     for longest in [rng.between(1, 3000), rng.between(1, 8)] {
