@@ -1,5 +1,6 @@
 import random
 import ./identity { Author }
+import ./operation { Serials }
 import ./runs { Run }
 
 const first_author = Origin { author: 0 }
@@ -147,7 +148,12 @@ test "an edit's heading has its visible neighbors, and leaves out an operation t
       after: Id { clock: 5, origin: first_author },
       removed: 1,
       typed: 2,
-      seen: Map.of_pairs([(first_author, [Run { start: 0, end: 6 }, Run { start: 8, end: 9 }])]),
+      seen: [
+        Serials {
+          origin: first_author,
+          runs: [Run { start: 0, end: 6 }, Run { start: 8, end: 9 }],
+        },
+      ],
     }),
   ]
 }

@@ -3,7 +3,7 @@
 // Clocks have gaps, so this goes by serial numbers, which don't. However long the history is, a
 // laptop that has missed nothing describes it with one run for each origin.
 import ./identity { Id, Origin }
-import ./operation { Operation }
+import ./operation { Operation, Serials }
 import ./runs { Run, RunSet, same_numbers_same_runs, stay_together }
 
 // The serial numbers of some operations, such as those that a laptop holds.
@@ -29,13 +29,17 @@ pub fn Summary.includes_all(self, origin: Origin, run: Run) -> Bool {
   @serials.get(origin) is some(serials) and run.is_within(serials.runs)
 }
 
-pub fn Summary.runs_by_origin(self) -> Map<Origin, List<Run>> {
-  claim every origin, serials in @serials { result.get(origin) == serials.runs }
-  claim every origin, _ in result { @serials.has(origin) }
+pub fn Summary.runs_by_origin(self) -> List<Serials> {
+  claim result.strictly_sorted((a, b) => a.origin < b.origin)
+  claim every each in result {
+    @serials.get(each.origin) is some(serials) and each.runs == serials.runs
+  }
 
-  var runs = Map<Origin, List<Run>>()
-  for origin, serials in @serials { runs[origin] = serials.runs }
-  runs
+  claim every origin, _ in @serials {
+    any each in result { each.origin == origin }
+  }
+
+  @serials.keys().sorted().map(origin => Serials { origin, runs: @serials[origin].runs })
 }
 
 pub type Inventory {

@@ -12,6 +12,9 @@ pub type Change =
   | replace(target: Id, symbol: Char)
   | resolve(edits: List<Id>)
 
+// The serial numbers of some operations that one laptop made.
+pub data Serials { origin: Origin, runs: List<Run> }
+
 // What an edit's first operation says about the whole edit. Only its author's laptop could know
 // this, and every other needs it to find the same clashes.
 pub data Heading {
@@ -21,17 +24,22 @@ pub data Heading {
   // It has this many deletions, and then this many insertions. A `resolve` may follow them.
   removed: Size = 0,
   typed: Size = 0,
-  // For each origin, the serial numbers of the operations that had taken effect on that laptop.
-  seen: Map<Origin, List<Run>> = Map(),
+  // The operations that had taken effect on that laptop, in order of origin.
+  seen: List<Serials> = [],
+}
+
+fn Heading.seen_from(self, origin: Origin) -> [Run] {
+  found = @seen.get(@seen.partition_point(each => each.origin < origin)) else return []
+  if found.origin == origin { found.runs } else { [] }
 }
 
 pub fn Heading.had_seen(self, origin: Origin, run: Run) -> Bool {
-  @seen.get(origin) is some(runs) and run.is_within(runs)
+  run.is_within(@seen_from(origin))
 }
 
 // Returns the first of a laptop's serial numbers that hadn't taken effect.
 pub fn Heading.first_unseen(self, origin: Origin) -> Size {
-  if @seen.get(origin) is some([Run { start: 0, end }, ..]) { end } else { 0 }
+  if @seen_from(origin) is [Run { start: 0, end }, ..] { end } else { 0 }
 }
 
 // An insertion's identity is also that of its character. The serial number counts the operations
