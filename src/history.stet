@@ -1,19 +1,32 @@
 // What holds across all the laptops, through any edits, deliveries and crashes.
 //
-// A laptop's memory is just what its journal has, so the state of the whole group is a set of
-// journals, one for each laptop. It changes only when a save reaches a disk, whether or not the
-// laptop lives to hear so. There are two kinds of save, and each keeps the journals sound. The
-// conditions of these lemmas are what `Node.start`, `Node.make` and `Node.handle` claim.
+// A laptop's memory is just what its journal has, so the state of the whole group is the journals
+// of all the laptops that there have ever been. One that's gone still counts, since coauthors and
+// messages may have its operations. The state changes only when a save reaches a disk, whether or
+// not the laptop lives to hear so. There are two kinds of save, and each keeps the journals sound.
+// The conditions of these lemmas are what `Node.start`, `Node.make`, `Node.handle` and
+// `Simulator.replace_laptop` claim.
 import ./identity { Id, Origin }
 import ./inventory { Summary }
 import ./node { Node, are_new, has_serial, is_answer, is_summary_of }
 import ./operation { Operation }
 import ./replica { is_extended }
 
-pub type Journals = SpecMap<Origin, List<Operation>>
+pub spec data Save { origin: Origin, operations: List<Operation> }
 
-pub spec fn after_saving(journals: Journals, origin: Origin, saved: [Operation]) -> Journals {
-  journals.with_entry(origin, (journals.get(origin) else []) + saved)
+// Every save that has reached any disk.
+pub spec data Journals { saves: List<Save> }
+
+pub spec fn Journals.of(self, origin: Origin) -> [Operation] {
+  @saves.flat_map(save => if save.origin == origin { save.operations } else { [] })
+}
+
+pub spec fn Journals.after_saving(self, origin: Origin, saved: [Operation]) -> Journals {
+  claim every other: Origin {
+    result.of(other) == if other == origin { @of(other) + saved } else { @of(other) }
+  }
+
+  Journals { saves: @saves + [Save { origin, operations: saved }] }
 }
 
 spec fn clash(a: Operation, b: Operation) -> Bool {
@@ -22,23 +35,34 @@ spec fn clash(a: Operation, b: Operation) -> Bool {
 
 // Every operation is in its origin's journal, where no other has its identity or serial number.
 pub spec fn are_sound(journals: Journals) -> Bool {
-  every _, journal in journals {
-    every operation in journal {
-      journals.get(operation.id.origin) is some(own)
-        and own.has(operation)
-        and every other in own { not clash(operation, other) }
+  every origin: Origin {
+    every operation in journals.of(origin) {
+      journals.of(operation.id.origin).has(operation)
+        and every other in journals.of(operation.id.origin) { not clash(operation, other) }
     }
   }
 }
 
 // The node holds just what its journal has.
 pub spec fn runs_on(node: Node, journals: Journals) -> Bool {
-  journals.has(node.origin) and is_extended(Map(), journals[node.origin], node.replica.held)
+  is_extended(Map(), journals.of(node.origin), node.replica.held)
 }
 
 pub proof fn empty_journals_are_sound(journals: Journals) {
-  require every _, journal in journals { journal.is_empty() }
+  require every origin: Origin { journals.of(origin).is_empty() }
   claim are_sound(journals)
+}
+
+// A blank laptop that's numbered past its author's earlier ones has an empty journal, and holds
+// just that. So getting it changes no journal, and all that's proved of other laptops holds for it
+// too.
+pub proof fn a_new_laptop_joins(journals: Journals, node: Node) {
+  require node.replica.held.is_empty()
+  require every save in journals.saves {
+    save.origin.author != node.origin.author or save.origin.laptop < node.origin.laptop
+  }
+
+  claim journals.of(node.origin).is_empty() and runs_on(node, journals)
 }
 
 // An author saves an edit.
@@ -46,19 +70,19 @@ pub proof fn editing_is_sound(journals: Journals, node: Node, saved: [Operation]
   require are_sound(journals),
     runs_on(node, journals),
     are_new(saved, node.origin, node.replica.held)
-  claim are_sound(after_saving(journals, node.origin, saved))
+  claim are_sound(journals.after_saving(node.origin, saved))
 
   holds_its_journal(journals, node)
 }
 
 // A laptop saves operations that some laptop has sent, at any time in the past.
 pub proof fn receiving_is_sound(journals: Journals, origin: Origin, saved: [Operation]) {
-  require are_sound(journals), journals.has(origin)
+  require are_sound(journals)
   require every operation in saved {
-    any _, journal in journals { journal.has(operation) }
+    any holder: Origin { journals.of(holder).has(operation) }
   }
 
-  claim are_sound(after_saving(journals, origin, saved))
+  claim are_sound(journals.after_saving(origin, saved))
 }
 
 // After either kind of save, a laptop that's still running again has just what its journal has.
@@ -70,14 +94,14 @@ pub proof fn memory_follows_the_journal(
 ) {
   require runs_on(before, journals), after.origin == before.origin
   require is_extended(before.replica.held, saved, after.replica.held)
-  claim runs_on(after, after_saving(journals, before.origin, saved))
+  claim runs_on(after, journals.after_saving(before.origin, saved))
 }
 
 // No two operations, on any laptops, have the same identity, or the same origin and serial number.
 pub proof fn nothing_is_named_twice(journals: Journals, a: Operation, b: Operation) {
   require are_sound(journals)
-  require (any _, journal in journals { journal.has(a) }),
-    any _, journal in journals { journal.has(b) }
+  require (any holder: Origin { journals.of(holder).has(a) }),
+    any holder: Origin { journals.of(holder).has(b) }
   claim if a.id == b.id { a == b }
   claim if a.id.origin == b.id.origin and a.serial == b.serial { a == b }
 }
@@ -124,6 +148,17 @@ pub proof fn an_answer_makes_progress(
       == has_serial(asker.replica.held, (id.origin, operation.serial))
   }
 
+  holds_its_journal(journals, peer)
+  prove every _, operation in peer.replica.held {
+    every sent in answer {
+      if sent.id.origin == operation.id.origin and sent.serial == operation.serial {
+        sent == operation
+      }
+    }
+  } by {
+    nothing_is_named_twice(journals, sent, operation)
+  }
+
   if answer.first() is some(first) {
     prove peer.replica.held.has(first.id) and not asker.replica.held.has(first.id)
   }
@@ -139,7 +174,7 @@ proof fn serial_names_the_operation(journals: Journals, a: Node, b: Node) {
 
 pub proof fn holds_its_journal(journals: Journals, node: Node) {
   require are_sound(journals), runs_on(node, journals)
-  claim every operation in journals[node.origin] {
+  claim every operation in journals.of(node.origin) {
     node.replica.held.get(operation.id) == operation
   }
 }

@@ -30,6 +30,18 @@ pub type Simulator {
   summaries_sent_at: Int = 0,
   rng: random.Rng,
 }
+  // Each author has one laptop at a time, whose node goes by that laptop's origin.
+  claim every author, laptop in @laptops { laptop.belongs_to(author) }
+  // An origin that has been given up never comes back.
+  claim every method {
+    @laptops.size == (old @laptops).size and every author, laptop in old @laptops {
+      @laptops[author].origin.laptop >= laptop.origin.laptop
+    }
+  }
+
+spec fn Laptop.belongs_to(self, author: Int) -> Bool {
+  @origin.author == author and if @node is some(node) { node.origin == @origin }
+}
 
 pub fn Simulator.new(author_count: Size, seed: u64) -> Simulator {
   var rng = random.new(seed)
@@ -81,6 +93,19 @@ pub fn Simulator.restart(edit self, author: Author) {
 // The old laptop is gone, with its drive. Messages are addressed to authors, so the network needn't
 // be told.
 pub fn Simulator.replace_laptop(edit self, author: Author) {
+  // The new one is running, is blank in memory and on disk, and has an origin that no other has
+  // had.
+  claim @laptops[author].node is some(node) and node.replica.held.is_empty()
+  claim identical(@laptops[author].drive, Drive.new())
+  claim @laptops[author].origin.laptop > (old @laptops)[author].origin.laptop
+
+  // Nothing else changes: no coauthor's laptop, nothing on the network, and not the time.
+  claim every other, laptop in old @laptops {
+    other == author or identical(@laptops[other], laptop)
+  }
+
+  claim identical(@network, old @network) and @now == old @now
+
   gone = @laptops[author].origin
   @laptops[author] = Laptop.new(Origin { ..gone, laptop: gone.laptop + 1 })
 }

@@ -4,7 +4,7 @@
 // and so whole, and each kind of save keeps it whole. The conditions of these lemmas are what
 // `Node.make` and `Node.handle` claim.
 import ./editing { Edit, is_draft_of }
-import ./history { Journals, after_saving, are_sound, holds_its_journal, runs_on }
+import ./history { Journals, are_sound, holds_its_journal, runs_on }
 import ./identity { Origin }
 import ./inventory { Summary }
 import ./node {
@@ -15,7 +15,7 @@ import ./operation { Operation }
 import ./replica { Replica, is_extended }
 
 spec fn is_saved(operation: Operation, journals: Journals) -> Bool {
-  journals.has(operation.id.origin) and journals[operation.id.origin].has(operation)
+  journals.of(operation.id.origin).has(operation)
 }
 
 // Their origins saved these operations, and of two neighbors in any edit, both or neither are here.
@@ -31,13 +31,15 @@ pub spec fn are_whole(operations: [Operation], journals: Journals) -> Bool {
 
 // A laptop whose journal is whole holds all of an edit or none of it.
 pub proof fn holds_all_or_none(journals: Journals, node: Node, made: [Operation]) {
-  require are_sound(journals), runs_on(node, journals), are_whole(journals[node.origin], journals)
+  require are_sound(journals),
+    runs_on(node, journals),
+    are_whole(journals.of(node.origin), journals)
   require is_one_edit(made), every operation in made { is_saved(operation, journals) }
   claim (every operation in made { node.replica.held.get(operation.id) == operation })
     or every operation in made { not node.replica.held.has(operation.id) }
 
   holds_its_journal(journals, node)
-  follows_the_first(journals, journals[node.origin], made, made.size)
+  follows_the_first(journals, journals.of(node.origin), made, made.size)
 }
 
 // So a replacement never hides a character that no deletion on that laptop names.
@@ -49,7 +51,9 @@ pub proof fn replacement_comes_with_its_deletion(
   origin: Origin,
   made: [Operation],
 ) {
-  require are_sound(journals), runs_on(node, journals), are_whole(journals[node.origin], journals)
+  require are_sound(journals),
+    runs_on(node, journals),
+    are_whole(journals.of(node.origin), journals)
   require is_one_edit(made), every operation in made { is_saved(operation, journals) }
   require is_draft_of(change, edited, origin, made)
   claim every operation in made {
@@ -71,11 +75,11 @@ pub proof fn editing_keeps_edits_whole(
 ) {
   require are_sound(journals), runs_on(node, journals)
   require are_new(saved, node.origin, node.replica.held), is_next_edit(saved, node.replica.held)
-  require are_whole(journals[node.origin], journals), are_whole(other, journals)
+  require are_whole(journals.of(node.origin), journals), are_whole(other, journals)
 
-  spec after = after_saving(journals, node.origin, saved)
+  spec after = journals.after_saving(node.origin, saved)
   claim are_whole(saved, after)
-  claim are_whole(after[node.origin], after)
+  claim are_whole(after.of(node.origin), after)
   claim are_whole(other, after)
 
   holds_its_journal(journals, node)
@@ -99,14 +103,14 @@ pub proof fn receiving_keeps_edits_whole(
   require are_sound(journals), runs_on(node, journals), are_whole(arrived, journals)
   require every operation in saved { arrived.has(operation) }
   require every operation in arrived { saved.has(operation) or node.replica.held.has(operation.id) }
-  require are_whole(journals[node.origin], journals), are_whole(other, journals)
+  require are_whole(journals.of(node.origin), journals), are_whole(other, journals)
 
-  spec after = after_saving(journals, node.origin, saved)
-  claim are_whole(after[node.origin], after)
+  spec after = journals.after_saving(node.origin, saved)
+  claim are_whole(after.of(node.origin), after)
   claim are_whole(other, after)
 
   prove every a: Operation { is_saved(a, after) == is_saved(a, journals) }
-  prove every a in arrived { saved.has(a) or journals[node.origin].has(a) }
+  prove every a in arrived { saved.has(a) or journals.of(node.origin).has(a) }
 }
 
 // Each message of an answer is whole, however old the summary is. `asker` is the laptop as it was
@@ -119,7 +123,9 @@ pub proof fn answers_are_whole(
   peer: Node,
   answer: [Message],
 ) {
-  require are_sound(journals), runs_on(peer, journals), are_whole(journals[peer.origin], journals)
+  require are_sound(journals),
+    runs_on(peer, journals),
+    are_whole(journals.of(peer.origin), journals)
   require are_whole(had, journals), is_extended(Map(), had, asker.replica.held)
   require is_summary_of(summary, asker.replica.held),
     is_answer(operations_in(answer), peer.replica.held, summary)
@@ -146,7 +152,7 @@ pub proof fn answers_are_whole(
     }
   }
 
-  prove every a in operations_in(answer) { journals[peer.origin].has(a) and not had.has(a) }
+  prove every a in operations_in(answer) { journals.of(peer.origin).has(a) and not had.has(a) }
   prove every message in answer {
     if message is :operations(packet) { are_whole(packet, journals) }
   } by {
@@ -163,14 +169,14 @@ proof fn message_is_whole(
   message: Message,
 ) {
   require runs_on(peer, journals),
-    are_whole(journals[peer.origin], journals),
+    are_whole(journals.of(peer.origin), journals),
     are_whole(had, journals)
-  require every a in journals[peer.origin] {
+  require every a in journals.of(peer.origin) {
     peer.replica.held.get(a.id) == a and summary.includes(a.id.origin, a.serial) == had.has(a)
   }
 
   require if message is :operations(packet) {
-    every a in packet { journals[peer.origin].has(a) and not had.has(a) }
+    every a in packet { journals.of(peer.origin).has(a) and not had.has(a) }
   }
 
   require splits_no_edit([message], peer.replica.held, summary)
@@ -187,7 +193,7 @@ proof fn message_is_whole(
         }
       }
     } by {
-      prove journals[peer.origin].has(a) and journals[peer.origin].has(b)
+      prove journals.of(peer.origin).has(a) and journals.of(peer.origin).has(b)
     }
   }
 }
