@@ -143,12 +143,7 @@ pub proof fn an_answer_makes_progress(
   }
 
   serial_names_the_operation(journals, peer, asker)
-  prove every id, operation in peer.replica.held {
-    summary.includes(id.origin, operation.serial)
-      == has_serial(asker.replica.held, (id.origin, operation.serial))
-  }
 
-  holds_its_journal(journals, peer)
   prove every _, operation in peer.replica.held {
     every sent in answer {
       if sent.id.origin == operation.id.origin and sent.serial == operation.serial {
@@ -157,10 +152,6 @@ pub proof fn an_answer_makes_progress(
     }
   } by {
     nothing_is_named_twice(journals, sent, operation)
-  }
-
-  if answer.first() is some(first) {
-    prove peer.replica.held.has(first.id) and not asker.replica.held.has(first.id)
   }
 }
 
