@@ -1,5 +1,57 @@
 # Reviews
 
+## 2027-01-07, second review, at 05fff47: one bug
+
+### Bug: resolving clashes on a slow network takes minutes
+Two authors each add a word every tick, and each accepts the clash as it comes back:
+
+    awk 'BEGIN {
+      print "authors ann bo\nnetwork delay 100"
+      for (i = 1; i <= 750; i++) {
+        print "ann append \"a \"\nbo append \"b \"\nwait 1"
+        if (i >= 100) print "ann resolve 1\nbo resolve 1"
+      }
+      print "settle"
+    }' > script
+    tmp/main script
+
+**The right answer** is to finish in seconds. That's 2,802 edits, resolves included, and 3,000
+characters of prose, well within the "few thousand edits" of NOTES.md. README.md gives 0.1 s for a
+`resolve` when 6,000 edits all collide, growing with the square of the edits. At that rate, these 1,302
+resolves would take under 30 s.
+
+**The program** took 212 s, and 231 s on a second run. It did end with copies that agree. With
+`delay 200`, and resolves from round 200, it has fewer edits, but hadn't finished when it was stopped
+at 570 s. All of these were timed three at a time, on four cores:
+
+| The same script, but | Time |
+|-|-|
+| with no resolves | 0.1 s |
+| with `clashes` in place of each `resolve 1` | 2.7 s |
+| with only Ann resolving | 7 s |
+| with a delay of 10, 25 or 50, and resolves from that round | 1.6 s, 7 s, 39 s |
+| with four authors, 375 rounds and a delay of 50 | 116 s |
+
+### What else was tried, on the built program
+- 5,000 random sessions of two to four authors, in which the network changes as they go: up to 100% loss
+  and repeats, delays of up to 2,000,000,000 ticks, the longest wait, torn writes, resolves and new
+  laptops. Once reconnected, all the copies had the same prose and clashes, and each clash quoted the
+  right range. `--trace` changed no result, time never ran backward, and adding a crash with an
+  immediate restart changed no line of the trace.
+- Restarting after one edit of 3,000,000 emoji, and a search for a phrase that nearly matches everywhere.
+- A script through a link or a pipe, the program piped into itself, closed input and a full output.
+  The edges of `--seed` and of positions, control characters, a byte order mark, and `#` in quotes.
+- A novel with 2,000 replacements, 50 crashes and 20 new laptops on a lossy network (52 s), a novel
+  typed back to front and delivered out of order (20 s), and 3,000 edits on their way for billions
+  of ticks (0.3 s).
+
+### For the owner to decide
+**A restart gets slower with the history, and README.md gives no time for it.** It takes about 0.3 s
+for a novel. It took 7 s in a contrived case: Ann replaces one character and types a novel on after it,
+while Bo, offline, inserts 3,000 notes right after that character. Is that quick enough?
+
+The six cases below are still open.
+
 ## 2027-01-07, at d5d88cf: no bug found
 
 ### What was tried, on the built program
