@@ -40,6 +40,7 @@ test "a trace says what happens to each message" with scenarios {
       `  ann  "Hi!"`,
       `  bo   ""  (lacks 2 operations)`,
       "       waiting for ann:2, to apply 1 insertion",
+      `         after ann:2: "!"`,
     ])
   })
 }
@@ -252,6 +253,8 @@ test "a replacement that had to wait for its anchor still goes first" with scena
       `  cy   "Go home! Now."  (1 clash)`,
       `  dee  ""  (lacks 3 operations)`,
       "       waiting for ann:2-3, to apply 11 insertions and 1 deletion",
+      `         after ann:2: " home"`,
+      `         after ann:3: "! Now."`,
       "tick 12: the copies agree",
       `  ann  "Go home! Now."  (1 clash)`,
       `  bo   "Go home! Now."  (1 clash)`,
@@ -734,6 +737,7 @@ test "messages from the old laptop still arrive, and those to its author go to t
       "tick 4: the copies differ",
       `  ann  ""  (lacks 12 operations)`,
       "       waiting for bo:7, to apply 1 insertion",
+      `         after bo:7: "!"`,
       `  bo   "Now. Go home!"`,
       "tick 16: the copies agree",
       `  ann  "Now. Go home!"`,
@@ -913,7 +917,9 @@ test "words that follow a lost character wait for good, and settling still ends"
 
     waiting = [
       "       waiting for ann:1, to apply 1 insertion",
+      `         after ann:1: "b"`,
       "       waiting for ann:2, to apply 2 insertions",
+      `         after ann:2: "ef"`,
     ]
 
     expect play(steps).stdout
@@ -921,6 +927,102 @@ test "words that follow a lost character wait for good, and settling still ends"
         + lines(waiting)
         + lines([`  bo   "Again"`])
         + lines(waiting)
+  })
+}
+
+test "chapters that follow a lost space are quoted" with scenarios {
+  with_tool(() => {
+    script = [
+      "authors ann bo",
+      `ann append "One."`,
+      "settle",
+      "ann offline",
+      `ann append " "`,
+      "ann online",
+      `ann append "Chapter two."`,
+      `ann append " Chapter three."`,
+      "wait 1",
+      "ann new laptop",
+      "settle",
+    ]
+
+    shown = [
+      "tick 12: the copies agree",
+      `  ann  "One."`,
+      "       waiting for ann:5, to apply 27 insertions",
+      `         after ann:5: "Chapter two. Chapter three."`,
+      `  bo   "One."`,
+      "       waiting for ann:5, to apply 27 insertions",
+      `         after ann:5: "Chapter two. Chapter three."`,
+    ]
+
+    expect run_command("", input: lines(script)) == CommandResult { stdout: lines(shown) }
+  })
+}
+
+test "a replacement whose anchor was lost is quoted" with scenarios {
+  with_tool(() => {
+    script = [
+      "authors ann bo",
+      `ann append "The cat sat."`,
+      "settle",
+      "ann offline",
+      `ann insert "big " before "cat"`,
+      "ann online",
+      `ann replace "big cat sat" with "dog ran"`,
+      "wait 1",
+      "ann new laptop",
+      "settle",
+    ]
+
+    shown = [
+      "tick 12: the copies agree",
+      `  ann  "The ."`,
+      "       waiting for ann:13-16, to apply 7 insertions and 4 deletions",
+      `         after ann:13: "dog ran"`,
+      `  bo   "The ."`,
+      "       waiting for ann:13-16, to apply 7 insertions and 4 deletions",
+      `         after ann:13: "dog ran"`,
+    ]
+
+    expect run_command("", input: lines(script)) == CommandResult { stdout: lines(shown) }
+  })
+}
+
+test "waiting words are quoted as they were edited, with no line where none are left"
+    with scenarios {
+  with_tool(() => {
+    script = [
+      "authors ann bo",
+      "ann offline",
+      `ann append "abc"`,
+      "ann online",
+      `ann insert "Rain \"fell\" all nihgt." after "a"`,
+      `ann replace "nihgt" with "night"`,
+      `ann delete " all"`,
+      `ann insert "cut" after "b"`,
+      `ann delete "cut"`,
+      `ann append "\nThe end."`,
+      "wait 1",
+      "bo crash",
+      "bo restart",
+      "show",
+      "settle",
+    ]
+
+    shown = [
+      "tick 1: the copies differ",
+      `  ann  "aRain \"fell\" night.bc\nThe end."`,
+      `  bo   ""  (lacks 3 operations)`,
+      "       waiting for ann:1-3, to apply 39 insertions and 12 deletions",
+      `         after ann:1: "Rain \"fell\" night."`,
+      `         after ann:3: "\nThe end."`,
+      "tick 12: the copies agree",
+      `  ann  "aRain \"fell\" night.bc\nThe end."`,
+      `  bo   "aRain \"fell\" night.bc\nThe end."`,
+    ]
+
+    expect run_command("", input: lines(script)) == CommandResult { stdout: lines(shown) }
   })
 }
 

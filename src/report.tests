@@ -31,7 +31,9 @@ test "names the characters that never came, and counts all that each run of them
   expect describe(simulator, names)[3..] == [
     `  cy   ""  (lacks 7 operations)`,
     "       waiting for ann:1-3, to apply 3 insertions and 3 deletions",
+    `         after ann:1: "1st"`,
     "       waiting for ann:7, to apply 1 insertion",
+    `         after ann:7: "!"`,
   ]
 }
 
