@@ -1,7 +1,7 @@
 import random
 import ./identity { Author }
 import ./network { Delay }
-import ./report { describe_clashes }
+import ./report { describe, describe_clashes }
 import ./simulator { Simulator }
 import ./editing { Edit, draft }
 
@@ -189,6 +189,9 @@ data ModelClash { first: Int, from: Size, to: Size, members: List<Int> }
 
 const names: List<Text> = ["ann", "bo", "cy", "dee", "eve"]
 
+// The authors type code points from here up, which no report has otherwise.
+const first_symbol = 0x4e00
+
 // Every character that has appeared after this anchor, hidden or not, in the textbook's order.
 fn model_order(replica: Replica, anchor: Id? = none) -> List<Char> {
   rivals =
@@ -289,6 +292,24 @@ fn model_listing(diary: [Entry], replica: Replica) -> List<Text> {
   lines
 }
 
+// For each character that hasn't arrived, what the manuscript would have after it if it had.
+fn model_waiting_words(replica: Replica, removed: [Char]) -> List<Text> {
+  anchors = Set.of(replica.held.filter_map((_, each) => character_of(each)?.anchor))
+  missing = anchors.keys().filter(id => not replica.held.has(id))
+  missing.sorted_by(id => (id.origin, id.clock)).filter_map(id => {
+    words = spelled(model_order(replica, id).filter(symbol => not removed.has(symbol)))
+    if words == "" { none } else { "after {names[id.origin.author]}:{id.clock}: \"{words}\"" }
+  })
+}
+
+// Returns what `show` prints for this author's laptop.
+fn lines_about(simulator: Simulator, author: Author) -> List<Text> {
+  lines = describe(simulator, names)[1..]
+  starts = List<Int>.filled_by(lines.size, at => at).filter(at => not lines[at].starts_with("   "))
+  end = starts.get(author + 1) else lines.size
+  lines[starts[author]..end].map(line => "{line.trim()}")
+}
+
 // Authors who edit and resolve at random, while their network and their laptops fail at random.
 type Session {
   simulator: Simulator,
@@ -301,7 +322,9 @@ type Session {
 fn Session.fresh_text(edit self) -> Text {
   var text = ""
   for _ in 0..@rng.below(4) {
-    text.push_char(Char.of(u32(0x4e00 + @typed_count)) else panic("no session types this much"))
+    text.push_char(
+      Char.of(u32(first_symbol + @typed_count)) else panic("no session types this much")
+    )
     @typed_count += 1
   }
 
@@ -365,9 +388,17 @@ fn Session.check(self, author: Author) {
   removed = held.flat_map(entry => entry.removed.char_list())
   expect node.replica.text().char_list()
     == model_order(node.replica).filter(symbol => not removed.has(symbol))
+
+  // Every other character that the laptop holds can be read once, even if it has to wait.
+  lines = lines_about(@simulator, author)
+  typed = held.flat_map(entry => entry.typed.char_list())
+  expect lines.join("").char_list().filter(symbol => Int(symbol) >= first_symbol).sorted()
+    == typed.filter(symbol => not removed.has(symbol)).sorted()
+  expect lines.filter(line => line.starts_with("after "))
+    == model_waiting_words(node.replica, removed)
 }
 
-test "in random sessions, every laptop lists the clashes that the model does" (seed: u64) {
+test "in random sessions, every laptop has the model's clashes and waiting words" (seed: u64) {
   set_time_limit(120s)
   var rng = random.new(seed), author_count = each(2, 3, 5)
   var simulator = Simulator.new(author_count, rng.next())
