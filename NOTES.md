@@ -19,13 +19,15 @@ None.
    them on purpose. An edit is one `append`, `insert`, `delete`, `replace` or `resolve`.
 9. My replacement stands where the old passage stood, even if that was one character. What you added
    just before the passage stays before it, and what you added just after stays after.
-10. If my laptop holds the same operations as yours, we list the same clashes, whatever order they
-    came in, and whoever has crashed.
+10. If my laptop holds the same operations as yours, we show the same waiting words and list the same
+    clashes, whatever order they came in, and whoever has crashed.
 11. No collision is cleared until someone who had both edits in one clash resolves it, and then it
     never comes back.
 12. Resolving never takes away words that I hadn't seen.
 13. My new laptop holds only the edits that were made on it or have reached it.
 14. Getting a new laptop takes nothing from a coauthor's copy.
+15. Every character that my laptop holds, and holds no deletion of, is shown exactly once, in the prose
+    or below "waiting for".
 
 ## Other rules
 - Laptops trust each other. A message may be lost, late or repeated, but is never altered or forged.
@@ -86,6 +88,9 @@ None.
   that other running laptops hold.
 - "Waiting for" lists only characters that haven't arrived. Those that have arrived and are waiting
   themselves are counted among the insertions that are held up.
+- Below its "waiting for" line, each missing character has an "after" line, oldest first. That quotes all
+  the text that waits for it, directly or through other text, in the manuscript's order and never
+  shortened. It leaves out what the laptop holds a deletion of, and if that's everything, there's no line.
 - A step that can't be done stops the script, after showing the copies. A script that can't be read
   plays nothing.
 - A script's lines may end with LF, CR LF or CR.

@@ -1,4 +1,5 @@
 import random
+import ./held_up { missing_characters, words_after }
 import ./runs { Run }
 
 const ann = Origin { author: 0 }
@@ -125,6 +126,9 @@ test "whatever has arrived, in any order and with repeats, reads as the model sa
     replica.receive(operation)
     arrived.push_unique(operation)
     expect replica.text() == model_text(arrived, none)
+    for missing in missing_characters(replica) {
+      expect text_of(words_after(replica, missing)) == model_text(arrived, missing)
+    }
   }
 
   expect replica.waiting.is_empty()

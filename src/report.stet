@@ -1,6 +1,7 @@
 // Describes each copy of the manuscript, what it's waiting for, and its clashes.
 import json
 import ./clashes { Wording, clashes_in, wording_of }
+import ./held_up { missing_characters, words_after }
 import ./identity { Author, Id }
 import ./replica { Replica }
 import ./sequence { text_of }
@@ -35,7 +36,16 @@ pub fn describe(simulator: Simulator, names: [Text]) -> List<Text> {
     if clash_count > 0 { notes.push(clash_count.with_noun("clash", "clashes")) }
     suffix = if notes.is_empty() { "" } else { "  ({notes.join(", ")})" }
     lines.push(label + quote(node.replica.text()) + suffix)
-    for gap in gaps(node.replica) { lines.push(indent + gap.describe(names)) }
+    for gap in gaps(node.replica) {
+      lines.push(indent + gap.describe(names))
+      for clock in gap.first.clock..=gap.last.clock {
+        missing = Id { ..gap.first, clock }
+        words = text_of(words_after(node.replica, missing))
+        if words != "" {
+          lines.push("{indent}  after {name_of(missing, names)}: {quote(words)}")
+        }
+      }
+    }
   }
 
   lines
@@ -96,9 +106,8 @@ fn verdict(simulator: Simulator) -> Str {
 }
 
 fn gaps(replica: Replica) -> List<Gap> {
-  missing = replica.waiting.keys().filter(id => not replica.held.has(id))
   var found = List<Gap>()
-  for id in missing.sorted_by(each => (each.origin, each.clock)) {
+  for id in missing_characters(replica) {
     follows_last =
       found.last() is some(gap) and gap.last.origin == id.origin and gap.last.clock + 1 == id.clock
     if not follows_last { found.push(Gap { first: id, last: id }) }
@@ -128,7 +137,7 @@ fn Gap.extend_to(edit self, missing: Id, replica: Replica) {
 }
 
 fn Gap.describe(self, names: [Text]) -> Text {
-  var characters = "{names[@first.origin.author]}:{@first.clock}"
+  var characters = name_of(@first, names)
   if @last != @first { characters += "-{@last.clock}" }
   var held_up = List<Text>()
   if @insertions > 0 {
@@ -137,4 +146,8 @@ fn Gap.describe(self, names: [Text]) -> Text {
 
   if @deletions > 0 { held_up.push(@deletions.with_noun("deletion", "deletions")) }
   "waiting for {characters}, to apply {held_up.join(" and ")}"
+}
+
+fn name_of(character: Id, names: [Text]) -> Text {
+  "{names[character.origin.author]}:{character.clock}"
 }
