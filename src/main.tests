@@ -1026,6 +1026,116 @@ test "waiting words are quoted as they were edited, with no line where none are 
   })
 }
 
+test "a note on a blank laptop leaves the book's other clashes as they were" with scenarios {
+  with_tool(() => {
+    script = [
+      "authors ann bo",
+      `ann append "A red door and teh key."`,
+      "settle",
+      `ann replace "red" with "blue"`,
+      `bo replace "red" with "green"`,
+      `ann replace "teh" with "the"`,
+      `bo replace "teh" with "the"`,
+      "settle",
+      "ann new laptop",
+      `ann append "Note."`,
+      `ann replace "." with ": "`,
+      "settle",
+      "bo clashes",
+      "bo resolve 1",
+      "settle",
+    ]
+
+    shown = [
+      "tick 12: bo has 3 clashes",
+      `  1 at 0..38: "" "Note: A greenblue door and thethe key." ""`,
+      `    ann inserted "A red door and teh key."`,
+      `    ann inserted "Note."`,
+      `    ann replaced "." with ": "`,
+      `  2 at 8..17: "Note: A " "greenblue" " door and thethe key"`,
+      `    ann replaced "red" with "blue"`,
+      `    bo replaced "red" with "green"`,
+      `  3 at 27..33: " greenblue door and " "thethe" " key."`,
+      `    ann replaced "teh" with "the"`,
+      `    bo replaced "teh" with "the"`,
+      "tick 13: the copies agree",
+      `  ann  "Note: A greenblue door and thethe key."  (2 clashes)`,
+      `  bo   "Note: A greenblue door and thethe key."  (2 clashes)`,
+    ]
+
+    expect run_command("", input: lines(script)) == CommandResult { stdout: lines(shown) }
+  })
+}
+
+test "an offline insertion doesn't take in the clashes inside a coauthor's text" with scenarios {
+  with_tool(() => {
+    script = [
+      "authors ann bo cy",
+      `ann append "Dawn. Dusk."`,
+      "settle",
+      "cy offline",
+      `cy insert "Lunch. " before "Dusk"`,
+      `ann insert "Noon was hto. " before "Dusk"`,
+      "wait 1",
+      `ann replace "hto" with "hot"`,
+      `bo replace "hto" with "warm"`,
+      `bo replace "oo" with "OO"`,
+      "cy online",
+      "settle",
+      "cy clashes",
+    ]
+
+    shown = [
+      "tick 12: cy has 2 clashes",
+      `  1 at 6..31: "Dawn. " "Lunch. NOOn was warmhot. " "Dusk."`,
+      `    ann inserted "Noon was hto. "`,
+      `    cy inserted "Lunch. "`,
+      `  2 at 22..29: "wn. Lunch. NOOn was " "warmhot" ". Dusk."`,
+      `    ann replaced "hto" with "hot"`,
+      `    bo replaced "hto" with "warm"`,
+      "tick 12: the copies agree",
+      `  ann  "Dawn. Lunch. NOOn was warmhot. Dusk."  (2 clashes)`,
+      `  bo   "Dawn. Lunch. NOOn was warmhot. Dusk."  (2 clashes)`,
+      `  cy   "Dawn. Lunch. NOOn was warmhot. Dusk."  (2 clashes)`,
+    ]
+
+    expect run_command("", input: lines(script)) == CommandResult { stdout: lines(shown) }
+  })
+}
+
+test "a clash beside a lost character is listed, and can be resolved" with scenarios {
+  with_tool(() => {
+    script = [
+      "authors ann bo",
+      `ann append "See teh"`,
+      "settle",
+      "ann offline",
+      `ann append "."`,
+      "ann online",
+      `ann replace "teh" with "the"`,
+      `bo replace "teh" with "the"`,
+      "wait 1",
+      "ann new laptop",
+      "settle",
+      "bo clashes",
+      `bo resolve 1 with "the"`,
+      "settle",
+    ]
+
+    shown = [
+      "tick 12: bo has 1 clash",
+      `  1 at 4..10: "See " "thethe" ""`,
+      `    ann replaced "teh" with "the"`,
+      `    bo replaced "teh" with "the"`,
+      "tick 13: the copies agree",
+      `  ann  "See the"`,
+      `  bo   "See the"`,
+    ]
+
+    expect run_command("", input: lines(script)) == CommandResult { stdout: lines(shown) }
+  })
+}
+
 const examples = embed "../examples/"
 
 // Each example checks its own prose with `expect`.
