@@ -46,7 +46,7 @@ fn Desk.share(edit self) {
 // Returns each clash's range, and the numbers of its edits.
 fn Desk.listed(self, author: Author) -> List<Text> {
   clashes_in(@copies[author]).map(clash => {
-    numbers = clash.edits.filter_map(id => @made.find_where(each => each[0].id == id))
+    numbers = clash.edits.filter_map(id => @made.find_where(each => each.first()?.id == id))
     "{clash.stretch.from}..{clash.stretch.to} {numbers}"
   })
 }
@@ -131,6 +131,34 @@ test "two clashes that start at one character go by the authors of their first e
   desk.share()
   expected: List<Text> = ["1..3 [1, 3]", "1..2 [2, 4]"]
   expect desk.listed(cy) == if left == ann { expected } else { expected.reversed() }
+}
+
+// Cy's edit is anywhere in "abcdef", and he hasn't seen the passage that the others clash inside.
+test "an edit that was made in ignorance of a passage leaves the clashes inside it alone" {
+  var desk = Desk.new("abcdef")
+  (at, from) = (each(0..=6), each(0..=6))
+  desk.type_over(cy, from, each(from..=6), each("", "note"))
+  desk.deliver(desk.type_over(ann, at, at, "<x y>"), bo)
+  for author in [ann, bo] {
+    for offset in [1, 3] { desk.type_over(author, at + offset, at + offset + 1, "z") }
+  }
+
+  desk.share()
+  for pair in ["[3, 5]", "[4, 6]"] { expect desk.listed(cy).any(clash => clash.ends_with(pair)) }
+}
+
+// Bo has all but some of the characters that Ann typed around the word.
+test "two edits that typed over one word clash, whichever of their neighbors are missing" {
+  var desk = Desk.new("teh")
+  for (at, text) in [(3, "."), (0, "(")] {
+    number = desk.type_over(ann, at, at, text)
+    if each(false, true) { desk.deliver(number, bo) }
+  }
+
+  from = desk.copies[bo].text().find('t') else panic("Bo has the word")
+  desk.type_over(bo, from + each(0..3), from + 3, "he")
+  desk.deliver(desk.type_over(ann, 1, 4, "the"), bo)
+  expect desk.listed(bo).size == 1 and desk.listed(bo)[0].ends_with("[4, 3]")
 }
 
 fn Desk.resolve(edit self, author: Author, text: Text?) -> ignorable Size {
@@ -225,29 +253,23 @@ fn in_effect(diary: [Entry], replica: Replica, order: [Char]) -> List<Int> {
 
 fn index_in(order: [Char], symbol: Char) -> Int { order.find(symbol) else panic("it has appeared") }
 
-fn starts_before_end(a: Entry, b: Entry, order: [Char]) -> Bool {
-  (some(start), some(end)) = (a.before, b.after) else return true
-  index_in(order, start) < index_in(order, end)
+fn removes_from(a: Entry, b: Entry) -> Bool {
+  a.removed.char_list()
+    .any(symbol => b.removed.char_list().has(symbol) or symbol == b.before or symbol == b.after)
 }
 
 // The ticket's definition, tried on every pair of edits.
 fn model_clashes(diary: [Entry], replica: Replica) -> List<ModelClash> {
   (order, prose) = (model_order(replica), replica.text().char_list())
   resolves = diary.filter(entry => entry.is_held(replica)).map(entry => entry.resolves)
-  counted = in_effect(diary, replica, order).filter(
-    number => [diary[number].before, diary[number].after]
-      .filter_map(end => end)
-      .all(end => order.has(end))
-  )
-
+  counted = in_effect(diary, replica, order)
   var found = List<ModelClash>()
   for number in counted {
     joined = graph.reachable([number], i => counted.filter(j => {
       (a, b) = (diary[i], diary[j])
       not a.seen.has(j)
         and not b.seen.has(i)
-        and starts_before_end(a, b, order)
-        and starts_before_end(b, a, order)
+        and (a.before == b.before or a.after == b.after or removes_from(a, b) or removes_from(b, a))
         and a.typed + b.typed != ""
         and not resolves.any(members => members.has(i) and members.has(j))
     }))
@@ -381,6 +403,7 @@ fn Session.random_step(edit self, author: Author) {
 
 fn Session.check(self, author: Author) {
   node = @simulator.laptops[author].node else return
+  @check_typed_over(node.replica)
   expect describe_clashes(@simulator, author, names)[1..] == model_listing(@diary, node.replica)
 
   // A character is gone only if an author who saw it removed it.
@@ -396,6 +419,22 @@ fn Session.check(self, author: Author) {
     == typed.filter(symbol => not removed.has(symbol)).sorted()
   expect lines.filter(line => line.starts_with("after "))
     == model_waiting_words(node.replica, removed)
+}
+
+// Two authors who typed over one character are told, until a resolve has named both edits.
+fn Session.check_typed_over(self, replica: Replica) {
+  found = clashes_in(replica)
+  resolves = @diary.filter(entry => entry.is_held(replica)).map(entry => entry.resolves)
+  typing = in_effect(@diary, replica, model_order(replica)).filter(i => @diary[i].typed != "")
+  for i in typing {
+    for j in typing.filter(each => each < i) {
+      (a, b) = (@diary[i], @diary[j])
+      if a.removed.char_list().any(symbol => b.removed.char_list().has(symbol)) {
+        expect resolves.any(members => members.has(i) and members.has(j))
+          or found.any(clash => [a, b].all(entry => clash.edits.has(entry.operations[0].id)))
+      }
+    }
+  }
 }
 
 test "in random sessions, every laptop has the model's clashes and waiting words" (seed: u64) {
