@@ -28,6 +28,8 @@ None.
 14. Getting a new laptop takes nothing from a coauthor's copy.
 15. Every character that my laptop holds, and holds no deletion of, is shown exactly once, in the prose
     or below "waiting for".
+16. If we both typed over one character without knowing, then once both edits have taken effect they
+    clash until resolved, whatever was lost around them.
 
 ## Other rules
 - Laptops trust each other. A message may be lost, late or repeated, but is never altered or forged.
@@ -56,13 +58,13 @@ None.
   nobody can reach anybody.
 - `crash while saving` waits for the next write, whether of an own edit or of a peer's operations,
   and even across a restart. The interrupted save may turn out to be on the disk, whole.
-- An edit's place runs from the character that its author saw just before it to the one just after,
-  or the manuscript's end on that side. Places overlap if each starts before the other ends, hidden
-  characters included.
-- Two edits collide if their places overlap, at least one typed text, and each was made before the
-  other had wholly taken effect on the laptop that made it. For that, it's enough that all of the
-  other's operations had taken effect there, even if an end of its place hadn't appeared.
-- A laptop counts an edit once all of it has taken effect, and both ends of its place have appeared.
+- An edit's neighbors are the characters that its author saw just before and just after it, or the
+  manuscript's start or end. Two edits overlap if they have the same neighbor before, or the same
+  neighbor after, or if one removed a character that the other removed or had as a neighbor.
+- Two edits collide if they overlap, at least one typed text, and each was made before the other had
+  wholly taken effect on the laptop that made it. For that, it's enough that all of the other's
+  operations had taken effect there, even if its neighbors hadn't appeared.
+- A laptop counts an edit once all of it has taken effect, even if its neighbors haven't appeared.
 - An edit that neither removes nor types anything collides with nothing. That includes a resolve that
   accepts the prose, or that replaces an empty stretch with no text.
 - A clash is all the edits that are joined by collisions. Its stretch is the prose now shown from the
@@ -74,8 +76,7 @@ None.
 - Clashes are numbered from 1, so `resolve 0` is a step that can't be done. A clash's number is read
   as a position is, so a script with `resolve -1` can't be read.
 - What was only on an old laptop is lost with it. So an operation that refers to a lost character waits
-  for good, an edit with a lost character at an end of its place is never counted, and a lost resolve
-  has cleared nothing.
+  for good, and a lost resolve has cleared nothing.
 - A new laptop has seen only what has reached it. So its edits can collide with those that the same
   author made on an earlier one, and it lists a resolved clash until the resolve reaches it too.
 - An edit on an author's earlier laptop is older than any on a later one, whatever their clocks. If

@@ -23,13 +23,16 @@ pub data NoSuchClash { number: Size, count: Size }
 // Two indexes in a copy's Layout.
 data Extent { first: Int, last: Int }
 
+// Characters from one laptop that have consecutive clocks. A passage has few of these, however long
+// it is, since only an edit can start one or break one.
+data Streak { origin: Origin, clocks: Run }
+
 // An edit that a copy counts, and where it stands there.
 data Footprint {
   id: Id,
   serials: Run,
   heading: Frozen<Heading>,
-  // The characters that its author saw on each side of it.
-  place: Extent,
+  removed: List<Streak>,
   // The characters that it typed or removed.
   touched: Extent,
   // The resolves that name it.
@@ -147,8 +150,8 @@ fn resolves_by_edit(operations: [Operation]) -> Map<Id, List<Id>> {
   resolves
 }
 
-// Returns none unless the operation starts an edit that has wholly taken effect, and both ends of
-// whose place have appeared. A resolve that changes no prose has no place.
+// Returns none unless the operation starts an edit that changes the prose, and has wholly taken
+// effect. Its neighbors needn't have appeared, since they may be lost for good.
 fn footprint(
   replica: Replica,
   layout: Layout,
@@ -160,10 +163,6 @@ fn footprint(
   if size == 0 { return none }
   serials = Run { start: start.serial, end: start.serial + size }
   if not replica.applied.includes_all(id.origin, serials) { return none }
-  place = Extent {
-    first: if heading.before is some(before) { try layout.index_of(before) } else { -1 },
-    last: if heading.after is some(after) { try layout.index_of(after) } else { Int.max_value() },
-  }
 
   // A replacement's text follows the first character that it removed, so either may end last.
   touched = Extent {
@@ -174,7 +173,23 @@ fn footprint(
     ),
   }
 
-  Footprint { id, serials, heading, place, touched, resolved_by: resolves.get(id) else [] }
+  removed = removed_by(replica, id, heading.removed)
+  Footprint { id, serials, heading, removed, touched, resolved_by: resolves.get(id) else [] }
+}
+
+// Returns the characters that an edit's first `count` operations deleted.
+fn removed_by(replica: Replica, start: Id, count: Size) -> List<Streak> {
+  var streaks = List<Streak>()
+  for offset in 0..count {
+    Id { clock, origin } = character_touched(replica, start, offset)
+    if streaks.last() is some(last) and last.origin == origin and last.clocks.end == clock {
+      streaks[streaks.size - 1].clocks = Run { start: last.clocks.start, end: clock + 1 }
+    } else {
+      streaks.push(Streak { origin, clocks: Run { start: clock, end: clock + 1 } })
+    }
+  }
+
+  streaks
 }
 
 // Returns the character that an edit's operation at this offset typed or removed.
@@ -188,12 +203,33 @@ fn index_touched(replica: Replica, layout: Layout, start: Id, offset: Size) -> S
 }
 
 fn collide(a: Footprint, b: Footprint) -> Bool {
-  a.place.first < b.place.last
-    and b.place.first < a.place.last
+  overlap(a, b)
     and (a.heading.typed > 0 or b.heading.typed > 0)
     and not a.resolved_by.any(resolve => b.resolved_by.has(resolve))
     and not a.heading.had_seen(b.id.origin, b.serials)
     and not b.heading.had_seen(a.id.origin, a.serials)
+}
+
+// This goes by identities and not by positions. All that an author hadn't seen may stand between
+// their edit's neighbors, and that can be the whole book.
+fn overlap(a: Footprint, b: Footprint) -> Bool {
+  a.heading.before == b.heading.before
+    or a.heading.after == b.heading.after
+    or a.removed.any(streak => streak.touches(b))
+    or b.removed.any(streak => streak.touches(a))
+}
+
+// Returns whether the edit removed one of these characters, or had one as a neighbor.
+fn Streak.touches(self, other: Footprint) -> Bool {
+  @has(other.heading.before) or @has(other.heading.after) or other.removed.any(each => @meets(each))
+}
+
+fn Streak.has(self, character: Id?) -> Bool {
+  character is some(id) and id.origin == @origin and @clocks.start <= id.clock < @clocks.end
+}
+
+fn Streak.meets(self, other: Streak) -> Bool {
+  @origin == other.origin and @clocks.start < other.clocks.end and other.clocks.start < @clocks.end
 }
 
 // The edits are by origin, and then oldest first.

@@ -70,51 +70,67 @@ test "edits collide if they overlap or touch, and one of them types" {
   expect apart((1, 4, ""), (2, 5, "")) == []
 }
 
-test "places can overlap in characters that only one of the authors still saw" {
+test "edits overlap by their own neighbors, and not by what's hidden between those" {
   var desk = Desk.new("abcdef")
   desk.type_over(ann, 1, 5, "")
   desk.type_over(ann, 1, 1, "x")
   desk.type_over(bo, 3, 4, "")
   desk.share()
-  expect desk.listed(cy) == ["1..2 [2, 3]"]
+  expect desk.listed(cy) == []
+}
+
+test "a passage that several edits typed overlaps at each of its characters, and no others" {
+  var desk = Desk.new("adg-j")
+  desk.deliver(desk.type_over(bo, 1, 1, "bc"), ann)
+  desk.type_over(ann, 4, 4, "ef")
+  desk.share()
+  desk.type_over(ann, 1, 6, "")
+  at = each(0..9)
+  desk.type_over(bo, at, at + 1, "x")
+  desk.share()
+  expect desk.listed(cy).size == if at <= 6 { 1 } else { 0 }
 }
 
 test "an edit that was held, but had only partly taken effect, still collides" {
   var desk = Desk.new("abc")
   desk.type_over(ann, 3, 3, "def")
   desk.deliver(desk.type_over(ann, 1, 6, "xy"), bo)
-  desk.type_over(bo, 2, 2, "-")
+
+  // Inside Ann's text, Bo's edit shares no neighbor with hers.
+  (at, prose, listed) = each((1, "a-xy", "1..4 [2, 3]"), (2, "ax-y", ""))
+  desk.type_over(bo, at, at, "-")
   desk.share()
-  expect desk.copies[bo].text() == "ax-y" and desk.listed(bo) == ["1..4 [2, 3]"]
+  expect desk.copies[bo].text() == prose and desk.listed(bo).join("") == listed
 }
 
-test "an edit that had wholly taken effect doesn't collide, though an end of its place was missing" {
+test "an edit that had wholly taken effect doesn't collide, though a neighbor was missing" {
   var desk = Desk.new("abc")
   desk.type_over(ann, 3, 3, "def")
   desk.deliver(desk.type_over(ann, 3, 3, "xy"), bo)
-  desk.type_over(bo, 4, 4, "-")
-  desk.share()
 
-  // Bo collides only with the edit that he lacked.
-  expect desk.copies[bo].text() == "abcx-ydef" and desk.listed(bo) == ["4..9 [1, 3]"]
+  // Bo collides only with the edit that he lacked, and only if he shares a neighbor with it.
+  (at, prose, listed) = each((3, "abc-xydef", "3..9 [1, 3]"), (4, "abcx-ydef", ""))
+  desk.type_over(bo, at, at, "-")
+  desk.share()
+  expect desk.copies[bo].text() == prose and desk.listed(bo).join("") == listed
 }
 
-test "an edit isn't counted until both ends of its place have appeared" {
+test "an edit is counted before the neighbor after it has appeared" {
   var desk = Desk.new("abc")
   neighbor = desk.type_over(ann, 3, 3, "def")
   desk.type_over(bo, 1, 1, "y")
   desk.deliver(desk.type_over(ann, 1, 3, "x"), bo)
-  expect desk.listed(bo) == []
+  expect desk.listed(bo) == ["1..3 [3, 2]"]
   desk.deliver(neighbor, bo)
   expect desk.listed(bo) == ["1..3 [3, 2]"]
 }
 
-test "that goes for the start of its place too" {
+test "that goes for the neighbor before it too" {
   var desk = Desk.new("def")
   neighbor = desk.type_over(ann, 0, 0, "abc")
   desk.type_over(bo, 2, 2, "y")
   desk.deliver(desk.type_over(ann, 3, 5, "x"), bo)
-  expect desk.listed(bo) == []
+  expect desk.listed(bo) == ["0..2 [3, 2]"]
   desk.deliver(neighbor, bo)
   expect desk.listed(bo) == ["3..5 [3, 2]"]
 }
