@@ -1136,6 +1136,20 @@ test "a clash beside a lost character is listed, and can be resolved" with scena
   })
 }
 
+test "two authors accept a clash as it comes back, every tick, on a slow network" with scenarios {
+  with_tool(() => {
+    var steps: List<Str> = ["network delay 100"]
+    for round in 1..=300 {
+      steps.extend([`ann append "a "`, `bo append "b "`, "wait 1"])
+      if round >= 100 { steps.extend(["ann resolve 1", "bo resolve 1"]) }
+    }
+
+    steps.push("settle")
+    prose = "b ".repeat(100) + "a b ".repeat(200) + "a ".repeat(100)
+    expect_agreement(["ann", "bo"], steps, 400, prose, "  (1 clash)")
+  })
+}
+
 const examples = embed "../examples/"
 
 // Each example checks its own prose with `expect`.
