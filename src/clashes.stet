@@ -4,6 +4,7 @@
 // depend on the order that those came in.
 part proofs/clashes
 
+import bitset { BitSet }
 import graph { UnionFind }
 import ./editing { Edit, Span, caret, is_draft_of }
 import ./guarantees { hidden_only_if_named, same_operations_same_sequence }
@@ -35,8 +36,8 @@ data Footprint {
   removed: List<Streak>,
   // The characters that it typed or removed.
   touched: Extent,
-  // The resolves that name it.
-  resolved_by: List<Id>,
+  // The resolves that name it, by their positions among the copy's landmarks.
+  resolved_by: BitSet,
 }
 
 pub fn clashes_in(replica: Replica) -> List<Clash> {
@@ -124,10 +125,10 @@ fn is_landmark(operation: Operation) -> Bool {
   operation.starts_edit() or operation.change is :resolve(_)
 }
 
-fn resolves_by_edit(operations: [Operation]) -> Map<Id, List<Id>> {
+fn resolves_by_edit(operations: [Operation]) -> Map<Id, BitSet> {
   claim are_resolves_of(result, operations)
 
-  var resolves = Map<Id, List<Id>>()
+  var resolves = Map<Id, BitSet>()
   for at, operation in operations {
     invariant are_resolves_of(resolves, operations[..at])
 
@@ -135,14 +136,14 @@ fn resolves_by_edit(operations: [Operation]) -> Map<Id, List<Id>> {
       spec earlier = resolves
       for count, id in edits {
         invariant every named: Id {
-          every resolve: Id {
+          every resolve: Int {
             is_under(resolves, named, resolve)
               == (is_under(earlier, named, resolve)
-                or (resolve == operation.id and edits[..count].has(named)))
+                or (resolve == at and edits[..count].has(named)))
           }
         }
 
-        resolves.get_or_insert(id, []).push(operation.id)
+        resolves.get_or_insert(id, BitSet.new()).add(at)
       }
     }
   }
@@ -155,7 +156,7 @@ fn resolves_by_edit(operations: [Operation]) -> Map<Id, List<Id>> {
 fn footprint(
   replica: Replica,
   layout: Layout,
-  resolves: Map<Id, List<Id>>,
+  resolves: Map<Id, BitSet>,
   start: Operation,
 ) -> Footprint? {
   (id, heading) = (start.id, try start.heading)
@@ -174,7 +175,14 @@ fn footprint(
   }
 
   removed = removed_by(replica, id, heading.removed)
-  Footprint { id, serials, heading, removed, touched, resolved_by: resolves.get(id) else [] }
+  Footprint {
+    id,
+    serials,
+    heading,
+    removed,
+    touched,
+    resolved_by: resolves.get(id) else BitSet.new(),
+  }
 }
 
 // Returns the characters that an edit's first `count` operations deleted.
@@ -205,7 +213,7 @@ fn index_touched(replica: Replica, layout: Layout, start: Id, offset: Size) -> S
 fn collide(a: Footprint, b: Footprint) -> Bool {
   overlap(a, b)
     and (a.heading.typed > 0 or b.heading.typed > 0)
-    and not a.resolved_by.any(resolve => b.resolved_by.has(resolve))
+    and not a.resolved_by.has_any(b.resolved_by)
     and not a.heading.had_seen(b.id.origin, b.serials)
     and not b.heading.had_seen(a.id.origin, a.serials)
 }

@@ -41,7 +41,9 @@ pub proof fn resolved_edits_never_collide(
   claim if collide_in(replica, a, b) returns is_colliding { not is_colliding }
 
   if resolves_by_edit(landmarks(replica)) returns resolves {
-    prove is_under(resolves, a.id, resolve.id) and is_under(resolves, b.id, resolve.id)
+    prove any at: Int {
+      is_under(resolves, a.id, at) and is_under(resolves, b.id, at)
+    }
   }
 }
 
@@ -70,8 +72,8 @@ pub proof fn only_a_resolve_clears(
   // Both edits are still counted and still overlap, so it's a resolve that parts them.
   prove footprint(after, new_layout, new_resolves, a) is not none
   prove footprint(after, new_layout, new_resolves, b) is not none
-  prove any resolve: Id {
-    is_under(new_resolves, a.id, resolve) and is_under(new_resolves, b.id, resolve)
+  prove any at: Int {
+    is_under(new_resolves, a.id, at) and is_under(new_resolves, b.id, at)
   }
 
   prove any _, resolve in after.held { names_edit(resolve, a.id) and names_edit(resolve, b.id) }
@@ -159,15 +161,15 @@ proof fn filter_keeps_order(order: [Character], kept: Sequence, i: Int, j: Int) 
   prove order == order[..j] + [order[j]] + order[j + 1..]
 }
 
-spec fn is_under(resolves: Map<Id, List<Id>>, start: Id, resolve: Id) -> Bool {
-  resolves.get(start) is some(list) and list.has(resolve)
+spec fn is_under(resolves: Map<Id, BitSet>, start: Id, position: Int) -> Bool {
+  resolves.get(start) is some(positions) and positions.has(position)
 }
 
-spec fn are_resolves_of(resolves: Map<Id, List<Id>>, operations: [Operation]) -> Bool {
+spec fn are_resolves_of(resolves: Map<Id, BitSet>, operations: [Operation]) -> Bool {
   every start: Id {
-    every resolve: Id {
-      is_under(resolves, start, resolve)
-        == any each in operations { each.id == resolve and names_edit(each, start) }
+    every at: Int {
+      is_under(resolves, start, at)
+        == (0 <= at < operations.size and names_edit(operations[at], start))
     }
   }
 }
@@ -187,7 +189,7 @@ proof fn same_footprints(
   layout_a: Layout,
   b: Replica,
   layout_b: Layout,
-  resolves: Map<Id, List<Id>>,
+  resolves: Map<Id, BitSet>,
   operations: [Operation],
 ) {
   require a.held == b.held,
@@ -209,7 +211,7 @@ proof fn same_footprint(
   layout_a: Layout,
   b: Replica,
   layout_b: Layout,
-  resolves: Map<Id, List<Id>>,
+  resolves: Map<Id, BitSet>,
   start: Operation,
 ) {
   require a.held == b.held,
