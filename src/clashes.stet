@@ -93,14 +93,15 @@ fn footprints(replica: Replica, layout: Layout, operations: [Operation]) -> List
   operations.filter_map(start => footprint(replica, layout, resolves, start))
 }
 
-// Returns the operations that start edits or resolve them, by author and then oldest first.
+// Returns the operations that resolve edits, and then those that start them. Each kind is by
+// author, and then oldest first.
 fn landmarks(replica: Replica) -> List<Operation> {
   claim every operation in result {
     replica.held.get(operation.id) == operation and is_landmark(operation)
   }
 
   claim every _, operation in replica.held { not is_landmark(operation) or result.has(operation) }
-  claim result.strictly_sorted((a, b) => is_listed_before(a.id, b.id))
+  claim result.strictly_sorted((a, b) => listing_key(a) < listing_key(b))
 
   var found = List<Operation>()
   for _, operation in replica.held {
@@ -117,7 +118,7 @@ fn landmarks(replica: Replica) -> List<Operation> {
     if is_landmark(operation) { found.push(operation) }
   }
 
-  found.sort_by(operation => (operation.id.origin, operation.id.clock))
+  found.sort_by(operation => listing_key(operation))
   found
 }
 
@@ -125,15 +126,22 @@ fn is_landmark(operation: Operation) -> Bool {
   operation.starts_edit() or operation.change is :resolve(_)
 }
 
+// The resolves go first so that their positions, which are kept as bits, stay small.
+fn listing_key(operation: Operation) -> (Bool, Origin, Size) {
+  (operation.change is not :resolve(_), operation.id.origin, operation.id.clock)
+}
+
+// Returns the positions of the resolves that name each edit.
 fn resolves_by_edit(operations: [Operation]) -> Map<Id, BitSet> {
   claim are_resolves_of(result, operations)
 
-  var resolves = Map<Id, BitSet>()
+  var resolves = Map.of(operations, operation => (operation.id, BitSet.new()))
   for at, operation in operations {
     invariant are_resolves_of(resolves, operations[..at])
 
     if operation.change is :resolve(edits) {
       spec earlier = resolves
+      var next: Size = 0
       for count, id in edits {
         invariant every named: Id {
           every resolve: Int {
@@ -143,7 +151,13 @@ fn resolves_by_edit(operations: [Operation]) -> Map<Id, BitSet> {
           }
         }
 
-        resolves.get_or_insert(id, BitSet.new()).add(at)
+        // A resolve names edits in the map's own order, so most need no lookup.
+        if next >= resolves.size or resolves.key_at(next) != id {
+          next = resolves.position_or_insert(id, BitSet.new())
+        }
+
+        resolves.value_at(next).add(at)
+        next += 1
       }
     }
   }

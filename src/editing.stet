@@ -136,7 +136,7 @@ pub fn draft(
       id: Id { clock: replica.clock + 1 + operations.size, origin },
       serial: first_serial + operations.size,
       heading: if operations.is_empty() { heading } else { none },
-      change: :resolve(edits),
+      change: :resolve(Frozen.of(edits)),
     })
   }
 

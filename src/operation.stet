@@ -10,7 +10,7 @@ pub type Change =
   | insert(anchor: Id?, symbol: Char)
   | delete(target: Id)
   | replace(target: Id, symbol: Char)
-  | resolve(edits: List<Id>)
+  | resolve(edits: Frozen<List<Id>>)
 
 // The serial numbers of some operations that one laptop made.
 pub data Serials { origin: Origin, runs: List<Run> }

@@ -11,7 +11,7 @@ pub proof fn same_operations_same_clashes(a: Replica, b: Replica) {
   (layout_a, layout_b) = (a.sequence.layout(), b.sequence.layout())
   count_alike(a.sequence, b.sequence, a.sequence.order.size)
   operations = landmarks(a)
-  same_members_sorted(operations, landmarks(b), (x, y) => is_listed_before(x.id, y.id))
+  same_members_sorted(operations, landmarks(b), (x, y) => listing_key(x) < listing_key(y))
   same_footprints(a, layout_a, b, layout_b, resolves_by_edit(operations), operations)
 }
 
@@ -173,8 +173,6 @@ spec fn are_resolves_of(resolves: Map<Id, BitSet>, operations: [Operation]) -> B
     }
   }
 }
-
-spec fn is_listed_before(a: Id, b: Id) -> Bool { (a.origin, a.clock) < (b.origin, b.clock) }
 
 proof fn count_alike(a: Sequence, b: Sequence, count: Int) {
   require a.order == b.order,
