@@ -21,7 +21,7 @@ pub data Wording { removed: Text = "", typed: Text = "" }
 
 pub data NoSuchClash { number: Size, count: Size }
 
-// Two indexes in a copy's Layout.
+// The least and the greatest of some numbers.
 data Extent { first: Int, last: Int }
 
 // Characters from one laptop that have consecutive clocks. A passage has few of these, however long
@@ -34,7 +34,9 @@ data Footprint {
   serials: Run,
   heading: Frozen<Heading>,
   removed: List<Streak>,
-  // The characters that it typed or removed.
+  // The clocks of its neighbors and of what it removed, which rule out most overlaps at a glance.
+  clocks: Extent,
+  // The indexes in the copy's Layout of the characters that it typed or removed.
   touched: Extent,
   // The resolves that name it, by their positions among the copy's landmarks.
   resolved_by: BitSet,
@@ -152,10 +154,7 @@ fn resolves_by_edit(operations: [Operation]) -> Map<Id, BitSet> {
         }
 
         // A resolve names edits in the map's own order, so most need no lookup.
-        if next >= resolves.size or resolves.key_at(next) != id {
-          next = resolves.position_or_insert(id, BitSet.new())
-        }
-
+        if not is_at(resolves, next, id) { next = resolves.position_or_insert(id, BitSet.new()) }
         resolves.value_at(next).add(at)
         next += 1
       }
@@ -163,6 +162,10 @@ fn resolves_by_edit(operations: [Operation]) -> Map<Id, BitSet> {
   }
 
   resolves
+}
+
+fn is_at<V: Any>(map: Map<Id, V>, position: Size, id: Id) -> Bool {
+  position < map.size and map.key_at(position) == id
 }
 
 // Returns none unless the operation starts an edit that changes the prose, and has wholly taken
@@ -194,6 +197,7 @@ fn footprint(
     serials,
     heading,
     removed,
+    clocks: clocks_around(heading, removed),
     touched,
     resolved_by: resolves.get(id) else BitSet.new(),
   }
@@ -201,9 +205,16 @@ fn footprint(
 
 // Returns the characters that an edit's first `count` operations deleted.
 fn removed_by(replica: Replica, start: Id, count: Size) -> List<Streak> {
-  var streaks = List<Streak>()
+  var streaks = List<Streak>(), next: Size = 0
   for offset in 0..count {
-    Id { clock, origin } = character_touched(replica, start, offset)
+    // An edit's operations arrive together, so only the first needs a lookup.
+    id = Id { ..start, clock: start.clock + offset }
+    if not is_at(replica.held, next, id) {
+      next = replica.held.position(id) else panic("an edit is held whole")
+    }
+
+    Id { clock, origin } = touched_by(replica.held.value_at(next))
+    next += 1
     if streaks.last() is some(last) and last.origin == origin and last.clocks.end == clock {
       streaks[streaks.size - 1].clocks = Run { start: last.clocks.start, end: clock + 1 }
     } else {
@@ -214,9 +225,24 @@ fn removed_by(replica: Replica, start: Id, count: Size) -> List<Streak> {
   streaks
 }
 
+// The manuscript's start counts as older than any character, and its end as newer.
+fn clocks_around(heading: Heading, removed: [Streak]) -> Extent {
+  (before, after) = (heading.before?.clock else 0, heading.after?.clock else Int.max_value())
+  var clocks = Extent { first: min(before, after), last: max(before, after) }
+  for streak in removed {
+    clocks.first = min(clocks.first, streak.clocks.start)
+    clocks.last = max(clocks.last, streak.clocks.end - 1)
+  }
+
+  clocks
+}
+
 // Returns the character that an edit's operation at this offset typed or removed.
 fn character_touched(replica: Replica, start: Id, offset: Size) -> Id {
-  operation = replica.held[Id { ..start, clock: start.clock + offset }]
+  touched_by(replica.held[Id { ..start, clock: start.clock + offset }])
+}
+
+fn touched_by(operation: Operation) -> Id {
   if operation.change is :delete(target) { target } else { operation.id }
 }
 
@@ -235,6 +261,7 @@ fn collide(a: Footprint, b: Footprint) -> Bool {
 // This goes by identities and not by positions. All that an author hadn't seen may stand between
 // their edit's neighbors, and that can be the whole book.
 fn overlap(a: Footprint, b: Footprint) -> Bool {
+  if a.clocks.last < b.clocks.first or b.clocks.last < a.clocks.first { return false }
   a.heading.before == b.heading.before
     or a.heading.after == b.heading.after
     or a.removed.any(streak => streak.touches(b))

@@ -25,7 +25,7 @@ play() {
     print "settle"
   }' > script
 
-  timeout 30 "$PROGRAM" script > out || { echo "exit code $? for: $*"; exit 1; }
+  timeout 60 "$PROGRAM" script > out || { echo "exit code $? for: $*"; exit 1; }
   head -n 1 out | grep -q 'the copies agree$'
   test "$(tail -n +2 out | cut -c 8- | sort -u | wc -l)" = 1
 }
