@@ -10,7 +10,7 @@ import ./editing { Edit, Span, caret, is_draft_of }
 import ./guarantees { hidden_only_if_named, same_operations_same_sequence }
 import ./identity { Id, Origin }
 import ./operation { Heading, Operation }
-import ./replica { Replica, applied_is_exact, character_of, is_extended }
+import ./replica { Replica, applied_is_exact, character_of, is_applied, is_extended }
 import ./runs { Run }
 import ./sequence { Character, Layout, Sequence, includes }
 
@@ -191,7 +191,7 @@ fn footprint(
     ),
   }
 
-  removed = removed_by(replica, id, heading.removed)
+  removed = streaks_of(removed_by(replica, id, heading.removed))
   Footprint {
     id,
     serials,
@@ -204,17 +204,30 @@ fn footprint(
 }
 
 // Returns the characters that an edit's first `count` operations deleted.
-fn removed_by(replica: Replica, start: Id, count: Size) -> List<Streak> {
-  var streaks = List<Streak>(), next: Size = 0
+fn removed_by(replica: Replica, start: Id, count: Size) -> List<Id> {
+  claim result.size == count and are_touched_from(replica.held, start, result)
+
+  var removed = List<Id>(), next: Size = 0
   for offset in 0..count {
+    invariant removed.size == offset and are_touched_from(replica.held, start, removed)
+
     // An edit's operations arrive together, so only the first needs a lookup.
     id = Id { ..start, clock: start.clock + offset }
     if not is_at(replica.held, next, id) {
       next = replica.held.position(id) else panic("an edit is held whole")
     }
 
-    Id { clock, origin } = touched_by(replica.held.value_at(next))
+    removed.push(touched_by(replica.held.value_at(next)))
     next += 1
+  }
+
+  removed
+}
+
+fn streaks_of(characters: [Id]) -> List<Streak> {
+  var streaks = List<Streak>()
+  for character in characters {
+    Id { clock, origin } = character
     if streaks.last() is some(last) and last.origin == origin and last.clocks.end == clock {
       streaks[streaks.size - 1].clocks = Run { start: last.clocks.start, end: clock + 1 }
     } else {

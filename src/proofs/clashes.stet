@@ -65,7 +65,8 @@ pub proof fn only_a_resolve_clears(
   if not (collide_in(before, a, b) returns _ and collide_in(after, a, b) returns _) { return }
   if not collide_in(before, a, b) or collide_in(after, a, b) { return }
   (new_layout, new_resolves) = (after.sequence.layout(), resolves_by_edit(landmarks(after)))
-  indexes_keep_order(before.sequence.layout(), new_layout)
+  removes_the_same(before, after, a)
+  removes_the_same(before, after, b)
   stays_applied(before, received, after, a.id.origin)
   stays_applied(before, received, after, b.id.origin)
 
@@ -131,34 +132,24 @@ proof fn stays_applied(before: Replica, received: Operation, after: Replica, ori
   }
 }
 
-proof fn indexes_keep_order(before: Layout, after: Layout) {
-  require keeps_order(before.sequence, after.sequence)
-  claim every a: Id {
-    every b: Id {
-      if before.index_of(a) is some(i) and before.index_of(b) is some(j) {
-        after.index_of(a) is some(k) and after.index_of(b) is some(l) and (i < j) == (k < l)
-      }
-    }
-  } by {
-    prove after.sequence.has(a) and after.sequence.has(b)
-    if after.index_of(a) is some(k) and after.index_of(b) is some(l) {
-      filter_keeps_order(after.sequence.order, before.sequence, min(k, l), max(k, l))
-    }
-  }
+// Each character is the one that the edit's operation at that offset typed or removed.
+spec fn are_touched_from(held: Map<Id, Operation>, start: Id, characters: [Id]) -> Bool {
+  every offset, character in characters { touched_at(held, start, offset) == character }
 }
 
-proof fn filter_keeps_order(order: [Character], kept: Sequence, i: Int, j: Int) {
-  require 0 <= i <= j < order.size, kept.has(order[i].id), kept.has(order[j].id)
-  require order.filter(each => kept.has(each.id)) == kept.order
+spec fn touched_at(held: Map<Id, Operation>, start: Id, offset: Int) -> Id? {
+  clock = try Size.of(start.clock + offset)
+  touched_by(try held.get(Id { ..start, clock }))
+}
 
-  spec first = order[..i].filter(each => kept.has(each.id)).size
-  spec second = order[..j].filter(each => kept.has(each.id)).size
-  claim first <= second < kept.order.size
-    and kept.order[first] == order[i]
-    and kept.order[second] == order[j]
-
-  prove order == order[..i] + [order[i]] + order[i + 1..]
-  prove order == order[..j] + [order[j]] + order[j + 1..]
+// What an edit removed doesn't depend on the order of a copy's operations, or on any others.
+proof fn removes_the_same(a: Replica, b: Replica, start: Operation) {
+  require every id, operation in a.held { b.held.get(id) == operation }
+  claim if start.heading is some(heading)
+      and removed_by(a, start.id, heading.removed) returns ours
+      and removed_by(b, start.id, heading.removed) returns theirs {
+    identical(ours, theirs)
+  }
 }
 
 spec fn is_under(resolves: Map<Id, BitSet>, start: Id, position: Int) -> Bool {
@@ -221,11 +212,22 @@ proof fn same_footprint(
   }
 
   same_operations_same_sequence(a, b)
+  removes_the_same(a, b, start)
   prove every id: Id { layout_a.index_of(id) == layout_b.index_of(id) }
-  prove every run: Run {
-    a.applied.includes_all(start.id.origin, run) == b.applied.includes_all(start.id.origin, run)
+  applied_alike(a, b, start.id.origin)
+}
+
+proof fn applied_alike(a: Replica, b: Replica, origin: Origin) {
+  require a.held == b.held
+  claim every run: Run {
+    a.applied.includes_all(origin, run) == b.applied.includes_all(origin, run)
   } by {
-    applied_is_exact(a, start.id.origin, run)
-    applied_is_exact(b, start.id.origin, run)
+    applied_is_exact(a, origin, run)
+    applied_is_exact(b, origin, run)
+  }
+
+  same_operations_same_sequence(a, b)
+  prove every _, operation in a.held {
+    is_applied(a.sequence, operation) == is_applied(b.sequence, operation)
   }
 }
