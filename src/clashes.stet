@@ -225,8 +225,12 @@ fn removed_by(replica: Replica, start: Id, count: Size) -> List<Id> {
 }
 
 fn streaks_of(characters: [Id]) -> List<Streak> {
+  claim every id: Id { is_among(result, id) == characters.has(id) }
+
   var streaks = List<Streak>()
-  for character in characters {
+  for at, character in characters {
+    invariant every id: Id { is_among(streaks, id) == characters[..at].has(id) }
+
     Id { clock, origin } = character
     if streaks.last() is some(last) and last.origin == origin and last.clocks.end == clock {
       streaks[streaks.size - 1].clocks = Run { start: last.clocks.start, end: clock + 1 }
@@ -240,6 +244,8 @@ fn streaks_of(characters: [Id]) -> List<Streak> {
 
 // The manuscript's start counts as older than any character, and its end as newer.
 fn clocks_around(heading: Heading, removed: [Streak]) -> Extent {
+  claim spans(result, heading, removed)
+
   (before, after) = (heading.before?.clock else 0, heading.after?.clock else Int.max_value())
   var clocks = Extent { first: min(before, after), last: max(before, after) }
   for streak in removed {

@@ -27,6 +27,148 @@ spec fn names_edit(operation: Operation, start: Id) -> Bool {
   operation.change is :resolve(edits) and edits.has(start)
 }
 
+// This is the whole rule for which edits collide, in the words of NOTES.md.
+pub proof fn collisions_follow_the_rule(replica: Replica, a: Operation, b: Operation) {
+  claim if collide_in(replica, a, b) returns is_colliding {
+    is_colliding
+      == (a.heading is some(one)
+        and b.heading is some(other)
+        and is_counted(replica, a)
+        and is_counted(replica, b)
+        and (one.before == other.before
+          or one.after == other.after
+          or removes_from(replica, a, b)
+          or removes_from(replica, b, a))
+        and (one.typed > 0 or other.typed > 0)
+        and are_made_apart(a, b)
+        and not are_resolved(replica, a, b))
+  }
+
+  if not (collide_in(replica, a, b) returns _) { return }
+  (layout, resolves) = (replica.sequence.layout(), resolves_by_edit(landmarks(replica)))
+  footprint_is_true(replica, layout, resolves, a)
+  footprint_is_true(replica, layout, resolves, b)
+  if footprint(replica, layout, resolves, a) is some(one)
+      and footprint(replica, layout, resolves, b) is some(other) {
+    overlap_is_exact(one, other)
+    resolved_is_exact(replica, a, b)
+    prove one.resolved_by.has_any(other.resolved_by) == are_resolved(replica, a, b)
+    prove are_made_apart(a, b)
+      == (not one.heading.had_seen(other.id.origin, other.serials)
+        and not other.heading.had_seen(one.id.origin, one.serials))
+    prove if removes_from(replica, a, b) { overlap(one, other) }
+    prove if removes_from(replica, b, a) { overlap(one, other) }
+  }
+}
+
+// Two edits that typed over one character collide once both have taken effect, until a resolve
+// names both. Nothing else has to have arrived.
+pub proof fn typing_over_collides(replica: Replica, a: Operation, b: Operation, character: Id) {
+  require removes(replica, a, character), removes(replica, b, character)
+  require a.heading is some(heading) and heading.typed > 0
+  require is_counted(replica, a), is_counted(replica, b)
+  require are_made_apart(a, b), not are_resolved(replica, a, b)
+  claim if collide_in(replica, a, b) returns is_colliding { is_colliding }
+
+  collisions_follow_the_rule(replica, a, b)
+}
+
+// The serial numbers of an edit's deletions and insertions, or none if it has neither.
+spec fn serials_of(start: Operation) -> Run? {
+  heading = try start.heading
+  end = try Size.of(start.serial + heading.removed + heading.typed)
+  if end == start.serial { none } else { Run { start: start.serial, end } }
+}
+
+spec fn is_counted(replica: Replica, start: Operation) -> Bool {
+  serials_of(start) is some(serials) and replica.has_applied(start.id.origin, serials)
+}
+
+spec fn are_made_apart(a: Operation, b: Operation) -> Bool {
+  not is_made_after(a, b) and not is_made_after(b, a)
+}
+
+spec fn is_made_after(a: Operation, b: Operation) -> Bool {
+  a.heading is some(heading)
+    and serials_of(b) is some(serials)
+    and heading.had_seen(b.id.origin, serials)
+}
+
+spec fn are_resolved(replica: Replica, a: Operation, b: Operation) -> Bool {
+  any _, resolve in replica.held { names_edit(resolve, a.id) and names_edit(resolve, b.id) }
+}
+
+spec fn removes(replica: Replica, start: Operation, character: Id) -> Bool {
+  start.heading is some(heading)
+    and any offset in 0..heading.removed { touched_at(replica.held, start.id, offset) == character }
+}
+
+// `a` removed a character that `b` removed or had as a neighbor.
+spec fn removes_from(replica: Replica, a: Operation, b: Operation) -> Bool {
+  b.heading is some(heading) and any id: Id {
+    removes(replica, a, id)
+      and (removes(replica, b, id) or id == heading.before or id == heading.after)
+  }
+}
+
+spec fn is_among(streaks: [Streak], id: Id) -> Bool {
+  any streak in streaks { streak.has(id) }
+}
+
+spec fn spans(clocks: Extent, heading: Heading, removed: [Streak]) -> Bool {
+  clocks.first <= (heading.before?.clock else 0) <= clocks.last
+    and clocks.first <= (heading.after?.clock else Int.max_value()) <= clocks.last
+    and every streak in removed {
+      clocks.first <= streak.clocks.start and streak.clocks.end - 1 <= clocks.last
+    }
+}
+
+proof fn footprint_is_true(
+  replica: Replica,
+  layout: Layout,
+  resolves: Map<Id, BitSet>,
+  start: Operation,
+) {
+  claim if footprint(replica, layout, resolves, start) returns found {
+    (found is not none) == is_counted(replica, start)
+  }
+
+  claim if footprint(replica, layout, resolves, start) returns some(found) {
+    spans(found.clocks, found.heading.value, found.removed)
+      and every id: Id { is_among(found.removed, id) == removes(replica, start, id) }
+  }
+
+  if serials_of(start) is some(serials) { applied_is_exact(replica, start.id.origin, serials) }
+}
+
+proof fn overlap_is_exact(a: Footprint, b: Footprint) {
+  require spans(a.clocks, a.heading.value, a.removed), spans(b.clocks, b.heading.value, b.removed)
+  claim overlap(a, b)
+    == (a.heading.before == b.heading.before
+      or a.heading.after == b.heading.after
+      or (any id: Id { is_among(a.removed, id) and is_near(b, id) })
+      or any id: Id { is_among(b.removed, id) and is_near(a, id) })
+
+  prove every ours in a.removed {
+    every theirs in b.removed {
+      id = Id { origin: ours.origin, clock: max(ours.clocks.start, theirs.clocks.start) }
+      if ours.meets(theirs) { is_among(a.removed, id) and is_among(b.removed, id) }
+    }
+  }
+}
+
+spec fn is_near(footprint: Footprint, id: Id) -> Bool {
+  is_among(footprint.removed, id) or id == footprint.heading.before or id == footprint.heading.after
+}
+
+proof fn resolved_is_exact(replica: Replica, a: Operation, b: Operation) {
+  claim if landmarks(replica) returns operations and resolves_by_edit(operations) returns resolves {
+    are_resolved(replica, a, b) == any at: Int {
+      is_under(resolves, a.id, at) and is_under(resolves, b.id, at)
+    }
+  }
+}
+
 // A copy that holds a resolve finds no collision between two edits that it names, whatever else
 // that copy holds or is waiting for.
 pub proof fn resolved_edits_never_collide(
