@@ -162,7 +162,7 @@ proof fn places_the_same(a: Replica, b: Replica, clock: Int, count: Int) {
   }
 }
 
-proof fn only_one_arrangement(a: [Character], b: [Character]) {
+pub proof fn only_one_arrangement(a: [Character], b: [Character]) {
   require is_arranged(a), is_arranged(b)
   require (every each in a { b.has(each) }), every each in b { a.has(each) }
   claim a == b

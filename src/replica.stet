@@ -61,16 +61,20 @@ pub spec fn is_named_by_deletion(held: Map<Id, Operation>, id: Id) -> Bool {
   any _, operation in held { operation.change.hides() == id }
 }
 
-// An operation only waits for the character that it needs, and only while that's missing.
+// An operation only waits for the character that it needs, only once, and only while that's
+// missing.
 spec fn are_waiting(
   waiting: Map<Id, List<Operation>>,
   sequence: Sequence,
   held: Map<Id, Operation>,
 ) -> Bool {
   every needed, operations in waiting {
-    not sequence.has(needed) and every operation in operations {
-      held.get(operation.id) == operation and operation.change.needs() == needed
-    }
+    not sequence.has(needed)
+      and operations.size > 0
+      and operations.all_distinct(each => each.id)
+      and every operation in operations {
+        held.get(operation.id) == operation and operation.change.needs() == needed
+      }
   }
 }
 
