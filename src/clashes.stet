@@ -228,9 +228,7 @@ fn streaks_of(characters: [Id]) -> List<Streak> {
   claim every id: Id { is_among(result, id) == characters.has(id) }
 
   var streaks = List<Streak>()
-  for at, character in characters {
-    invariant every id: Id { is_among(streaks, id) == characters[..at].has(id) }
-
+  for character in characters {
     Id { clock, origin } = character
     if streaks.last() is some(last) and last.origin == origin and last.clocks.end == clock {
       streaks[streaks.size - 1].clocks = Run { start: last.clocks.start, end: clock + 1 }

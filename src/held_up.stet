@@ -70,9 +70,7 @@ fn followers(replica: Replica, anchor: Id) -> List<Character> {
 
   operations = replica.waiting.get(anchor) else return []
   var found = operations.filter_map(operation => character_of(operation))
-  prove is_strict_weak_order(found, (a, b) => b.outranks(a))
   found.sort_with((a, b) => b.outranks(a))
-  prove found.all_distinct(each => each.id)
   found
 }
 

@@ -190,11 +190,7 @@ pub proof fn applied_is_exact(replica: Replica, origin: Origin, run: Run) {
     replica.applied.includes(origin, serial) == replica.has_applied_serial(origin, serial)
   }
 
-  if replica.applied.serials.get(origin) is some(serials) {
-    within_means_included(run, serials)
-  } else {
-    prove not replica.applied.includes(origin, run.start)
-  }
+  if replica.applied.serials.get(origin) is some(serials) { within_means_included(run, serials) }
 }
 
 // Returns the character that an operation inserts.

@@ -17,7 +17,6 @@ pub proof fn is_shown_in_one_place(replica: Replica, character: Character, missi
   claim if root is some(id) and missing_characters(replica) returns listed { listed.has(id) }
 
   appears_unless_held_up(replica, character.id)
-  if replica.sequence.has(character.id) { hidden_only_if_named(replica, character.id) }
 }
 
 // Neither of those has a character twice, or one that the copy doesn't hold.
@@ -26,10 +25,7 @@ pub proof fn nothing_is_repeated(replica: Replica, missing: Id) {
   claim has_held_once(replica.held, replica.sequence.shown())
   claim if words_after(replica, missing) returns words { has_held_once(replica.held, words) }
 
-  if all_after(replica, missing) returns all {
-    prove every i in 0..all.size { ([stand_in(missing)] + all)[i + 1] == all[i] }
-    prove has_held_once(replica.held, all)
-  }
+  if all_after(replica, missing) returns all { prove has_held_once(replica.held, all) }
 }
 
 // Two copies that hold the same operations miss the same characters.
@@ -176,9 +172,8 @@ proof fn appears_unless_held_up(replica: Replica, id: Id) {
     not has_arrived(replica, missing) and (missing == id or replica.waiting.has(missing))
   }
 
-  if replica.held.get(id) is some(operation) and character_of(operation) is some(character) {
-    waits_only_for_its_character(replica, operation)
-    if character.anchor is some(anchor) { appears_unless_held_up(replica, anchor) }
+  if replica.held.get(id) is some(operation) and character_of(operation)?.anchor is some(anchor) {
+    appears_unless_held_up(replica, anchor)
   }
 }
 
@@ -186,9 +181,6 @@ proof fn walk_starts(replica: Replica, missing: Id, unread: [Character]) {
   require not has_arrived(replica, missing)
   require if not replica.sequence.has(missing) { are_followers(replica.held, missing, unread) }
   claim is_walk(replica.held, missing, [stand_in(missing)], unread)
-
-  appears_unless_held_up(replica, missing)
-  stays_arranged([], stand_in(missing), 0, 0)
 }
 
 proof fn walk_goes_on(
