@@ -24,8 +24,8 @@ pub data NoSuchClash { number: Size, count: Size }
 // The least and the greatest of some numbers.
 data Extent { first: Int, last: Int }
 
-// Characters from one laptop that have consecutive clocks. A passage has few of these, however long
-// it is, since only an edit can start one or break one.
+// Characters from one laptop that have consecutive clocks. However long a passage is, it has at
+// most a few of these for each edit that was made in it.
 data Streak { origin: Origin, clocks: Run }
 
 // An edit that a copy counts, and where it stands there.
@@ -226,6 +226,7 @@ fn removed_by(replica: Replica, start: Id, count: Size) -> List<Id> {
 
 fn streaks_of(characters: [Id]) -> List<Streak> {
   claim every id: Id { is_among(result, id) == characters.has(id) }
+  claim are_sorted(result)
 
   var streaks = List<Streak>()
   for character in characters {
@@ -237,6 +238,7 @@ fn streaks_of(characters: [Id]) -> List<Streak> {
     }
   }
 
+  streaks.sort_by(streak => streak.start())
   streaks
 }
 
@@ -281,14 +283,34 @@ fn overlap(a: Footprint, b: Footprint) -> Bool {
   if a.clocks.last < b.clocks.first or b.clocks.last < a.clocks.first { return false }
   a.heading.before == b.heading.before
     or a.heading.after == b.heading.after
-    or a.removed.any(streak => streak.touches(b))
-    or b.removed.any(streak => streak.touches(a))
+    or a.removed.any(streak => streak.has(b.heading.before) or streak.has(b.heading.after))
+    or b.removed.any(streak => streak.has(a.heading.before) or streak.has(a.heading.after))
+    or share_a_character(a.removed, b.removed)
 }
 
-// Returns whether the edit removed one of these characters, or had one as a neighbor.
-fn Streak.touches(self, other: Footprint) -> Bool {
-  @has(other.heading.before) or @has(other.heading.after) or other.removed.any(each => @meets(each))
+fn share_a_character(ours: [Streak], theirs: [Streak]) -> Bool {
+  claim if are_sorted(ours) and are_sorted(theirs) {
+    result == any a in ours {
+      any b in theirs { a.meets(b) }
+    }
+  }
+
+  var i: Size = 0, j: Size = 0
+  while i < ours.size and j < theirs.size {
+    invariant if are_sorted(ours) and are_sorted(theirs) {
+      every k, a in ours {
+        every l, b in theirs { (k >= i and l >= j) or not a.meets(b) }
+      }
+    }
+
+    if ours[i].meets(theirs[j]) { return true }
+    if ours[i].start() < theirs[j].start() { i += 1 } else { j += 1 }
+  }
+
+  false
 }
+
+fn Streak.start(self) -> (Origin, Size) { (@origin, @clocks.start) }
 
 fn Streak.has(self, character: Id?) -> Bool {
   character is some(id) and id.origin == @origin and @clocks.start <= id.clock < @clocks.end

@@ -115,6 +115,12 @@ spec fn is_among(streaks: [Streak], id: Id) -> Bool {
   any streak in streaks { streak.has(id) }
 }
 
+spec fn are_sorted(streaks: [Streak]) -> Bool {
+  every j in 0..streaks.size {
+    every i in 0..j { streaks[i].start() <= streaks[j].start() }
+  }
+}
+
 spec fn spans(clocks: Extent, heading: Heading, removed: [Streak]) -> Bool {
   clocks.first <= (heading.before?.clock else 0) <= clocks.last
     and clocks.first <= (heading.after?.clock else Int.max_value()) <= clocks.last
@@ -135,6 +141,7 @@ proof fn footprint_is_true(
 
   claim if footprint(replica, layout, resolves, start) returns some(found) {
     spans(found.clocks, found.heading.value, found.removed)
+      and are_sorted(found.removed)
       and every id: Id { is_among(found.removed, id) == removes(replica, start, id) }
   }
 
@@ -143,6 +150,7 @@ proof fn footprint_is_true(
 
 proof fn overlap_is_exact(a: Footprint, b: Footprint) {
   require spans(a.clocks, a.heading.value, a.removed), spans(b.clocks, b.heading.value, b.removed)
+  require are_sorted(a.removed), are_sorted(b.removed)
   claim overlap(a, b)
     == (a.heading.before == b.heading.before
       or a.heading.after == b.heading.after
