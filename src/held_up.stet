@@ -31,6 +31,9 @@ pub fn has_arrived(replica: Replica, id: Id) -> Bool {
 pub fn words_after(replica: Replica, missing: Id) -> List<Character> {
   require not has_arrived(replica, missing)
 
+  // Leaving out what's deleted doesn't disturb the order.
+  claim result == all_after(replica, missing).filter(each => not awaits_deletion(replica, each.id))
+
   all_after(replica, missing).filter(character => not awaits_deletion(replica, character.id))
 }
 
