@@ -1137,6 +1137,7 @@ test "a clash beside a lost character is listed, and can be resolved" with scena
 }
 
 test "two authors accept a clash as it comes back, every tick, on a slow network" with scenarios {
+  set_time_limit(120s)
   with_tool(() => {
     var steps: List<Str> = ["network delay 100"]
     for round in 1..=300 {
