@@ -6,6 +6,7 @@ part proofs/clashes
 
 import bitset { BitSet }
 import graph { UnionFind }
+import ./clashes/character_set { CharacterSet, has_any_is_exact }
 import ./editing { Edit, Span, caret, is_draft_of }
 import ./guarantees { hidden_only_if_named, same_operations_same_sequence }
 import ./identity { Id, Origin }
@@ -24,16 +25,12 @@ pub data NoSuchClash { number: Size, count: Size }
 // The least and the greatest of some numbers.
 data Extent { first: Int, last: Int }
 
-// Characters from one laptop that have consecutive clocks. However long a passage is, it has at
-// most a few of these for each edit that was made in it.
-data Streak { origin: Origin, clocks: Run }
-
 // An edit that a copy counts, and where it stands there.
 data Footprint {
   id: Id,
   serials: Run,
   heading: Frozen<Heading>,
-  removed: List<Streak>,
+  removed: CharacterSet,
   // The clocks of its neighbors and of what it removed, which rule out most overlaps at a glance.
   clocks: Extent,
   // The indexes in the copy's Layout of the characters that it typed or removed.
@@ -191,7 +188,7 @@ fn footprint(
     ),
   }
 
-  removed = streaks_of(removed_by(replica, id, heading.removed))
+  removed = CharacterSet.of(removed_by(replica, id, heading.removed))
   Footprint {
     id,
     serials,
@@ -224,31 +221,13 @@ fn removed_by(replica: Replica, start: Id, count: Size) -> List<Id> {
   removed
 }
 
-fn streaks_of(characters: [Id]) -> List<Streak> {
-  claim every id: Id { is_among(result, id) == characters.has(id) }
-  claim are_sorted(result)
-
-  var streaks = List<Streak>()
-  for character in characters {
-    Id { clock, origin } = character
-    if streaks.last() is some(last) and last.origin == origin and last.clocks.end == clock {
-      streaks[streaks.size - 1].clocks = Run { start: last.clocks.start, end: clock + 1 }
-    } else {
-      streaks.push(Streak { origin, clocks: Run { start: clock, end: clock + 1 } })
-    }
-  }
-
-  streaks.sort_by(streak => streak.start())
-  streaks
-}
-
 // The manuscript's start counts as older than any character, and its end as newer.
-fn clocks_around(heading: Heading, removed: [Streak]) -> Extent {
+fn clocks_around(heading: Heading, removed: CharacterSet) -> Extent {
   claim spans(result, heading, removed)
 
   (before, after) = (heading.before?.clock else 0, heading.after?.clock else Int.max_value())
   var clocks = Extent { first: min(before, after), last: max(before, after) }
-  for streak in removed {
+  for streak in removed.streaks {
     clocks.first = min(clocks.first, streak.clocks.start)
     clocks.last = max(clocks.last, streak.clocks.end - 1)
   }
@@ -283,41 +262,9 @@ fn overlap(a: Footprint, b: Footprint) -> Bool {
   if a.clocks.last < b.clocks.first or b.clocks.last < a.clocks.first { return false }
   a.heading.before == b.heading.before
     or a.heading.after == b.heading.after
-    or a.removed.any(streak => streak.has(b.heading.before) or streak.has(b.heading.after))
-    or b.removed.any(streak => streak.has(a.heading.before) or streak.has(a.heading.after))
-    or share_a_character(a.removed, b.removed)
-}
-
-fn share_a_character(ours: [Streak], theirs: [Streak]) -> Bool {
-  claim if are_sorted(ours) and are_sorted(theirs) {
-    result == any a in ours {
-      any b in theirs { a.meets(b) }
-    }
-  }
-
-  var i: Size = 0, j: Size = 0
-  while i < ours.size and j < theirs.size {
-    invariant if are_sorted(ours) and are_sorted(theirs) {
-      every k, a in ours {
-        every l, b in theirs { (k >= i and l >= j) or not a.meets(b) }
-      }
-    }
-
-    if ours[i].meets(theirs[j]) { return true }
-    if ours[i].start() < theirs[j].start() { i += 1 } else { j += 1 }
-  }
-
-  false
-}
-
-fn Streak.start(self) -> (Origin, Size) { (@origin, @clocks.start) }
-
-fn Streak.has(self, character: Id?) -> Bool {
-  character is some(id) and id.origin == @origin and @clocks.start <= id.clock < @clocks.end
-}
-
-fn Streak.meets(self, other: Streak) -> Bool {
-  @origin == other.origin and @clocks.start < other.clocks.end and other.clocks.start < @clocks.end
+    or a.removed.has_either(b.heading.before, b.heading.after)
+    or b.removed.has_either(a.heading.before, a.heading.after)
+    or a.removed.has_any(b.removed)
 }
 
 // The edits are by origin, and then oldest first.

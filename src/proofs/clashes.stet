@@ -111,20 +111,10 @@ spec fn removes_from(replica: Replica, a: Operation, b: Operation) -> Bool {
   }
 }
 
-spec fn is_among(streaks: [Streak], id: Id) -> Bool {
-  any streak in streaks { streak.has(id) }
-}
-
-spec fn are_sorted(streaks: [Streak]) -> Bool {
-  every j in 0..streaks.size {
-    every i in 0..j { streaks[i].start() <= streaks[j].start() }
-  }
-}
-
-spec fn spans(clocks: Extent, heading: Heading, removed: [Streak]) -> Bool {
+spec fn spans(clocks: Extent, heading: Heading, removed: CharacterSet) -> Bool {
   clocks.first <= (heading.before?.clock else 0) <= clocks.last
     and clocks.first <= (heading.after?.clock else Int.max_value()) <= clocks.last
-    and every streak in removed {
+    and every streak in removed.streaks {
       clocks.first <= streak.clocks.start and streak.clocks.end - 1 <= clocks.last
     }
 }
@@ -141,8 +131,7 @@ proof fn footprint_is_true(
 
   claim if footprint(replica, layout, resolves, start) returns some(found) {
     spans(found.clocks, found.heading.value, found.removed)
-      and are_sorted(found.removed)
-      and every id: Id { is_among(found.removed, id) == removes(replica, start, id) }
+      and every id: Id { found.removed.includes(id) == removes(replica, start, id) }
   }
 
   if serials_of(start) is some(serials) { applied_is_exact(replica, start.id.origin, serials) }
@@ -150,23 +139,17 @@ proof fn footprint_is_true(
 
 proof fn overlap_is_exact(a: Footprint, b: Footprint) {
   require spans(a.clocks, a.heading.value, a.removed), spans(b.clocks, b.heading.value, b.removed)
-  require are_sorted(a.removed), are_sorted(b.removed)
   claim overlap(a, b)
     == (a.heading.before == b.heading.before
       or a.heading.after == b.heading.after
-      or (any id: Id { is_among(a.removed, id) and is_near(b, id) })
-      or any id: Id { is_among(b.removed, id) and is_near(a, id) })
+      or (any id: Id { a.removed.includes(id) and is_near(b, id) })
+      or any id: Id { b.removed.includes(id) and is_near(a, id) })
 
-  prove every ours in a.removed {
-    every theirs in b.removed {
-      id = Id { origin: ours.origin, clock: max(ours.clocks.start, theirs.clocks.start) }
-      if ours.meets(theirs) { is_among(a.removed, id) and is_among(b.removed, id) }
-    }
-  }
+  has_any_is_exact(a.removed, b.removed)
 }
 
 spec fn is_near(footprint: Footprint, id: Id) -> Bool {
-  is_among(footprint.removed, id) or id == footprint.heading.before or id == footprint.heading.after
+  footprint.removed.includes(id) or id == footprint.heading.before or id == footprint.heading.after
 }
 
 proof fn resolved_is_exact(replica: Replica, a: Operation, b: Operation) {
