@@ -7,6 +7,7 @@ part proofs/clashes
 import bitset { BitSet }
 import graph { UnionFind }
 import ./clashes/character_set { CharacterSet, has_any_is_exact }
+import ./clashes/map_cursor { MapCursor }
 import ./editing { Edit, Span, caret, is_draft_of }
 import ./guarantees { hidden_only_if_named, same_operations_same_sequence }
 import ./identity { Id, Origin }
@@ -140,7 +141,7 @@ fn resolves_by_edit(operations: [Operation]) -> Map<Id, BitSet> {
 
     if operation.change is :resolve(edits) {
       spec earlier = resolves
-      var next: Size = 0
+      var cursor = MapCursor.new()
       for count, id in edits {
         invariant every named: Id {
           every resolve: Int {
@@ -151,18 +152,14 @@ fn resolves_by_edit(operations: [Operation]) -> Map<Id, BitSet> {
         }
 
         // A resolve names edits in the map's own order, so most need no lookup.
-        if not is_at(resolves, next, id) { next = resolves.position_or_insert(id, BitSet.new()) }
-        resolves.value_at(next).add(at)
-        next += 1
+        position =
+          cursor.position_in(resolves, id) else resolves.position_or_insert(id, BitSet.new())
+        resolves.value_at(position).add(at)
       }
     }
   }
 
   resolves
-}
-
-fn is_at<V: Any>(map: Map<Id, V>, position: Size, id: Id) -> Bool {
-  position < map.size and map.key_at(position) == id
 }
 
 // Returns none unless the operation starts an edit that changes the prose, and has wholly taken
@@ -204,18 +201,14 @@ fn footprint(
 fn removed_by(replica: Replica, start: Id, count: Size) -> List<Id> {
   claim result.size == count and are_touched_from(replica.held, start, result)
 
-  var removed = List<Id>(), next: Size = 0
+  var removed = List<Id>(), cursor = MapCursor.new()
   for offset in 0..count {
     invariant removed.size == offset and are_touched_from(replica.held, start, removed)
 
     // An edit's operations arrive together, so only the first needs a lookup.
     id = Id { ..start, clock: start.clock + offset }
-    if not is_at(replica.held, next, id) {
-      next = replica.held.position(id) else panic("an edit is held whole")
-    }
-
-    removed.push(touched_by(replica.held.value_at(next)))
-    next += 1
+    position = cursor.position_in(replica.held, id) else panic("an edit is held whole")
+    removed.push(touched_by(replica.held.value_at(position)))
   }
 
   removed
