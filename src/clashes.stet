@@ -8,6 +8,7 @@ import bitset { BitSet }
 import graph { UnionFind }
 import ./clashes/character_set { CharacterSet, has_any_is_exact }
 import ./clashes/map_cursor { MapCursor }
+import ./clashes/touched { Extent, removes, touched_by, touches_the_same }
 import ./editing { Edit, Span, caret, is_draft_of }
 import ./guarantees { hidden_only_if_named, same_operations_same_sequence }
 import ./identity { Id, Origin }
@@ -19,12 +20,10 @@ import ./sequence { Character, Layout, Sequence, includes }
 // An edit goes by the identity of its first operation. They're by author, and then oldest first.
 pub data Clash { stretch: Span, edits: List<Id> }
 
-pub data Wording { removed: Text = "", typed: Text = "" }
-
 pub data NoSuchClash { number: Size, count: Size }
 
-// The least and the greatest of some numbers.
-data Extent { first: Int, last: Int }
+// The oldest and the newest of some clocks.
+data ClockRange { oldest: Int, newest: Int }
 
 // An edit that a copy counts, and where it stands there.
 data Footprint {
@@ -33,9 +32,9 @@ data Footprint {
   heading: Frozen<Heading>,
   removed: CharacterSet,
   // The clocks of its neighbors and of what it removed, which rule out most overlaps at a glance.
-  clocks: Extent,
-  // The indexes in the copy's Layout of the characters that it typed or removed.
-  touched: Extent,
+  clocks: ClockRange,
+  // Where the characters that it typed or removed stand in this copy.
+  extent: Extent,
   // The resolves that name it, by their positions among the copy's landmarks.
   resolved_by: BitSet,
 }
@@ -63,20 +62,6 @@ pub fn resolution(replica: Replica, number: Size, text: Text?) -> Edit {
   clash = found.get(number - 1) else fail NoSuchClash { number, count: found.size }
   span = if text is none { caret(clash.stretch.from) } else { clash.stretch }
   Edit { place: :span(span), text: text else "", resolves: clash.edits }
-}
-
-// Returns all that an edit in one of this copy's clashes removed and typed.
-pub fn wording_of(replica: Replica, start: Id) -> Wording {
-  heading = replica.held[start].heading else panic("an edit starts with its heading")
-  var wording = Wording {}
-  for offset in 0..heading.removed + heading.typed {
-    insertion = replica.held[character_touched(replica, start, offset)]
-    character = character_of(insertion) else panic("the edit has taken effect")
-    edit text = if offset < heading.removed { wording.removed } else { wording.typed }
-    text.push_char(character.symbol)
-  }
-
-  wording
 }
 
 // Returns the edits that these operations start, as far as the copy counts them.
@@ -176,69 +161,31 @@ fn footprint(
   serials = Run { start: start.serial, end: start.serial + size }
   if not replica.applied.includes_all(id.origin, serials) { return none }
 
-  // A replacement's text follows the first character that it removed, so either may end last.
-  touched = Extent {
-    first: index_touched(replica, layout, id, 0),
-    last: max(
-      index_touched(replica, layout, id, max(heading.removed - 1, 0)),
-      index_touched(replica, layout, id, size - 1),
-    ),
-  }
-
-  removed = CharacterSet.of(removed_by(replica, id, heading.removed))
+  touched = touched_by(replica, id, heading.value)
+  removed = CharacterSet.of(touched.removed)
   Footprint {
     id,
     serials,
     heading,
     removed,
     clocks: clocks_around(heading, removed),
-    touched,
+    extent: touched.extent_in(layout),
     resolved_by: resolves.get(id) else BitSet.new(),
   }
 }
 
-// Returns the characters that an edit's first `count` operations deleted.
-fn removed_by(replica: Replica, start: Id, count: Size) -> List<Id> {
-  claim result.size == count and are_touched_from(replica.held, start, result)
-
-  var removed = List<Id>(), cursor = MapCursor.new()
-  for offset in 0..count {
-    invariant removed.size == offset and are_touched_from(replica.held, start, removed)
-
-    // An edit's operations arrive together, so only the first needs a lookup.
-    id = Id { ..start, clock: start.clock + offset }
-    position = cursor.position_in(replica.held, id) else panic("an edit is held whole")
-    removed.push(touched_by(replica.held.value_at(position)))
-  }
-
-  removed
-}
-
 // The manuscript's start counts as older than any character, and its end as newer.
-fn clocks_around(heading: Heading, removed: CharacterSet) -> Extent {
+fn clocks_around(heading: Heading, removed: CharacterSet) -> ClockRange {
   claim spans(result, heading, removed)
 
   (before, after) = (heading.before?.clock else 0, heading.after?.clock else Int.max_value())
-  var clocks = Extent { first: min(before, after), last: max(before, after) }
+  var clocks = ClockRange { oldest: min(before, after), newest: max(before, after) }
   for streak in removed.streaks {
-    clocks.first = min(clocks.first, streak.clocks.start)
-    clocks.last = max(clocks.last, streak.clocks.end - 1)
+    clocks.oldest = min(clocks.oldest, streak.clocks.start)
+    clocks.newest = max(clocks.newest, streak.clocks.end - 1)
   }
 
   clocks
-}
-
-// Returns the character that an edit's operation at this offset typed or removed.
-fn character_touched(replica: Replica, start: Id, offset: Size) -> Id {
-  touched_by(replica.held[Id { ..start, clock: start.clock + offset }])
-}
-
-fn touched_by(operation: Operation) -> Id {
-  if operation.change is :delete(target) { target } else { operation.id }
-}
-
-fn index_touched(replica: Replica, layout: Layout, start: Id, offset: Size) -> Size {
-  layout.index_of(character_touched(replica, start, offset)) else panic("the edit has taken effect")
 }
 
 fn collide(a: Footprint, b: Footprint) -> Bool {
@@ -252,7 +199,7 @@ fn collide(a: Footprint, b: Footprint) -> Bool {
 // This goes by identities and not by positions. All that an author hadn't seen may stand between
 // their edit's neighbors, and that can be the whole book.
 fn overlap(a: Footprint, b: Footprint) -> Bool {
-  if a.clocks.last < b.clocks.first or b.clocks.last < a.clocks.first { return false }
+  if a.clocks.newest < b.clocks.oldest or b.clocks.newest < a.clocks.oldest { return false }
   a.heading.before == b.heading.before
     or a.heading.after == b.heading.after
     or a.removed.has_either(b.heading.before, b.heading.after)
@@ -266,25 +213,25 @@ fn clashes_among(edits: [Footprint], shown_before: [Size]) -> List<Clash> {
 
   var groups = Map<Size, Group>()
   for at, label in join_colliding(edits) {
-    touched = edits[at].touched
-    edit group = groups.get_or_insert(label, Group { touched })
-    group.touched.first = min(group.touched.first, touched.first)
-    group.touched.last = max(group.touched.last, touched.last)
+    extent = edits[at].extent
+    edit group = groups.get_or_insert(label, Group { extent })
+    group.extent.first = min(group.extent.first, extent.first)
+    group.extent.last = max(group.extent.last, extent.last)
     group.edits.push(edits[at].id)
   }
 
   // The sort is stable, so a tie goes by their first edits.
   found = groups.values().filter(group => group.edits.size > 1)
-  found.sorted_by(group => group.touched.first).map(group => Clash {
+  found.sorted_by(group => group.extent.first).map(group => Clash {
     stretch: Span {
-      from: shown_before[group.touched.first],
-      to: shown_before[group.touched.last + 1],
+      from: shown_before[group.extent.first],
+      to: shown_before[group.extent.last + 1],
     },
     edits: group.edits,
   })
 }
 
-data Group { touched: Extent, edits: List<Id> = [] }
+data Group { extent: Extent, edits: List<Id> = [] }
 
 // Returns a label for each edit, which it shares with those that it's joined to by collisions.
 //

@@ -1,6 +1,7 @@
 // Describes each copy of the manuscript, what it's waiting for, and its clashes.
 import json
-import ./clashes { Wording, clashes_in, wording_of }
+import ./clashes { clashes_in }
+import ./clashes/touched { Wording, wording_of }
 import ./held_up { missing_characters, words_after }
 import ./identity { Author, Id }
 import ./replica { Replica }

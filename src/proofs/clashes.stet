@@ -98,11 +98,6 @@ spec fn are_resolved(replica: Replica, a: Operation, b: Operation) -> Bool {
   any _, resolve in replica.held { names_edit(resolve, a.id) and names_edit(resolve, b.id) }
 }
 
-spec fn removes(replica: Replica, start: Operation, character: Id) -> Bool {
-  start.heading is some(heading)
-    and any offset in 0..heading.removed { touched_at(replica.held, start.id, offset) == character }
-}
-
 // `a` removed a character that `b` removed or had as a neighbor.
 spec fn removes_from(replica: Replica, a: Operation, b: Operation) -> Bool {
   b.heading is some(heading) and any id: Id {
@@ -111,11 +106,11 @@ spec fn removes_from(replica: Replica, a: Operation, b: Operation) -> Bool {
   }
 }
 
-spec fn spans(clocks: Extent, heading: Heading, removed: CharacterSet) -> Bool {
-  clocks.first <= (heading.before?.clock else 0) <= clocks.last
-    and clocks.first <= (heading.after?.clock else Int.max_value()) <= clocks.last
+spec fn spans(clocks: ClockRange, heading: Heading, removed: CharacterSet) -> Bool {
+  clocks.oldest <= (heading.before?.clock else 0) <= clocks.newest
+    and clocks.oldest <= (heading.after?.clock else Int.max_value()) <= clocks.newest
     and every streak in removed.streaks {
-      clocks.first <= streak.clocks.start and streak.clocks.end - 1 <= clocks.last
+      clocks.oldest <= streak.clocks.start and streak.clocks.end - 1 <= clocks.newest
     }
 }
 
@@ -198,8 +193,8 @@ pub proof fn only_a_resolve_clears(
   if not (collide_in(before, a, b) returns _ and collide_in(after, a, b) returns _) { return }
   if not collide_in(before, a, b) or collide_in(after, a, b) { return }
   (new_layout, new_resolves) = (after.sequence.layout(), resolves_by_edit(landmarks(after)))
-  removes_the_same(before, after, a)
-  removes_the_same(before, after, b)
+  touches_the_same(before, after, a)
+  touches_the_same(before, after, b)
   stays_applied(before, received, after, a.id.origin)
   stays_applied(before, received, after, b.id.origin)
 
@@ -265,26 +260,6 @@ proof fn stays_applied(before: Replica, received: Operation, after: Replica, ori
   }
 }
 
-// Each character is the one that the edit's operation at that offset typed or removed.
-spec fn are_touched_from(held: Map<Id, Operation>, start: Id, characters: [Id]) -> Bool {
-  every offset, character in characters { touched_at(held, start, offset) == character }
-}
-
-spec fn touched_at(held: Map<Id, Operation>, start: Id, offset: Int) -> Id? {
-  clock = try Size.of(start.clock + offset)
-  touched_by(try held.get(Id { ..start, clock }))
-}
-
-// What an edit removed doesn't depend on the order of a copy's operations, or on any others.
-proof fn removes_the_same(a: Replica, b: Replica, start: Operation) {
-  require every id, operation in a.held { b.held.get(id) == operation }
-  claim if start.heading is some(heading)
-      and removed_by(a, start.id, heading.removed) returns ours
-      and removed_by(b, start.id, heading.removed) returns theirs {
-    identical(ours, theirs)
-  }
-}
-
 spec fn is_under(resolves: Map<Id, BitSet>, start: Id, position: Int) -> Bool {
   resolves.get(start) is some(positions) and positions.has(position)
 }
@@ -345,7 +320,7 @@ proof fn same_footprint(
   }
 
   same_operations_same_sequence(a, b)
-  removes_the_same(a, b, start)
+  touches_the_same(a, b, start)
   prove every id: Id { layout_a.index_of(id) == layout_b.index_of(id) }
   applied_alike(a, b, start.id.origin)
 }
