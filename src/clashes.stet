@@ -7,7 +7,8 @@ part proofs/clashes
 import bitset { BitSet }
 import graph { UnionFind }
 import ./clashes/character_set { CharacterSet, has_any_is_exact }
-import ./clashes/map_cursor { MapCursor }
+import ./clashes/landmarks { landmarks, same_operations_same_landmarks }
+import ./clashes/resolves { ResolveIndex, are_resolved, names_edit, resolved_is_exact }
 import ./clashes/touched { Extent, removes, touched_by, touches_the_same }
 import ./editing { Edit, Span, caret, is_draft_of }
 import ./guarantees { hidden_only_if_named, same_operations_same_sequence }
@@ -35,13 +36,15 @@ data Footprint {
   clocks: ClockRange,
   // Where the characters that it typed or removed stand in this copy.
   extent: Extent,
-  // The resolves that name it, by their positions among the copy's landmarks.
+  // The resolves that name it, as the copy's ResolveIndex numbers them.
   resolved_by: BitSet,
 }
 
 pub fn clashes_in(replica: Replica) -> List<Clash> {
   layout = replica.sequence.layout()
-  clashes_among(footprints(replica, layout, landmarks(replica)), layout.shown_before)
+  found = landmarks(replica)
+  edits = footprints(replica, layout, ResolveIndex.of(found), found.starts)
+  clashes_among(edits, layout.shown_before)
 }
 
 // Returns the edit that resolves the clash with this number, counting from 1. With no text, it
@@ -65,86 +68,16 @@ pub fn resolution(replica: Replica, number: Size, text: Text?) -> Edit {
 }
 
 // Returns the edits that these operations start, as far as the copy counts them.
-fn footprints(replica: Replica, layout: Layout, operations: [Operation]) -> List<Footprint> {
-  claim every start in operations {
-    footprint(replica, layout, resolves_by_edit(operations), start) returns _
-  }
+fn footprints(
+  replica: Replica,
+  layout: Layout,
+  resolves: ResolveIndex,
+  starts: [Operation],
+) -> List<Footprint> {
+  claim every start in starts { footprint(replica, layout, resolves, start) returns _ }
+  claim result == starts.filter_map(start => footprint(replica, layout, resolves, start))
 
-  claim result == operations.filter_map(
-    start => footprint(replica, layout, resolves_by_edit(operations), start)
-  )
-
-  resolves = resolves_by_edit(operations)
-  operations.filter_map(start => footprint(replica, layout, resolves, start))
-}
-
-// Returns the operations that resolve edits, and then those that start them. Each kind is by
-// author, and then oldest first.
-fn landmarks(replica: Replica) -> List<Operation> {
-  claim every operation in result {
-    replica.held.get(operation.id) == operation and is_landmark(operation)
-  }
-
-  claim every _, operation in replica.held { not is_landmark(operation) or result.has(operation) }
-  claim result.strictly_sorted((a, b) => listing_key(a) < listing_key(b))
-
-  var found = List<Operation>()
-  for _, operation in replica.held {
-    invariant every each in found {
-      replica.held.get(each.id) == each and is_landmark(each) and not _rest.has(each.id)
-    }
-
-    invariant every id, each in replica.held {
-      _rest.has(id) or not is_landmark(each) or found.has(each)
-    }
-
-    invariant found.all_distinct(each => each.id)
-
-    if is_landmark(operation) { found.push(operation) }
-  }
-
-  found.sort_by(operation => listing_key(operation))
-  found
-}
-
-fn is_landmark(operation: Operation) -> Bool {
-  operation.starts_edit() or operation.change is :resolve(_)
-}
-
-// The resolves go first so that their positions, which are kept as bits, stay small.
-fn listing_key(operation: Operation) -> (Bool, Origin, Size) {
-  (operation.change is not :resolve(_), operation.id.origin, operation.id.clock)
-}
-
-// Returns the positions of the resolves that name each edit.
-fn resolves_by_edit(operations: [Operation]) -> Map<Id, BitSet> {
-  claim are_resolves_of(result, operations)
-
-  var resolves = Map.of(operations, operation => (operation.id, BitSet.new()))
-  for at, operation in operations {
-    invariant are_resolves_of(resolves, operations[..at])
-
-    if operation.change is :resolve(edits) {
-      spec earlier = resolves
-      var cursor = MapCursor.new()
-      for count, id in edits {
-        invariant every named: Id {
-          every resolve: Int {
-            is_under(resolves, named, resolve)
-              == (is_under(earlier, named, resolve)
-                or (resolve == at and edits[..count].has(named)))
-          }
-        }
-
-        // A resolve names edits in the map's own order, so most need no lookup.
-        position =
-          cursor.position_in(resolves, id) else resolves.position_or_insert(id, BitSet.new())
-        resolves.value_at(position).add(at)
-      }
-    }
-  }
-
-  resolves
+  starts.filter_map(start => footprint(replica, layout, resolves, start))
 }
 
 // Returns none unless the operation starts an edit that changes the prose, and has wholly taken
@@ -152,7 +85,7 @@ fn resolves_by_edit(operations: [Operation]) -> Map<Id, BitSet> {
 fn footprint(
   replica: Replica,
   layout: Layout,
-  resolves: Map<Id, BitSet>,
+  resolves: ResolveIndex,
   start: Operation,
 ) -> Footprint? {
   (id, heading) = (start.id, try start.heading)
@@ -170,7 +103,7 @@ fn footprint(
     removed,
     clocks: clocks_around(heading, removed),
     extent: touched.extent_in(layout),
-    resolved_by: resolves.get(id) else BitSet.new(),
+    resolved_by: resolves.naming(id),
   }
 }
 

@@ -10,21 +10,17 @@ pub proof fn same_operations_same_clashes(a: Replica, b: Replica) {
   same_operations_same_sequence(a, b)
   (layout_a, layout_b) = (a.sequence.layout(), b.sequence.layout())
   count_alike(a.sequence, b.sequence, a.sequence.order.size)
-  operations = landmarks(a)
-  same_members_sorted(operations, landmarks(b), (x, y) => listing_key(x) < listing_key(y))
-  same_footprints(a, layout_a, b, layout_b, resolves_by_edit(operations), operations)
+  same_operations_same_landmarks(a, b)
+  found = landmarks(a)
+  same_footprints(a, layout_a, b, layout_b, ResolveIndex.of(found), found.starts)
 }
 
 // The copy counts the edits that these two operations start, and finds that they collide.
 fn collide_in(replica: Replica, a: Operation, b: Operation) -> Bool {
-  (layout, resolves) = (replica.sequence.layout(), resolves_by_edit(landmarks(replica)))
+  (layout, resolves) = (replica.sequence.layout(), ResolveIndex.of(landmarks(replica)))
   footprint(replica, layout, resolves, a) is some(one)
     and footprint(replica, layout, resolves, b) is some(other)
     and collide(one, other)
-}
-
-spec fn names_edit(operation: Operation, start: Id) -> Bool {
-  operation.change is :resolve(edits) and edits.has(start)
 }
 
 // This is the whole rule for which edits collide, in the words of NOTES.md.
@@ -45,7 +41,7 @@ pub proof fn collisions_follow_the_rule(replica: Replica, a: Operation, b: Opera
   }
 
   if not (collide_in(replica, a, b) returns _) { return }
-  (layout, resolves) = (replica.sequence.layout(), resolves_by_edit(landmarks(replica)))
+  (layout, resolves) = (replica.sequence.layout(), ResolveIndex.of(landmarks(replica)))
   footprint_is_true(replica, layout, resolves, a)
   footprint_is_true(replica, layout, resolves, b)
   if footprint(replica, layout, resolves, a) is some(one)
@@ -94,10 +90,6 @@ spec fn is_made_after(a: Operation, b: Operation) -> Bool {
     and heading.had_seen(b.id.origin, serials)
 }
 
-spec fn are_resolved(replica: Replica, a: Operation, b: Operation) -> Bool {
-  any _, resolve in replica.held { names_edit(resolve, a.id) and names_edit(resolve, b.id) }
-}
-
 // `a` removed a character that `b` removed or had as a neighbor.
 spec fn removes_from(replica: Replica, a: Operation, b: Operation) -> Bool {
   b.heading is some(heading) and any id: Id {
@@ -117,7 +109,7 @@ spec fn spans(clocks: ClockRange, heading: Heading, removed: CharacterSet) -> Bo
 proof fn footprint_is_true(
   replica: Replica,
   layout: Layout,
-  resolves: Map<Id, BitSet>,
+  resolves: ResolveIndex,
   start: Operation,
 ) {
   claim if footprint(replica, layout, resolves, start) returns found {
@@ -147,14 +139,6 @@ spec fn is_near(footprint: Footprint, id: Id) -> Bool {
   footprint.removed.includes(id) or id == footprint.heading.before or id == footprint.heading.after
 }
 
-proof fn resolved_is_exact(replica: Replica, a: Operation, b: Operation) {
-  claim if landmarks(replica) returns operations and resolves_by_edit(operations) returns resolves {
-    are_resolved(replica, a, b) == any at: Int {
-      is_under(resolves, a.id, at) and is_under(resolves, b.id, at)
-    }
-  }
-}
-
 // A copy that holds a resolve finds no collision between two edits that it names, whatever else
 // that copy holds or is waiting for.
 pub proof fn resolved_edits_never_collide(
@@ -168,11 +152,7 @@ pub proof fn resolved_edits_never_collide(
     names_edit(resolve, b.id)
   claim if collide_in(replica, a, b) returns is_colliding { not is_colliding }
 
-  if resolves_by_edit(landmarks(replica)) returns resolves {
-    prove any at: Int {
-      is_under(resolves, a.id, at) and is_under(resolves, b.id, at)
-    }
-  }
+  resolved_is_exact(replica, a, b)
 }
 
 // No operation clears a collision, except a resolve that names both edits. The conditions are what
@@ -192,7 +172,7 @@ pub proof fn only_a_resolve_clears(
 
   if not (collide_in(before, a, b) returns _ and collide_in(after, a, b) returns _) { return }
   if not collide_in(before, a, b) or collide_in(after, a, b) { return }
-  (new_layout, new_resolves) = (after.sequence.layout(), resolves_by_edit(landmarks(after)))
+  (new_layout, new_resolves) = (after.sequence.layout(), ResolveIndex.of(landmarks(after)))
   touches_the_same(before, after, a)
   touches_the_same(before, after, b)
   stays_applied(before, received, after, a.id.origin)
@@ -201,10 +181,7 @@ pub proof fn only_a_resolve_clears(
   // Both edits are still counted and still overlap, so it's a resolve that parts them.
   prove footprint(after, new_layout, new_resolves, a) is not none
   prove footprint(after, new_layout, new_resolves, b) is not none
-  prove any at: Int {
-    is_under(new_resolves, a.id, at) and is_under(new_resolves, b.id, at)
-  }
-
+  resolved_is_exact(after, a, b)
   prove any _, resolve in after.held { names_edit(resolve, a.id) and names_edit(resolve, b.id) }
 
   // It wasn't held before.
@@ -260,19 +237,6 @@ proof fn stays_applied(before: Replica, received: Operation, after: Replica, ori
   }
 }
 
-spec fn is_under(resolves: Map<Id, BitSet>, start: Id, position: Int) -> Bool {
-  resolves.get(start) is some(positions) and positions.has(position)
-}
-
-spec fn are_resolves_of(resolves: Map<Id, BitSet>, operations: [Operation]) -> Bool {
-  every start: Id {
-    every at: Int {
-      is_under(resolves, start, at)
-        == (0 <= at < operations.size and names_edit(operations[at], start))
-    }
-  }
-}
-
 proof fn count_alike(a: Sequence, b: Sequence, count: Int) {
   require a.order == b.order,
     every each in a.order { a.is_deleted(each.id) == b.is_deleted(each.id) }
@@ -286,7 +250,7 @@ proof fn same_footprints(
   layout_a: Layout,
   b: Replica,
   layout_b: Layout,
-  resolves: Map<Id, BitSet>,
+  resolves: ResolveIndex,
   operations: [Operation],
 ) {
   require a.held == b.held,
@@ -308,7 +272,7 @@ proof fn same_footprint(
   layout_a: Layout,
   b: Replica,
   layout_b: Layout,
-  resolves: Map<Id, BitSet>,
+  resolves: ResolveIndex,
   start: Operation,
 ) {
   require a.held == b.held,
