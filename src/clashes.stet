@@ -4,17 +4,20 @@
 // depend on the order that those came in.
 part proofs/clashes
 
-import bitset { BitSet }
 import graph { UnionFind }
-import ./clashes/character_set { CharacterSet, has_any_is_exact }
+import ./clashes/character_set { has_any_is_exact }
+import ./clashes/footprints {
+  Footprint, footprint, footprint_is_true, footprints, is_counted, same_footprints, serials_of,
+  spans,
+}
 import ./clashes/landmarks { landmarks, same_operations_same_landmarks }
 import ./clashes/resolves { ResolveIndex, are_resolved, names_edit, resolved_is_exact }
-import ./clashes/touched { Extent, removes, touched_by, touches_the_same }
+import ./clashes/touched { Extent, removes, touches_the_same }
 import ./editing { Edit, Span, caret, is_draft_of }
 import ./guarantees { hidden_only_if_named, same_operations_same_sequence }
 import ./identity { Id, Origin }
-import ./operation { Heading, Operation }
-import ./replica { Replica, applied_is_exact, character_of, is_applied, is_extended }
+import ./operation { Operation }
+import ./replica { Replica, applied_is_exact, character_of, is_extended }
 import ./runs { Run }
 import ./sequence { Character, Layout, Sequence, includes }
 
@@ -22,23 +25,6 @@ import ./sequence { Character, Layout, Sequence, includes }
 pub data Clash { stretch: Span, edits: List<Id> }
 
 pub data NoSuchClash { number: Size, count: Size }
-
-// The oldest and the newest of some clocks.
-data ClockRange { oldest: Int, newest: Int }
-
-// An edit that a copy counts, and where it stands there.
-data Footprint {
-  id: Id,
-  serials: Run,
-  heading: Frozen<Heading>,
-  removed: CharacterSet,
-  // The clocks of its neighbors and of what it removed, which rule out most overlaps at a glance.
-  clocks: ClockRange,
-  // Where the characters that it typed or removed stand in this copy.
-  extent: Extent,
-  // The resolves that name it, as the copy's ResolveIndex numbers them.
-  resolved_by: BitSet,
-}
 
 pub fn clashes_in(replica: Replica) -> List<Clash> {
   layout = replica.sequence.layout()
@@ -65,60 +51,6 @@ pub fn resolution(replica: Replica, number: Size, text: Text?) -> Edit {
   clash = found.get(number - 1) else fail NoSuchClash { number, count: found.size }
   span = if text is none { caret(clash.stretch.from) } else { clash.stretch }
   Edit { place: :span(span), text: text else "", resolves: clash.edits }
-}
-
-// Returns the edits that these operations start, as far as the copy counts them.
-fn footprints(
-  replica: Replica,
-  layout: Layout,
-  resolves: ResolveIndex,
-  starts: [Operation],
-) -> List<Footprint> {
-  claim every start in starts { footprint(replica, layout, resolves, start) returns _ }
-  claim result == starts.filter_map(start => footprint(replica, layout, resolves, start))
-
-  starts.filter_map(start => footprint(replica, layout, resolves, start))
-}
-
-// Returns none unless the operation starts an edit that changes the prose, and has wholly taken
-// effect. Its neighbors needn't have appeared, since they may be lost for good.
-fn footprint(
-  replica: Replica,
-  layout: Layout,
-  resolves: ResolveIndex,
-  start: Operation,
-) -> Footprint? {
-  (id, heading) = (start.id, try start.heading)
-  size = heading.removed + heading.typed
-  if size == 0 { return none }
-  serials = Run { start: start.serial, end: start.serial + size }
-  if not replica.applied.includes_all(id.origin, serials) { return none }
-
-  touched = touched_by(replica, id, heading.value)
-  removed = CharacterSet.of(touched.removed)
-  Footprint {
-    id,
-    serials,
-    heading,
-    removed,
-    clocks: clocks_around(heading, removed),
-    extent: touched.extent_in(layout),
-    resolved_by: resolves.naming(id),
-  }
-}
-
-// The manuscript's start counts as older than any character, and its end as newer.
-fn clocks_around(heading: Heading, removed: CharacterSet) -> ClockRange {
-  claim spans(result, heading, removed)
-
-  (before, after) = (heading.before?.clock else 0, heading.after?.clock else Int.max_value())
-  var clocks = ClockRange { oldest: min(before, after), newest: max(before, after) }
-  for streak in removed.streaks {
-    clocks.oldest = min(clocks.oldest, streak.clocks.start)
-    clocks.newest = max(clocks.newest, streak.clocks.end - 1)
-  }
-
-  clocks
 }
 
 fn collide(a: Footprint, b: Footprint) -> Bool {
