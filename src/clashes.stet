@@ -5,21 +5,17 @@
 part proofs/clashes
 
 import graph { UnionFind }
-import ./clashes/character_set { has_any_is_exact }
-import ./clashes/footprints {
-  Footprint, footprint, footprint_is_true, footprints, is_counted, same_footprints, serials_of,
-  spans,
-}
+import ./clashes/collisions { collide }
+import ./clashes/footprints { Footprint, footprints, same_footprints }
 import ./clashes/landmarks { landmarks, same_operations_same_landmarks }
-import ./clashes/resolves { ResolveIndex, are_resolved, names_edit, resolved_is_exact }
-import ./clashes/touched { Extent, removes, touches_the_same }
+import ./clashes/resolves { ResolveIndex }
+import ./clashes/touched { Extent }
 import ./editing { Edit, Span, caret, is_draft_of }
 import ./guarantees { hidden_only_if_named, same_operations_same_sequence }
 import ./identity { Id, Origin }
 import ./operation { Operation }
-import ./replica { Replica, applied_is_exact, character_of, is_extended }
-import ./runs { Run }
-import ./sequence { Character, Layout, Sequence, includes }
+import ./replica { Replica, is_extended }
+import ./sequence { Sequence, includes }
 
 // An edit goes by the identity of its first operation. They're by author, and then oldest first.
 pub data Clash { stretch: Span, edits: List<Id> }
@@ -51,25 +47,6 @@ pub fn resolution(replica: Replica, number: Size, text: Text?) -> Edit {
   clash = found.get(number - 1) else fail NoSuchClash { number, count: found.size }
   span = if text is none { caret(clash.stretch.from) } else { clash.stretch }
   Edit { place: :span(span), text: text else "", resolves: clash.edits }
-}
-
-fn collide(a: Footprint, b: Footprint) -> Bool {
-  overlap(a, b)
-    and (a.heading.typed > 0 or b.heading.typed > 0)
-    and not a.resolved_by.has_any(b.resolved_by)
-    and not a.heading.had_seen(b.id.origin, b.serials)
-    and not b.heading.had_seen(a.id.origin, a.serials)
-}
-
-// This goes by identities and not by positions. All that an author hadn't seen may stand between
-// their edit's neighbors, and that can be the whole book.
-fn overlap(a: Footprint, b: Footprint) -> Bool {
-  if a.clocks.newest < b.clocks.oldest or b.clocks.newest < a.clocks.oldest { return false }
-  a.heading.before == b.heading.before
-    or a.heading.after == b.heading.after
-    or a.removed.has_either(b.heading.before, b.heading.after)
-    or b.removed.has_either(a.heading.before, a.heading.after)
-    or a.removed.has_any(b.removed)
 }
 
 // The edits are by origin, and then oldest first.

@@ -1,6 +1,7 @@
 import random
 import ./identity { Author }
 import ./network { Delay }
+import ./replica { character_of }
 import ./report { describe, describe_clashes }
 import ./simulator { Simulator }
 import ./editing { Edit, draft }

@@ -29,6 +29,10 @@ pub data Footprint {
 // The oldest and the newest of some clocks.
 pub data ClockRange { oldest: Int, newest: Int }
 
+pub fn ClockRange.meets(self, other: ClockRange) -> Bool {
+  @oldest <= other.newest and other.oldest <= @newest
+}
+
 // Returns the edits that these operations start, as far as the copy counts them.
 pub fn footprints(
   replica: Replica,
