@@ -1,3 +1,4 @@
+import graph
 import random
 import ./identity { Author }
 import ./network { Delay }
