@@ -23,10 +23,10 @@ fn Desk.new(text: Str) -> Desk {
 }
 
 // Returns the edit's number.
-fn Desk.make(edit self, author: Author, change: Edit) -> ignorable Size {
+fn Desk.make(edit self, author: Author, request: Edit) -> ignorable Size {
   origin = Origin { author: u32(author) }
   serial = @copies[author].held.count((id, _) => id.origin == origin)
-  @made.push(draft(@copies[author], origin, serial, change))
+  @made.push(draft(@copies[author], origin, serial, request))
   @deliver(@made.size - 1, author)
   @made.size - 1
 }
@@ -376,15 +376,15 @@ fn Session.random_edit(edit self, author: Author) {
   (prose, listed) = (replica.text().char_list(), model_clashes(@diary, replica))
   var from = @rng.between(0, prose.size), typed = @fresh_text(), resolves = List<Int>()
   var to = min(from + @rng.below(2) * @rng.below(4), prose.size)
-  var change = Edit { place: :span(Span { from, to }), text: typed }
+  var request = Edit { place: :span(Span { from, to }), text: typed }
   if listed.size > 0 and @rng.below(3) == 0 {
     (index, accepts) = (@rng.below(listed.size), @rng.below(2) == 0)
-    change = resolution(replica, index + 1, if accepts { none } else { typed })
+    request = resolution(replica, index + 1, if accepts { none } else { typed })
     (from, to, resolves) = (listed[index].from, listed[index].to, listed[index].members)
     if accepts { (to, typed) = (from, "") }
   }
 
-  @simulator.make(author, change)
+  @simulator.make(author, request)
   lost_power = @simulator.laptops[author].node is none
   if lost_power { @simulator.restart(author) }
   edited = @simulator.running_node(author).replica

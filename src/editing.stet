@@ -14,6 +14,7 @@ pub type Place = span(Span) | phrase(Text) | before(Text) | after(Text) | end
 pub data Span { from: Size, to: Size } where from <= to
 
 // Replaces whatever is at the place with the text. A resolve also names the edits of its clash.
+// `edit` is a keyword, so a variable that holds one of these is called `request`.
 pub data Edit { place: Place, text: Text = "", resolves: List<Id>? = none }
 
 pub type NoSuchPlace = no_phrase(Text) | past_the_end(size: Size)
@@ -57,10 +58,10 @@ pub fn draft(
   replica: Replica,
   origin: Origin,
   first_serial: Size,
-  change: Edit,
+  request: Edit,
 ) -> List<Operation> {
   // It's refused only if the place isn't there.
-  claim fails == (passage_at(replica.prose(), change.place) is none)
+  claim fails == (passage_at(replica.prose(), request.place) is none)
 
   // Each has an identity of its own, which no operation here has yet.
   claim if succeeds {
@@ -75,18 +76,18 @@ pub fn draft(
   claim if succeeds { deletes_only(result, replica.sequence.shown()) }
 
   // It deletes just the passage, and types just the text there.
-  claim if succeeds { is_draft_of(change, replica, origin, result) }
+  claim if succeeds { is_draft_of(request, replica, origin, result) }
   claim if succeeds {
     every i, operation in result {
       operation.serial == first_serial + i and operation.starts_edit() == (i == 0)
     }
   }
 
-  claim if succeeds { is_headed_truly(result, change, replica) }
+  claim if succeeds { is_headed_truly(result, request, replica) }
 
   visible = replica.sequence.visible()
-  span = locate(visible, change.place)
-  heading = Frozen.of(heading_for(replica, visible, span, change.text))
+  span = locate(visible, request.place)
+  heading = Frozen.of(heading_for(replica, visible, span, request.text))
   var operations = List<Operation>()
   for at in span.from..span.to {
     invariant operations.size == at - span.from
@@ -106,10 +107,10 @@ pub fn draft(
   var anchor = anchor_for(visible, span)
   spec first_anchor = anchor
   spec var typed = List<Int>()
-  for symbol in change.text.chars {
+  for symbol in request.text.chars {
     invariant are_numbered(operations, replica.clock, origin)
     invariant deletions.is_prefix_of(operations)
-    invariant typed + utf8_chars(_rest) == utf8_chars(change.text)
+    invariant typed + utf8_chars(_rest) == utf8_chars(request.text)
     invariant are_typing(operations[deletions.size..], typed, first_anchor, span.from < span.to)
     invariant anchor
       == if typed.is_empty() { first_anchor } else { some(operations[operations.size - 1].id) }
@@ -131,7 +132,7 @@ pub fn draft(
     spec typed = typed + [Int(u32(symbol))]
   }
 
-  if change.resolves is some(edits) {
+  if request.resolves is some(edits) {
     operations.push(Operation {
       id: Id { clock: replica.clock + 1 + operations.size, origin },
       serial: first_serial + operations.size,
@@ -146,39 +147,39 @@ pub fn draft(
 // These operations delete each character of the passage, and then type the text in its place. A
 // resolve has one more, which names the edits of its clash.
 pub spec fn is_draft_of(
-  change: Edit,
+  request: Edit,
   replica: Replica,
   origin: Origin,
   operations: [Operation],
 ) -> Bool {
   shown = replica.sequence.shown()
-  passage = passage_at(replica.prose(), change.place) else return false
+  passage = passage_at(replica.prose(), request.place) else return false
   count = passage.to - passage.from
-  end = count + utf8_chars(change.text).size
-  operations.size == end + (if change.resolves is none { 0 } else { 1 })
+  end = count + utf8_chars(request.text).size
+  operations.size == end + (if request.resolves is none { 0 } else { 1 })
     and are_numbered(operations, replica.clock, origin)
     and (every i in 0..count { operations[i].change == :delete(shown[passage.from + i].id) })
     and are_typing(
       operations[count..end],
-      utf8_chars(change.text),
+      utf8_chars(request.text),
       anchor_of(shown, passage),
       count > 0,
     )
-    and if change.resolves is some(edits) {
+    and if request.resolves is some(edits) {
       operations[end].change is :resolve(named) and named == edits
     }
 }
 
 // The heading gives the edit's neighbors and its size, and just what had taken effect in this copy.
-pub spec fn is_headed_truly(operations: [Operation], change: Edit, replica: Replica) -> Bool {
+pub spec fn is_headed_truly(operations: [Operation], request: Edit, replica: Replica) -> Bool {
   first = operations.first() else return true
   heading = first.heading else return false
-  passage = passage_at(replica.prose(), change.place) else return false
+  passage = passage_at(replica.prose(), request.place) else return false
   shown = replica.sequence.shown()
   heading.before == shown.get(passage.from - 1)?.id
     and heading.after == shown.get(passage.to)?.id
     and heading.removed == passage.to - passage.from
-    and heading.typed == utf8_chars(change.text).size
+    and heading.typed == utf8_chars(request.text).size
     and has_seen_just(heading.value, replica)
 }
 

@@ -6,8 +6,8 @@ import ./runs { Run }
 const first_author = Origin { author: 0 }
 
 // Makes the edit on this copy, and returns its operations.
-fn make(edit replica: Replica, author: Author, change: Edit) -> List<Operation> {
-  operations = draft(replica, Origin { author: u32(author) }, 0, change)
+fn make(edit replica: Replica, author: Author, request: Edit) -> List<Operation> {
+  operations = draft(replica, Origin { author: u32(author) }, 0, request)
   for operation in operations { replica.receive(operation) }
   operations
 }
@@ -127,14 +127,14 @@ test "a place that isn't in the text is refused" {
 
 test "an edit's heading has its visible neighbors, and leaves out an operation that's waiting" {
   var replica = Replica.new(), ahead = Replica.new(), serial = 0
-  for (change, arrives) in [
+  for (request, arrives) in [
     (Edit { place: :end, text: "abcde" }, true),
     (Edit { place: :phrase("b") }, true),
     (Edit { place: :end, text: "f" }, false),
     (Edit { place: :end, text: "g" }, true),
     (Edit { place: :phrase("d") }, true),
   ] {
-    for operation in draft(ahead, first_author, serial, change) {
+    for operation in draft(ahead, first_author, serial, request) {
       ahead.receive(operation)
       if arrives { replica.receive(operation) }
       serial += 1
@@ -167,8 +167,8 @@ test "an edit does to its author's text what it would do in a plain editor" (
   for splice in splices {
     from = Int(splice.from) % (model.size + 1)
     to = from + Int(splice.count) % (model.size - from + 1)
-    change = Edit { place: :span(Span { from, to }), text: splice.text }
-    _ = make(edit replica, if splice.author { 1 } else { 0 }, change)
+    request = Edit { place: :span(Span { from, to }), text: splice.text }
+    _ = make(edit replica, if splice.author { 1 } else { 0 }, request)
     model.replace_range(from, to, splice.text.char_list())
     expect replica.text().char_list() == model
   }
@@ -205,11 +205,11 @@ test "a phrase is found where a plain editor would find it, and never in deleted
     (:after(sought), sought, ""),
   )
 
-  change = Edit { place, text: "!" }
+  request = Edit { place, text: "!" }
   if text.cut_text(sought) is (left, some(right)) {
-    _ = make(edit replica, 1, change)
+    _ = make(edit replica, 1, request)
     expect replica.text() == "{left}{kept_before}!{kept_after}{right}"
   } else {
-    expect draft(replica, Origin { author: 1 }, 0, change) fails :no_phrase(sought)
+    expect draft(replica, Origin { author: 1 }, 0, request) fails :no_phrase(sought)
   }
 }

@@ -110,32 +110,32 @@ pub proof fn replacement_stands_in_place(
 // is waiting for.
 pub proof fn edit_lands(
   before: Replica,
-  change: Edit,
+  request: Edit,
   origin: Origin,
   operations: [Operation],
   after: Replica,
 ) {
-  require is_draft_of(change, before, origin, operations)
+  require is_draft_of(request, before, origin, operations)
   require is_extended(before.held, operations, after.held)
-  claim is_edited(before.prose(), change, after.prose())
+  claim is_edited(before.prose(), request, after.prose())
 
-  if passage_at(before.prose(), change.place) is some(passage) {
+  if passage_at(before.prose(), request.place) is some(passage) {
     count = passage.to - passage.from
     typed =
-      operations[count..count + utf8_chars(change.text).size].map(operation => typed_by(operation))
+      operations[count..count + utf8_chars(request.text).size].map(operation => typed_by(operation))
     kept = if count > 0 { passage.from + 1 } else { passage.from }
     at = position_after(before.sequence, kept)
     follows_what_is_shown(before.sequence, kept)
     takes_its_place(before, origin, operations, count, typed, at, after)
     hides_the_passage(before, origin, operations, passage, after)
     shows_the_rest(before.sequence, passage, kept, at, typed, after.sequence)
-    prove code_points(typed) == utf8_chars(change.text)
+    prove code_points(typed) == utf8_chars(request.text)
   }
 }
 
-pub spec fn is_edited(before: [Int], change: Edit, after: [Int]) -> Bool {
-  passage_at(before, change.place) is some(passage)
-    and after == before[..passage.from] + utf8_chars(change.text) + before[passage.to..]
+pub spec fn is_edited(before: [Int], request: Edit, after: [Int]) -> Bool {
+  passage_at(before, request.place) is some(passage)
+    and after == before[..passage.from] + utf8_chars(request.text) + before[passage.to..]
 }
 
 // Each of a's first characters has its anchor earlier still, so it can't be waiting in b. This

@@ -79,7 +79,7 @@ pub fn Node.start(origin: Origin) -> Node {
 }
 
 // Makes an edit. Returns what to send to every peer, which is safe to lose.
-pub fn Node.make(edit self, change: Edit) -> List<Message> {
+pub fn Node.make(edit self, request: Edit) -> List<Message> {
   claim if fails { identical(self, old self) }
   claim before Node.apply(_, applied) { last journal.save(applied) returned _ }
 
@@ -95,10 +95,10 @@ pub fn Node.make(edit self, change: Edit) -> List<Message> {
 
   // They delete the passage and type the text. Retyping more would give the same prose here, but
   // would displace a coauthor's words.
-  claim before journal.save(saved) { is_draft_of(change, old @replica, old @origin, saved) }
+  claim before journal.save(saved) { is_draft_of(request, old @replica, old @origin, saved) }
 
   // They tell other laptops what this one had seen, and where the edit was made.
-  claim before journal.save(saved) { is_headed_truly(saved, change, old @replica) }
+  claim before journal.save(saved) { is_headed_truly(saved, request, old @replica) }
 
   // The operations that it saves, holds and sends are the same ones.
   claim if succeeds {
@@ -111,13 +111,14 @@ pub fn Node.make(edit self, change: Edit) -> List<Message> {
 
   // Its author sees what a plain editor would show, unless the place isn't there or the power
   // fails.
-  claim if succeeds { is_edited((old @replica).prose(), change, @replica.prose()) }
-  claim fails == (passage_at((old @replica).prose(), change.place) is none or journal.save failed _)
+  claim if succeeds { is_edited((old @replica).prose(), request, @replica.prose()) }
+  claim fails
+    == (passage_at((old @replica).prose(), request.place) is none or journal.save failed _)
 
   spec before = @replica
-  operations = draft(@replica, @origin, @inventory.next_serial(@origin), change)
+  operations = draft(@replica, @origin, @inventory.next_serial(@origin), request)
   @save_and_apply(operations)
-  proof edit_lands(before, change, @origin, operations, @replica)
+  proof edit_lands(before, request, @origin, operations, @replica)
   if operations.is_empty() { [] } else { [:operations(operations)] }
 }
 

@@ -169,8 +169,8 @@ const edit_sizes = [0, 1, 1, 2, 127, 128, 255, 256, 257, 600, 16_127, 16_128, 16
 fn Laptop.random_edit(edit self, edit rng: random.Rng) -> List<Message> {
   size = edit_sizes[rng.below(edit_sizes.size)]
   deleted = min(size * rng.below(3) / 2, @text().size)
-  change = Edit { place: :span(Span { from: 0, to: deleted }), text: "x".repeat(size - deleted) }
-  with Storage = edit @drive { @node.make(change) }
+  request = Edit { place: :span(Span { from: 0, to: deleted }), text: "x".repeat(size - deleted) }
+  with Storage = edit @drive { @node.make(request) }
 }
 
 test "whatever edits a laptop lacks, a third one that has restarted passes them on whole" (

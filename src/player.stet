@@ -54,11 +54,11 @@ fn run(edit simulator: Simulator, command: Command, names: [Text]) {
 
 fn act(edit simulator: Simulator, author: Author, action: Action, names: [Text]) {
   match action {
-    :make(change) => simulator.make(author, change)
+    :make(request) => simulator.make(author, request)
     :list_clashes => for line in describe_clashes(simulator, author, names) { Console.print(line) }
     :resolve(number, text) => {
-      change = resolution(simulator.running_node(author).replica, number, text)
-      simulator.make(author, change)
+      request = resolution(simulator.running_node(author).replica, number, text)
+      simulator.make(author, request)
     }
     :set_online(is_online) => simulator.network.set_online(author, is_online)
     :crash => simulator.crash(author)

@@ -1,7 +1,7 @@
 fn command_in(line: Str) -> Command { parse("authors ann bo\n{line}").steps[0].command }
 
 fn edit_in(line: Str) -> Edit? {
-  if command_in(line) is :act(_, :make(change)) { change } else { none }
+  if command_in(line) is :act(_, :make(request)) { request } else { none }
 }
 
 test command_in {

@@ -63,10 +63,10 @@ pub fn Simulator.running_node(self, author: Author) -> read Node {
   @laptops[author].node else fail WrongState.is_crashed(author)
 }
 
-pub fn Simulator.make(edit self, author: Author, change: Edit) {
+pub fn Simulator.make(edit self, author: Author, request: Edit) {
   edit laptop = @laptops[author]
   edit node = laptop.node else fail WrongState.is_crashed(author)
-  messages = with Storage = edit laptop.drive { node.make(change) } catch PowerCut(_) {
+  messages = with Storage = edit laptop.drive { node.make(request) } catch PowerCut(_) {
     @lose_power(author)
     return
   }

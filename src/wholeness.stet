@@ -46,7 +46,7 @@ pub proof fn holds_all_or_none(journals: Journals, node: Node, made: [Operation]
 pub proof fn replacement_comes_with_its_deletion(
   journals: Journals,
   node: Node,
-  change: Edit,
+  request: Edit,
   edited: Replica,
   origin: Origin,
   made: [Operation],
@@ -55,7 +55,7 @@ pub proof fn replacement_comes_with_its_deletion(
     runs_on(node, journals),
     are_whole(journals.of(node.origin), journals)
   require is_one_edit(made), every operation in made { is_saved(operation, journals) }
-  require is_draft_of(change, edited, origin, made)
+  require is_draft_of(request, edited, origin, made)
   claim every operation in made {
     if node.replica.held.has(operation.id) and operation.change is :replace(target, _) {
       node.replica.held.get(made[0].id) == made[0] and made[0].change == :delete(target)

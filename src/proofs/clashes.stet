@@ -17,14 +17,14 @@ pub proof fn same_operations_same_clashes(a: Replica, b: Replica) {
 
 // On any copy, an edit hides only characters that its author saw. A resolve is an edit.
 pub proof fn takes_nothing_unseen(
-  change: Edit,
+  request: Edit,
   edited: Replica,
   origin: Origin,
   made: [Operation],
   before: Replica,
   after: Replica,
 ) {
-  require is_draft_of(change, edited, origin, made), is_extended(before.held, made, after.held)
+  require is_draft_of(request, edited, origin, made), is_extended(before.held, made, after.held)
   claim every character in before.sequence.shown() {
     if after.sequence.is_deleted(character.id) { includes(edited.sequence.shown(), character.id) }
   } by {
