@@ -44,8 +44,8 @@ pub proof fn waits_only_for_its_character(replica: Replica, operation: Operation
     == if operation.change.needs() is some(needed) { replica.sequence.has(needed) } else { true }
 }
 
-// A character is hidden exactly if a deletion names it. What happens to its anchor or its
-// neighbors makes no difference.
+// A character is hidden exactly if a deletion names it. What happens to its anchor or the
+// characters beside it makes no difference.
 pub proof fn hidden_only_if_named(replica: Replica, id: Id) {
   require replica.sequence.has(id)
   claim replica.sequence.is_deleted(id) == is_named_by_deletion(replica.held, id)

@@ -12,13 +12,14 @@ import ./node { Node, are_new, has_serial, is_answer, is_summary_of }
 import ./operation { Operation }
 import ./replica { is_extended }
 
-pub spec data Save { origin: Origin, operations: List<Operation> }
+// The operations that one save added to one laptop's journal.
+pub spec data JournalEntry { origin: Origin, operations: List<Operation> }
 
 // Every save that has reached any disk.
-pub spec data Journals { saves: List<Save> }
+pub spec data Journals { entries: List<JournalEntry> }
 
 pub spec fn Journals.of(self, origin: Origin) -> [Operation] {
-  @saves.flat_map(save => if save.origin == origin { save.operations } else { [] })
+  @entries.flat_map(entry => if entry.origin == origin { entry.operations } else { [] })
 }
 
 pub spec fn Journals.after_saving(self, origin: Origin, saved: [Operation]) -> Journals {
@@ -26,10 +27,11 @@ pub spec fn Journals.after_saving(self, origin: Origin, saved: [Operation]) -> J
     result.of(other) == if other == origin { @of(other) + saved } else { @of(other) }
   }
 
-  Journals { saves: @saves + [Save { origin, operations: saved }] }
+  Journals { entries: @entries + [JournalEntry { origin, operations: saved }] }
 }
 
-spec fn clash(a: Operation, b: Operation) -> Bool {
+// Two different operations have one identity, or one origin and serial number.
+spec fn share_a_name(a: Operation, b: Operation) -> Bool {
   a != b and (a.id == b.id or (a.id.origin == b.id.origin and a.serial == b.serial))
 }
 
@@ -38,7 +40,7 @@ pub spec fn are_sound(journals: Journals) -> Bool {
   every origin: Origin {
     every operation in journals.of(origin) {
       journals.of(operation.id.origin).has(operation)
-        and every other in journals.of(operation.id.origin) { not clash(operation, other) }
+        and every other in journals.of(operation.id.origin) { not share_a_name(operation, other) }
     }
   }
 }
@@ -58,8 +60,8 @@ pub proof fn empty_journals_are_sound(journals: Journals) {
 // too.
 pub proof fn a_new_laptop_joins(journals: Journals, node: Node) {
   require node.replica.held.is_empty()
-  require every save in journals.saves {
-    save.origin.author != node.origin.author or save.origin.laptop < node.origin.laptop
+  require every entry in journals.entries {
+    entry.origin.author != node.origin.author or entry.origin.laptop < node.origin.laptop
   }
 
   claim journals.of(node.origin).is_empty() and runs_on(node, journals)

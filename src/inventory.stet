@@ -141,7 +141,8 @@ pub spec fn Inventory.lists_nothing_twice(self) -> Bool {
   }
 }
 
-// Wherever the peer lacks two neighbors in an edit, the list has them side by side or not at all.
+// Wherever the peer lacks two consecutive operations of an edit, the list has them side by side or
+// not at all.
 pub spec fn Inventory.keeps_edits_together(self, peer: Summary, list: [Id]) -> Bool {
   every key, id in @ids {
     every next_key, next_id in @ids {

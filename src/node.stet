@@ -200,7 +200,7 @@ pub fn Node.handle(edit self, message: Message) -> List<Message> {
     :summary(peer) => {
       missing = @inventory.missing_from(peer, answer_size)
       answer = missing.map(id => @replica.held[id])
-      proof neighbors_stay_together(self, peer, missing, answer)
+      proof consecutive_operations_stay_together(self, peer, missing, answer)
       packets(answer)
     }
     :operations(operations) => {
@@ -231,16 +231,17 @@ pub spec fn has_unique_serials(held: Map<Id, Operation>) -> Bool {
   }
 }
 
-// Wherever the peer lacks two neighbors in an edit, no message has one without the other.
+// Wherever the peer lacks two consecutive operations of an edit, no message has one without the
+// other.
 pub spec fn splits_no_edit(messages: [Message], held: Map<Id, Operation>, peer: Summary) -> Bool {
   every _, a in held {
     every _, b in held {
-      if are_lacking_neighbors(a, b, peer) { travel_together(messages, a, b) }
+      if lacks_consecutive(peer, a, b) { travel_together(messages, a, b) }
     }
   }
 }
 
-spec fn are_lacking_neighbors(a: Operation, b: Operation, peer: Summary) -> Bool {
+spec fn lacks_consecutive(peer: Summary, a: Operation, b: Operation) -> Bool {
   b.continues(a)
     and not peer.includes(a.id.origin, a.serial)
     and not peer.includes(b.id.origin, b.serial)

@@ -402,7 +402,7 @@ fn Session.settle(edit self) {
   }
 }
 
-// Leaves every laptop running, and connected only to its neighbors in the list of authors.
+// Leaves every laptop running, and connected only to the authors who are listed beside its own.
 fn heal(edit simulator: Simulator) {
   for author in 0..simulator.laptops.size {
     simulator.network.set_online(author, true)

@@ -18,7 +18,8 @@ spec fn is_saved(operation: Operation, journals: Journals) -> Bool {
   journals.of(operation.id.origin).has(operation)
 }
 
-// Their origins saved these operations, and of two neighbors in any edit, both or neither are here.
+// Their origins saved these operations, and of two consecutive ones in any edit, both or neither
+// are here.
 pub spec fn are_whole(operations: [Operation], journals: Journals) -> Bool {
   (every operation in operations { is_saved(operation, journals) }) and every a: Operation {
     every b: Operation {

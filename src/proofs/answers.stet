@@ -1,8 +1,13 @@
-// Why no message of an answer parts two neighbors in an edit. They're side by side in the answer,
-// and that's only cut where an edit starts.
+// Why no message of an answer parts two consecutive operations of an edit. They're side by side in
+// the answer, and that's only cut where an edit starts.
 part of node
 
-proof fn neighbors_stay_together(node: Node, peer: Summary, missing: [Id], answer: [Operation]) {
+proof fn consecutive_operations_stay_together(
+  node: Node,
+  peer: Summary,
+  missing: [Id],
+  answer: [Operation],
+) {
   spec held = node.replica.held
 
   require if node.inventory.lists_nothing_twice() {
@@ -13,16 +18,14 @@ proof fn neighbors_stay_together(node: Node, peer: Summary, missing: [Id], answe
 
   claim every _, a in held {
     every _, b in held {
-      if has_unique_serials(held) and are_lacking_neighbors(a, b, peer) {
-        stay_together(answer, a, b)
-      }
+      if has_unique_serials(held) and lacks_consecutive(peer, a, b) { stay_together(answer, a, b) }
     }
   }
 
   prove node.inventory.lists_nothing_twice()
   prove every _, a in held {
     every _, b in held {
-      if has_unique_serials(held) and are_lacking_neighbors(a, b, peer) {
+      if has_unique_serials(held) and lacks_consecutive(peer, a, b) {
         node.inventory.ids.get((a.id.origin, a.serial)) == a.id
           and node.inventory.ids.get((b.id.origin, b.serial)) == b.id
           and not node.inventory.edit_starts.has((b.id.origin, b.serial))
@@ -34,11 +37,11 @@ proof fn neighbors_stay_together(node: Node, peer: Summary, missing: [Id], answe
 
 spec fn are_cut_between_edits(messages: [Message], operations: [Operation]) -> Bool {
   every message in messages {
-    if message is :operations(packet) { parts_no_neighbors(packet, operations) }
+    if message is :operations(packet) { keeps_consecutive_together(packet, operations) }
   }
 }
 
-spec fn parts_no_neighbors(packet: [Operation], operations: [Operation]) -> Bool {
+spec fn keeps_consecutive_together(packet: [Operation], operations: [Operation]) -> Bool {
   every a: Operation {
     every b: Operation {
       if b.continues(a) and stay_together(operations, a, b) { packet.has(a) == packet.has(b) }
