@@ -8,7 +8,7 @@
 // `Simulator.replace_laptop` claim.
 import ./identity { Id, Origin }
 import ./inventory { Summary }
-import ./node { Node, are_new, has_serial, is_answer, is_summary_of }
+import ./node { Node, are_new, has_serial, is_answer, is_summary_of, promised_answer_size }
 import ./operation { Operation }
 import ./replica { is_extended }
 
@@ -140,7 +140,7 @@ pub proof fn an_answer_makes_progress(
   require is_summary_of(summary, asker.replica.held), is_answer(answer, peer.replica.held, summary)
   claim every operation in answer { not asker.replica.held.has(operation.id) }
   claim answer.is_empty() == every id, _ in peer.replica.held { asker.replica.held.has(id) }
-  claim answer.size >= 64 * 256 or every id, operation in peer.replica.held {
+  claim answer.size >= promised_answer_size or every id, operation in peer.replica.held {
     asker.replica.held.get(id) == operation or answer.has(operation)
   }
 

@@ -23,6 +23,11 @@ const packet_size = 256
 // first answer.
 const answer_size = 64 * packet_size
 
+// The sizes that NOTES.md promises. Only claims use these, and they're written out apart from the
+// two above so that a slip in one of those fails a proof.
+const promised_packet_size = 256
+pub const promised_answer_size = 16_384
+
 // A message never has part of an edit, or a coauthor could type into the middle of it unawares.
 pub type Message = summary(Summary) | operations(List<Operation>)
 
@@ -213,12 +218,12 @@ pub fn Node.handle(edit self, message: Message) -> List<Message> {
 
 // An answer has only what the peer lacks, and has all of that unless it's full.
 pub spec fn is_answer(answer: [Operation], held: Map<Id, Operation>, peer: Summary) -> Bool {
-  starts_no_edit_after(answer, 64 * 256)
+  starts_no_edit_after(answer, promised_answer_size)
     and (every operation in answer {
       held.get(operation.id) == operation
         and not peer.includes(operation.id.origin, operation.serial)
     })
-    and (answer.size >= 64 * 256 or every id, operation in held {
+    and (answer.size >= promised_answer_size or every id, operation in held {
       peer.includes(id.origin, operation.serial) or any sent in answer {
         sent.id.origin == id.origin and sent.serial == operation.serial
       }
@@ -309,7 +314,8 @@ fn packets(operations: List<Operation>) -> List<Message> {
 spec fn are_packets(messages: [Message], is_finished: Bool) -> Bool {
   every i, message in messages {
     message is :operations(packet)
-      and packet.size >= (if is_finished and i == messages.size - 1 { 1 } else { 256 })
-      and starts_no_edit_after(packet, 256)
+      and packet.size
+        >= (if is_finished and i == messages.size - 1 { 1 } else { promised_packet_size })
+      and starts_no_edit_after(packet, promised_packet_size)
   }
 }
