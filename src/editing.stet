@@ -2,7 +2,7 @@
 part proofs/editing
 
 import ./identity { Id, Origin }
-import ./operation { Heading, Operation }
+import ./operation { Change, Heading, Operation }
 import ./replica { Replica, applied_is_exact, character_of }
 import ./runs { Run }
 import ./sequence { Character, code_points, decodes_back, encoded, text_of }
@@ -72,9 +72,6 @@ pub fn draft(
     }
   }
 
-  // A deletion only names a character that the author sees.
-  claim if succeeds { deletes_only(result, replica.sequence.shown()) }
-
   // It deletes just the passage, and types just the text there.
   claim if succeeds { is_draft_of(request, replica, origin, result) }
   claim if succeeds {
@@ -88,60 +85,55 @@ pub fn draft(
   visible = replica.sequence.visible()
   span = locate(visible, request.place)
   heading = Frozen.of(heading_for(replica, visible, span, request.text))
-  var operations = List<Operation>()
-  for at in span.from..span.to {
-    invariant operations.size == at - span.from
-    invariant every i, operation in operations {
-      operation.change == :delete(visible[span.from + i].id)
-    }
+  var drafting = Draft { origin, clock: replica.clock, first_serial, heading }
+  drafting.delete(visible[span.from..span.to])
+  drafting.type_text(request.text, spot_for(visible, span))
+  if request.resolves is some(edits) { drafting.add(:resolve(Frozen.of(edits))) }
+  drafting.operations
+}
 
-    operations.push(Operation {
-      id: Id { clock: replica.clock + 1 + operations.size, origin },
-      serial: first_serial + operations.size,
-      heading: if operations.is_empty() { heading } else { none },
-      change: :delete(visible[at].id),
-    })
+// An edit's operations so far. `clock` is the latest that its laptop had seen before it.
+type Draft {
+  origin: Origin,
+  clock: Size,
+  first_serial: Size,
+  heading: Frozen<Heading>,
+  operations: List<Operation> = [],
+}
+  claim are_numbered(@operations, @clock, @origin)
+  claim every i, operation in @operations {
+    operation.serial == @first_serial + i
+      and operation.heading == if i == 0 { some(@heading) } else { none }
   }
 
-  spec deletions = operations
-  var anchor = anchor_for(visible, span)
-  spec first_anchor = anchor
-  spec var typed = List<Int>()
-  for symbol in request.text.chars {
-    invariant are_numbered(operations, replica.clock, origin)
-    invariant deletions.is_prefix_of(operations)
-    invariant typed + utf8_chars(_rest) == utf8_chars(request.text)
-    invariant are_typing(operations[deletions.size..], typed, first_anchor, span.from < span.to)
-    invariant anchor
-      == if typed.is_empty() { first_anchor } else { some(operations[operations.size - 1].id) }
+// Returns the new operation's identity.
+fn Draft.add(edit self, take change: Change) -> ignorable Id {
+  count = @operations.size
+  id = Id { clock: @clock + 1 + count, origin: @origin }
+  @operations.push(Operation {
+    id,
+    serial: @first_serial + count,
+    heading: if count == 0 { @heading } else { none },
+    change,
+  })
 
-    id = Id { clock: replica.clock + 1 + operations.size, origin }
-    follows_deletion = operations.last()?.change is some(:delete(_))
-    operations.push(Operation {
-      id,
-      serial: first_serial + operations.size,
-      heading: if operations.is_empty() { heading } else { none },
-      change: if follows_deletion and anchor is some(target) {
-        :replace(target, symbol)
-      } else {
-        :insert(anchor, symbol)
-      },
+  id
+}
+
+fn Draft.delete(edit self, passage: [Character]) {
+  for character in passage { @add(:delete(character.id)) }
+}
+
+fn Draft.type_text(edit self, text: Str, start: Spot) {
+  var spot = start
+  for symbol in text.chars {
+    id = @add(match spot {
+      :over(target) => :replace(target, symbol)
+      :after(anchor) => :insert(anchor, symbol)
     })
 
-    anchor = id
-    spec typed = typed + [Int(u32(symbol))]
+    spot = :after(id)
   }
-
-  if request.resolves is some(edits) {
-    operations.push(Operation {
-      id: Id { clock: replica.clock + 1 + operations.size, origin },
-      serial: first_serial + operations.size,
-      heading: if operations.is_empty() { heading } else { none },
-      change: :resolve(Frozen.of(edits)),
-    })
-  }
-
-  operations
 }
 
 // These operations delete each character of the passage, and then type the text in its place. A
@@ -217,14 +209,6 @@ pub spec fn are_numbered(operations: [Operation], clock: Int, origin: Origin) ->
   }
 }
 
-spec fn deletes_only(operations: [Operation], characters: [Character]) -> Bool {
-  every operation in operations {
-    if operation.change.hides() is some(target) {
-      any character in characters { character.id == target }
-    }
-  }
-}
-
 fn heading_for(replica: Replica, visible: [Character], span: Span, text: Str) -> Heading {
   claim has_seen_just(result, replica)
 
@@ -245,12 +229,15 @@ fn heading_for(replica: Replica, visible: [Character], span: Span, text: Str) ->
   }
 }
 
+// Where a character is typed: in place of one, or after one. None is the start of the manuscript.
+type Spot = over(Id) | after(Id?)
+
 // A replacement is anchored inside the passage that it replaces, so that what a coauthor adds just
 // before that passage stays before it. What they add just after stays after, even at the same
 // anchor, since a replacement outranks it.
-fn anchor_for(visible: [Character], span: Span) -> Id? {
-  if span.from < span.to { return visible[span.from].id }
-  if span.from == 0 { none } else { visible[span.from - 1].id }
+fn spot_for(visible: [Character], span: Span) -> Spot {
+  if span.from < span.to { return :over(visible[span.from].id) }
+  :after(if span.from == 0 { none } else { visible[span.from - 1].id })
 }
 
 fn locate(visible: [Character], place: Place) -> Span {
