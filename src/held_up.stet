@@ -1,6 +1,7 @@
-// The words that a copy holds and can't place, because they follow a character that hasn't arrived.
+// What a copy is waiting for: the characters that haven't arrived, and all that they hold up.
 //
-// A laptop can't tell a lost character from a late one, so these stay out of the prose.
+// A laptop can't tell a lost character from a late one, so the words that follow it stay out of the
+// prose.
 part proofs/held_up
 
 import ./guarantees { hidden_only_if_named, only_one_arrangement, waits_only_for_its_character }
@@ -8,6 +9,31 @@ import ./identity { Id }
 import ./operation { Operation }
 import ./replica { Replica, character_of, is_named_by_deletion }
 import ./sequence { Character, includes, is_arranged, stays_arranged }
+
+// Characters that a copy has never received, with consecutive clocks. They're oldest first.
+pub data Gap { characters: List<HeldUp> }
+
+// All that waits for one missing character, directly or through other text.
+pub data HeldUp {
+  missing: Id,
+  // The text, as it would read in the manuscript.
+  words: List<Character>,
+  // These count operations, including the insertions of characters that `words` leaves out.
+  insertions: Size,
+  deletions: Size,
+}
+
+// They're by author, and then oldest first.
+pub fn gaps(replica: Replica) -> List<Gap> {
+  var found = List<Gap>(), next: Id? = none
+  for id in missing_characters(replica) {
+    if id != next { found.push(Gap { characters: [] }) }
+    found[found.size - 1].characters.push(held_up_by(replica, id))
+    next = Id { ..id, clock: id.clock + 1 }
+  }
+
+  found
+}
 
 // Returns the characters that an operation waits for and that haven't arrived, by author and then
 // oldest first.
@@ -26,15 +52,21 @@ pub fn has_arrived(replica: Replica, id: Id) -> Bool {
   replica.held.get(id) is some(operation) and character_of(operation) is not none
 }
 
-// Returns the text that waits for this character, directly or through other text, as it would read
-// in the manuscript.
-pub fn words_after(replica: Replica, missing: Id) -> List<Character> {
+pub fn held_up_by(replica: Replica, missing: Id) -> HeldUp {
   require not has_arrived(replica, missing)
 
   // Leaving out what's deleted doesn't disturb the order.
-  claim result == all_after(replica, missing).filter(each => not awaits_deletion(replica, each.id))
+  claim result.words
+    == all_after(replica, missing).filter(each => not awaits_deletion(replica, each.id))
 
-  all_after(replica, missing).filter(character => not awaits_deletion(replica, character.id))
+  characters = all_after(replica, missing)
+  HeldUp {
+    missing,
+    words: characters.filter(character => not awaits_deletion(replica, character.id)),
+    insertions: characters.size,
+    deletions: count_deletions(replica, missing)
+      + characters.sum(character => count_deletions(replica, character.id)),
+  }
 }
 
 // This includes the characters that will be hidden.
@@ -81,4 +113,9 @@ fn awaits_deletion(replica: Replica, id: Id) -> Bool {
   claim if not replica.sequence.has(id) { result == is_named_by_deletion(replica.held, id) }
 
   replica.waiting.get(id) is some(operations) and operations.any(each => each.change.hides() == id)
+}
+
+fn count_deletions(replica: Replica, id: Id) -> Size {
+  operations = replica.waiting.get(id) else return 0
+  operations.count(each => each.change is :delete(_))
 }

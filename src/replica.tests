@@ -1,5 +1,5 @@
 import random
-import ./held_up { missing_characters, words_after }
+import ./held_up { held_up_by, missing_characters }
 import ./runs { Run }
 
 const ann = Origin { author: 0 }
@@ -127,7 +127,7 @@ test "whatever has arrived, in any order and with repeats, reads as the model sa
     arrived.push_unique(operation)
     expect replica.text() == model_text(arrived, none)
     for missing in missing_characters(replica) {
-      expect text_of(words_after(replica, missing)) == model_text(arrived, missing)
+      expect text_of(held_up_by(replica, missing).words) == model_text(arrived, missing)
     }
   }
 

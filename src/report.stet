@@ -2,23 +2,19 @@
 import json
 import ./clashes { clashes_in }
 import ./clashes/touched { Wording, wording_of }
-import ./held_up { missing_characters, words_after }
+import ./held_up { Gap, gaps }
 import ./identity { Author, Id }
-import ./replica { Replica }
+import ./node { Node }
 import ./sequence { text_of }
 import ./simulator { Simulator }
 
 // The most characters that are quoted on each side of a clash.
 const context_size = 20
 
-// Characters that a copy has never received, with consecutive clocks, and all that they hold up.
-data Gap { first: Id, last: Id, insertions: Size = 0, deletions: Size = 0 }
-
 // Returns a heading, and then a few lines for each laptop.
 pub fn describe(simulator: Simulator, names: [Text]) -> List<Text> {
   var lines: List<Text> = ["tick {simulator.now}: {verdict(simulator)}"]
   width = names.map(name => name.char_count()).max() else 0
-  indent = " ".repeat(width + 4)
   for author, laptop in simulator.laptops {
     label = "  {names[author].pad_end(width)}  "
     node = laptop.node else {
@@ -26,30 +22,59 @@ pub fn describe(simulator: Simulator, names: [Text]) -> List<Text> {
       continue
     }
 
-    var notes = List<Text>()
-    if not simulator.network.is_online(author) { notes.push("offline") }
-    lacking = simulator.count_lacking(node)
-    if lacking > 0 {
-      notes.push("lacks {lacking.with_noun("operation", "operations")}")
-    }
+    lines.push(label + quote(node.replica.text()) + notes_on(simulator, author, node))
+    indent = " ".repeat(width + 4)
+    for gap in gaps(node.replica) { lines.append(describe_gap(gap, indent, names)) }
+  }
 
-    clash_count = clashes_in(node.replica).size
-    if clash_count > 0 { notes.push(clash_count.with_noun("clash", "clashes")) }
-    suffix = if notes.is_empty() { "" } else { "  ({notes.join(", ")})" }
-    lines.push(label + quote(node.replica.text()) + suffix)
-    for gap in gaps(node.replica) {
-      lines.push(indent + gap.describe(names))
-      for clock in gap.first.clock..=gap.last.clock {
-        missing = Id { ..gap.first, clock }
-        words = text_of(words_after(node.replica, missing))
-        if words != "" {
-          lines.push("{indent}  after {name_of(missing, names)}: {quote(words)}")
-        }
-      }
+  lines
+}
+
+// Returns what follows a copy's prose, which is nothing if all is well.
+fn notes_on(simulator: Simulator, author: Author, node: Node) -> Text {
+  var notes = List<Text>()
+  if not simulator.network.is_online(author) { notes.push("offline") }
+  lacking = simulator.count_lacking(node)
+  if lacking > 0 {
+    notes.push("lacks {lacking.with_noun("operation", "operations")}")
+  }
+
+  clash_count = clashes_in(node.replica).size
+  if clash_count > 0 { notes.push(clash_count.with_noun("clash", "clashes")) }
+  if notes.is_empty() { "" } else { "  ({notes.join(", ")})" }
+}
+
+// Returns a "waiting for" line, and then an "after" line for each character that holds up any
+// words.
+fn describe_gap(gap: Gap, indent: Str, names: [Text]) -> List<Text> {
+  var lines: List<Text> = [
+    "{indent}waiting for {name_of_gap(gap, names)}, to apply {count_held_up(gap)}",
+  ]
+  for each in gap.characters {
+    if not each.words.is_empty() {
+      lines.push("{indent}  after {name_of(each.missing, names)}: {quote(text_of(each.words))}")
     }
   }
 
   lines
+}
+
+fn count_held_up(gap: Gap) -> Text {
+  insertions = gap.characters.sum(each => each.insertions)
+  deletions = gap.characters.sum(each => each.deletions)
+  var counts = List<Text>()
+  if insertions > 0 { counts.push(insertions.with_noun("insertion", "insertions")) }
+  if deletions > 0 { counts.push(deletions.with_noun("deletion", "deletions")) }
+  counts.join(" and ")
+}
+
+fn name_of_gap(gap: Gap, names: [Text]) -> Text {
+  (first, last) = (gap.characters[0].missing, gap.characters[gap.characters.size - 1].missing)
+  if first == last { name_of(first, names) } else { "{name_of(first, names)}-{last.clock}" }
+}
+
+fn name_of(character: Id, names: [Text]) -> Text {
+  "{names[character.origin.author]}:{character.clock}"
 }
 
 // Returns a heading, and then a line for each clash in this author's copy, with its edits below it.
@@ -104,51 +129,4 @@ fn verdict(simulator: Simulator) -> Str {
   if texts.is_empty() { return "every laptop is crashed" }
   if texts.any(text => text != texts[0]) { return "the copies differ" }
   if texts.size < simulator.laptops.size { "the running copies agree" } else { "the copies agree" }
-}
-
-fn gaps(replica: Replica) -> List<Gap> {
-  var found = List<Gap>()
-  for id in missing_characters(replica) {
-    follows_last =
-      found.last() is some(gap) and gap.last.origin == id.origin and gap.last.clock + 1 == id.clock
-    if not follows_last { found.push(Gap { first: id, last: id }) }
-    found[found.size - 1].extend_to(id, replica)
-  }
-
-  found
-}
-
-// Counts the operations that wait for this character, those that wait for them, and so on.
-fn Gap.extend_to(edit self, missing: Id, replica: Replica) {
-  @last = missing
-  var absent: List<Id> = [missing]
-  while absent.pop() is some(id) {
-    operations = replica.waiting.get(id) else continue
-    for operation in operations {
-      match operation.change {
-        :delete(_) => @deletions += 1
-        :insert(_, _) | :replace(_, _) => {
-          @insertions += 1
-          absent.push(operation.id)
-        }
-        :resolve(_) => panic("a resolve waits for nothing")
-      }
-    }
-  }
-}
-
-fn Gap.describe(self, names: [Text]) -> Text {
-  var characters = name_of(@first, names)
-  if @last != @first { characters += "-{@last.clock}" }
-  var held_up = List<Text>()
-  if @insertions > 0 {
-    held_up.push(@insertions.with_noun("insertion", "insertions"))
-  }
-
-  if @deletions > 0 { held_up.push(@deletions.with_noun("deletion", "deletions")) }
-  "waiting for {characters}, to apply {held_up.join(" and ")}"
-}
-
-fn name_of(character: Id, names: [Text]) -> Text {
-  "{names[character.origin.author]}:{character.clock}"
 }

@@ -10,8 +10,8 @@ pub proof fn is_shown_in_one_place(replica: Replica, character: Character, missi
   require is_held(replica.held, character)
 
   claim replica.sequence.shown().has(character) == (is_kept and root is none)
-  claim if not has_arrived(replica, missing) and words_after(replica, missing) returns words {
-    words.has(character) == (is_kept and root == missing)
+  claim if not has_arrived(replica, missing) and held_up_by(replica, missing) returns held_up {
+    held_up.words.has(character) == (is_kept and root == missing)
   }
 
   claim if root is some(id) and missing_characters(replica) returns listed { listed.has(id) }
@@ -23,7 +23,9 @@ pub proof fn is_shown_in_one_place(replica: Replica, character: Character, missi
 pub proof fn nothing_is_repeated(replica: Replica, missing: Id) {
   require not has_arrived(replica, missing)
   claim has_held_once(replica.held, replica.sequence.shown())
-  claim if words_after(replica, missing) returns words { has_held_once(replica.held, words) }
+  claim if held_up_by(replica, missing) returns held_up {
+    has_held_once(replica.held, held_up.words)
+  }
 
   if all_after(replica, missing) returns all { prove has_held_once(replica.held, all) }
 }
@@ -45,8 +47,8 @@ pub proof fn same_operations_same_missing(a: Replica, b: Replica) {
 // They also have the same words after each of those.
 pub proof fn same_operations_same_words(a: Replica, b: Replica, missing: Id) {
   require a.held == b.held, not has_arrived(a, missing)
-  claim if words_after(a, missing) returns ours and words_after(b, missing) returns theirs {
-    ours == theirs
+  claim if held_up_by(a, missing) returns ours and held_up_by(b, missing) returns theirs {
+    ours.words == theirs.words
   }
 
   if all_after(a, missing) returns ours and all_after(b, missing) returns theirs {
