@@ -8,29 +8,32 @@ import ../replica { Replica }
 pub data Landmarks { starts: List<Operation>, resolves: List<Operation> }
 
 pub fn landmarks(replica: Replica) -> Landmarks {
-  claim lists_just(result.starts, replica.held, each => each.starts_edit())
+  claim lists_just(result.starts, replica.held, each => is_start(each))
   claim lists_just(result.resolves, replica.held, each => each.change is :resolve(_))
 
   var starts = List<Operation>(), resolves = List<Operation>()
   for _, operation in replica.held {
-    invariant has_gathered(
-      starts,
-      replica.held,
-      each => each.starts_edit() and not _rest.has(each.id),
-    )
+    invariant has_gathered(starts, replica.held, each => is_start(each) and not _rest.has(each.id))
     invariant has_gathered(
       resolves,
       replica.held,
       each => each.change is :resolve(_) and not _rest.has(each.id),
     )
 
-    if operation.starts_edit() { starts.push(operation) }
+    if is_start(operation) { starts.push(operation) }
     if operation.change is :resolve(_) { resolves.push(operation) }
   }
 
   starts.sort_by(operation => listing_key(operation))
   resolves.sort_by(operation => listing_key(operation))
   Landmarks { starts, resolves }
+}
+
+// A resolve that's the whole of its edit changes no prose, so no other resolve names it. Leaving it
+// out keeps the starts in step with the edits that resolves do name, which ResolveIndex is quick
+// for.
+fn is_start(operation: Operation) -> Bool {
+  operation.starts_edit() and operation.change is not :resolve(_)
 }
 
 fn listing_key(operation: Operation) -> (Origin, Size) { (operation.id.origin, operation.id.clock) }
