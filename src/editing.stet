@@ -121,18 +121,43 @@ fn Draft.add(edit self, take change: Change) -> ignorable Id {
 }
 
 fn Draft.delete(edit self, passage: [Character]) {
-  for character in passage { @add(:delete(character.id)) }
+  spec start = old @operations.size
+  claim (old @operations).is_prefix_of(@operations) and are_deleting(@operations[start..], passage)
+
+  for at, character in passage {
+    invariant (old @operations).is_prefix_of(@operations)
+      and are_deleting(@operations[start..], passage[..at])
+
+    @add(:delete(character.id))
+  }
 }
 
-fn Draft.type_text(edit self, text: Str, start: Spot) {
-  var spot = start
+spec fn are_deleting(operations: [Operation], passage: [Character]) -> Bool {
+  operations.size == passage.size
+    and every i, character in passage { operations[i].change == :delete(character.id) }
+}
+
+fn Draft.type_text(edit self, text: Str, first: Spot) {
+  spec start = old @operations.size
+  claim (old @operations).is_prefix_of(@operations)
+  claim are_typing(@operations[start..], utf8_chars(text), first.anchor(), first is :over(_))
+
+  var spot = first
+  spec var typed = List<Int>()
   for symbol in text.chars {
+    invariant (old @operations).is_prefix_of(@operations)
+    invariant typed + utf8_chars(_rest) == utf8_chars(text)
+    invariant are_typing(@operations[start..], typed, first.anchor(), first is :over(_))
+    invariant spot
+      == if typed.is_empty() { first } else { :after(@operations[@operations.size - 1].id) }
+
     id = @add(match spot {
       :over(target) => :replace(target, symbol)
       :after(anchor) => :insert(anchor, symbol)
     })
 
     spot = :after(id)
+    spec typed = typed + [Int(u32(symbol))]
   }
 }
 
@@ -231,6 +256,13 @@ fn heading_for(replica: Replica, visible: [Character], span: Span, text: Str) ->
 
 // Where a character is typed: in place of one, or after one. None is the start of the manuscript.
 type Spot = over(Id) | after(Id?)
+
+spec fn Spot.anchor(self) -> Id? {
+  match self {
+    :over(target) => target
+    :after(anchor) => anchor
+  }
+}
 
 // A replacement is anchored inside the passage that it replaces, so that what a coauthor adds just
 // before that passage stays before it. What they add just after stays after, even at the same

@@ -88,26 +88,34 @@ pub proof fn only_a_resolve_clears(
 
   if not (collide_in(before, a, b) returns _ and collide_in(after, a, b) returns _) { return }
   if not collide_in(before, a, b) or collide_in(after, a, b) { return }
-  (new_layout, new_resolves) = (after.sequence.layout(), ResolveIndex.of(landmarks(after)))
-  touches_the_same(before, after, a)
-  touches_the_same(before, after, b)
-  stays_applied(before, received, after, a.id.origin)
-  stays_applied(before, received, after, b.id.origin)
 
   // Both edits are still counted and still overlap, so it's a resolve that parts them.
-  prove footprint(after, new_layout, new_resolves, a) is not none
-  prove footprint(after, new_layout, new_resolves, b) is not none
-  resolved_is_exact(after, a, b)
-  prove any _, resolve in after.held { names_edit(resolve, a.id) and names_edit(resolve, b.id) }
+  prove are_resolved(after, a, b) by {
+    (layout, resolves) = (after.sequence.layout(), ResolveIndex.of(landmarks(after)))
+    touches_the_same(before, after, a)
+    touches_the_same(before, after, b)
+    stays_applied(before, received, after, a.id.origin)
+    stays_applied(before, received, after, b.id.origin)
+    prove footprint(after, layout, resolves, a) is not none
+    prove footprint(after, layout, resolves, b) is not none
+    resolved_is_exact(after, a, b)
+  }
 
   // It wasn't held before.
-  prove every _, resolve in before.held {
-    not (names_edit(resolve, a.id) and names_edit(resolve, b.id))
-  } by {
-    if names_edit(resolve, a.id) and names_edit(resolve, b.id) {
-      resolved_edits_never_collide(before, resolve, a, b)
-    }
-  }
+  prove not are_resolved(before, a, b) by { resolved_is_exact(before, a, b) }
+  is_resolved_by_what_came(before, received, after, a, b)
+}
+
+proof fn is_resolved_by_what_came(
+  before: Replica,
+  received: Operation,
+  after: Replica,
+  a: Operation,
+  b: Operation,
+) {
+  require is_extended(before.held, [received], after.held)
+  require are_resolved(after, a, b), not are_resolved(before, a, b)
+  claim names_edit(received, a.id) and names_edit(received, b.id)
 }
 
 spec fn are_made_apart(a: Operation, b: Operation) -> Bool {
