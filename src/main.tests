@@ -1,134 +1,197 @@
-// These tests run the real main on a simulated machine.
-import server/scenarios { CommandResult, run_command, write_file }
+// These tests run the real main on a simulated machine. Those here are about the command itself,
+// and those in end_to_end/ have a file for each feature.
+import server/scenarios { CommandResult, run_command }
+
+with scenarios
+
+// Runs the program, with the script on its standard input.
+pub fn play(script: Str, arguments: Str = "", files: [(Str, [u8])] = []) -> CommandResult {
+  var result = CommandResult {}
+  scenarios.run(main, autostart: false, files: files, () => {
+    result = run_command(arguments, input: script)
+  })
+
+  result
+}
+
+// How a script ends if all goes well.
+pub fn printing(shown: Str) -> CommandResult { CommandResult { stdout: "{shown}\n" } }
+
+// How it ends at a step that can't be done.
+pub fn stopping(message: Str, shown: Str) -> CommandResult {
+  CommandResult { exit_code: 1, stdout: "{shown}\n", stderr: "merger: {message}\n" }
+}
+
+// How it ends if it can't be read.
+fn refusing(message: Str) -> CommandResult {
+  CommandResult { exit_code: 2, stderr: "merger: {message}\n" }
+}
+
+test "plays a script, and ends by showing the copies once" {
+  script = `
+    authors ann bo
+    ann append "Hi"
+    settle
+    `
+
+  shown = `
+    tick 1: the copies agree
+      ann  "Hi"
+      bo   "Hi"
+    `
+
+  expect play(script + each("\n", "\nshow\n")) == printing(shown)
+}
+
+test "a trace says what happens to each message" {
+  script = `
+    authors ann bo
+    network loss 100%
+    ann append "Hi"
+    network loss 0% repeat 100% delay 2
+    ann append "!"
+    wait 2
+    cut ann bo
+    wait 8
+    `
+
+  shown = `
+    tick 0: ann -> bo: 2 operations lost
+    tick 0: ann -> bo: 1 operation repeated
+    tick 2: ann -> bo: 1 operation delivered
+    tick 2: ann -> bo: 1 operation delivered
+    tick 10: ann -> bo: summary unreachable
+    tick 10: bo -> ann: summary unreachable
+    tick 10: the copies differ
+      ann  "Hi!"
+      bo   ""  (lacks 2 operations)
+           waiting for ann:2, to apply 1 insertion
+             after ann:2: "!"
+    `
+
+  expect play(script, "--trace") == printing(shown)
+}
+
+test "a trace says when summaries pause, and tracing changes nothing else" {
+  shown = `
+    tick 10: nothing can be exchanged, so summaries pause until tick 5000
+    tick 5001: ann -> bo: summary delivered
+    tick 5001: bo -> ann: summary delivered
+    tick 5005: the copies agree
+      ann  ""
+      bo   ""
+    `
+
+  expect play("authors ann bo\nwait 5005", "--trace") == printing(shown)
+
+  script = `
+    authors ann bo
+    network loss 80% delay 1..9
+    wait 5000
+    ann append "Hi"
+    settle
+    `
+
+  expect play(script, "--trace").stdout.ends_with(play(script).stdout)
+}
+
+test "a seed repeats a run exactly, and another seed gives another run" {
+  script = `
+    authors ann bo
+    network loss 50% delay 1..9
+    ann append "Hi"
+    wait 200
+    `
+
+  expect play(script, "--trace --seed 5") == play(script, "--trace --seed 5")
+  expect play(script, "--trace --seed 5") != play(script, "--trace --seed 6")
+}
+
+test "a power cut is reported when it strikes" {
+  script = `
+    authors ann bo
+    bo crash while saving
+    ann append "Hi"
+    settle
+    `
+
+  shown = `
+    tick 1: bo lost power while saving
+    tick 1: the running copies agree
+      ann  "Hi"
+      bo   (crashed)
+    `
+
+  expect play(script) == printing(shown)
+}
+
+test "a step that can't be done stops the script, shows the copies and exits with 1" {
+  (step, message) = each(
+    (`bo append "x"`, "bo has crashed, and needs a restart"),
+    ("bo clashes", "bo has crashed, and needs a restart"),
+    ("bo resolve 1", "bo has crashed, and needs a restart"),
+    ("ann resolve 0", "there's no clash 0, as this author's copy has 0 clashes"),
+    ("ann restart", "ann is already running"),
+    (`ann delete "Ho"`, `"Ho" isn't in this author's copy`),
+    ("ann delete 1..3", "this author's copy ends at position 2"),
+    (`ann expect "Ho"`, `expected ann to have "Ho", but found "Hi"`),
+  )
+
+  script = """
+    authors ann bo
+    ann append "Hi"
+    bo crash
+    {step}
+    wait 5
+    """
+
+  shown = `
+    tick 0: the running copies agree
+      ann  "Hi"
+      bo   (crashed)
+    `
+
+  expect play(script) == stopping("line 4: {message}", shown)
+}
+
+test "a script that can't be read plays nothing and exits with 2" {
+  expect play("authors ann bo\nshow\nann dance")
+    == refusing("line 3: can't read this action: dance")
+  expect play("", "x") == refusing(`"x": no such file or folder`)
+  expect play("", "binary", [("binary", [u8(255)])]) == refusing("the script isn't UTF-8")
+}
+
+test "a comment ends at a carriage return, so the steps after it are played" {
+  result = play("authors ann # alone\rann append \"Hi\"\rann expect \"Ho\"\r")
+  expect result.exit_code == 1
+  expect result.stderr == "merger: line 3: expected ann to have \"Ho\", but found \"Hi\"\n"
+}
+
+test "half an emoji is refused, and not typed as another character" {
+  script = `
+    authors ann bo
+    ann append "Hi \ud83d"
+    ann append "\ude00"
+    `
+
+  expect play(script) == refusing(
+    `line 2: expected whole characters, but found half a surrogate pair in: "Hi \ud83d"`
+  )
+}
+
+const examples = embed "../examples/"
+
+// Each example checks its own prose with `expect`.
+test "every example ends with the prose that it expects" (seed: u64) {
+  for (_, example) in examples {
+    result = play("", "example --seed {seed}", [("example", example)])
+    expect result.exit_code == 0 and result.stderr == ""
+  }
+}
 
 fn with_tool(scene: fn()) { scenarios.run(main, autostart: false, scene) }
 
 fn lines(texts: [Str]) -> Text { texts.join("\n") + "\n" }
-
-fn play(steps: [Str], options: Str = "") -> CommandResult {
-  run_command(options, input: "authors ann bo\n" + lines(steps))
-}
-
-test "plays a script, and ends by showing the copies once" with scenarios {
-  with_tool(() => {
-    agreed = ["tick 1: the copies agree", `  ann  "Hi"`, `  bo   "Hi"`]
-    expect play([`ann append "Hi"`, "settle"]) == CommandResult { stdout: lines(agreed) }
-    expect play([`ann append "Hi"`, "settle", "show"]) == CommandResult { stdout: lines(agreed) }
-  })
-}
-
-test "a trace says what happens to each message" with scenarios {
-  with_tool(() => {
-    steps = [
-      "network loss 100%",
-      `ann append "Hi"`,
-      "network loss 0% repeat 100% delay 2",
-      `ann append "!"`,
-      "wait 2",
-      "cut ann bo",
-      "wait 8",
-    ]
-
-    expect play(steps, "--trace").stdout == lines([
-      "tick 0: ann -> bo: 2 operations lost",
-      "tick 0: ann -> bo: 1 operation repeated",
-      "tick 2: ann -> bo: 1 operation delivered",
-      "tick 2: ann -> bo: 1 operation delivered",
-      "tick 10: ann -> bo: summary unreachable",
-      "tick 10: bo -> ann: summary unreachable",
-      "tick 10: the copies differ",
-      `  ann  "Hi!"`,
-      `  bo   ""  (lacks 2 operations)`,
-      "       waiting for ann:2, to apply 1 insertion",
-      `         after ann:2: "!"`,
-    ])
-  })
-}
-
-test "a trace says when summaries pause, and tracing changes nothing else" with scenarios {
-  with_tool(() => {
-    expect play(["wait 5005"], "--trace").stdout == lines([
-      "tick 10: nothing can be exchanged, so summaries pause until tick 5000",
-      "tick 5001: ann -> bo: summary delivered",
-      "tick 5001: bo -> ann: summary delivered",
-      "tick 5005: the copies agree",
-      `  ann  ""`,
-      `  bo   ""`,
-    ])
-
-    steps = ["network loss 80% delay 1..9", "wait 5000", `ann append "Hi"`, "settle"]
-    expect play(steps, "--trace").stdout.ends_with(play(steps).stdout)
-  })
-}
-
-test "a seed repeats a run exactly, and another seed gives another run" with scenarios {
-  with_tool(() => {
-    steps = ["network loss 50% delay 1..9", `ann append "Hi"`, "wait 200"]
-    expect play(steps, "--trace --seed 5") == play(steps, "--trace --seed 5")
-    expect play(steps, "--trace --seed 5") != play(steps, "--trace --seed 6")
-  })
-}
-
-test "a power cut is reported when it strikes" with scenarios {
-  with_tool(() => {
-    expect play(["bo crash while saving", `ann append "Hi"`, "settle"]).stdout == lines([
-      "tick 1: bo lost power while saving",
-      "tick 1: the running copies agree",
-      `  ann  "Hi"`,
-      "  bo   (crashed)",
-    ])
-  })
-}
-
-test "a step that can't be done stops the script, shows the copies and exits with 1"
-    with scenarios {
-  with_tool(() => {
-    stdout = lines(["tick 0: the running copies agree", `  ann  "Hi"`, "  bo   (crashed)"])
-    for (step, message) in [
-      (`bo append "x"`, "bo has crashed, and needs a restart"),
-      ("bo clashes", "bo has crashed, and needs a restart"),
-      ("bo resolve 1", "bo has crashed, and needs a restart"),
-      ("ann resolve 0", "there's no clash 0, as this author's copy has 0 clashes"),
-      ("ann restart", "ann is already running"),
-      (`ann delete "Ho"`, `"Ho" isn't in this author's copy`),
-      ("ann delete 1..3", "this author's copy ends at position 2"),
-      (`ann expect "Ho"`, `expected ann to have "Ho", but found "Hi"`),
-    ] {
-      expect play([`ann append "Hi"`, "bo crash", step, "wait 5"])
-        == CommandResult { exit_code: 1, stdout, stderr: "merger: line 4: {message}\n" }
-    }
-  })
-}
-
-test "a script that can't be read plays nothing and exits with 2" with scenarios {
-  with_tool(() => {
-    expect play(["show", "ann dance"])
-      == CommandResult { exit_code: 2, stderr: "merger: line 3: can't read this action: dance\n" }
-    expect run_command("x")
-      == CommandResult { exit_code: 2, stderr: "merger: \"x\": no such file or folder\n" }
-    write_file("binary", [u8(255)])
-    expect run_command("binary")
-      == CommandResult { exit_code: 2, stderr: "merger: the script isn't UTF-8\n" }
-  })
-}
-
-test "a comment ends at a carriage return, so the steps after it are played" with scenarios {
-  with_tool(() => {
-    result = run_command("", input: "authors ann # alone\rann append \"Hi\"\rann expect \"Ho\"\r")
-    expect result.exit_code == 1
-    expect result.stderr == "merger: line 3: expected ann to have \"Ho\", but found \"Hi\"\n"
-  })
-}
-
-test "half an emoji is refused, and not typed as another character" with scenarios {
-  with_tool(() => {
-    expect play([`ann append "Hi \ud83d"`, `ann append "\ude00"`]) == CommandResult {
-      exit_code: 2,
-      stderr: `merger: line 2: expected whole characters, but found half a surrogate pair in: "Hi \ud83d"`
-        + "\n",
-    }
-  })
-}
 
 // Plays a script, which has to end at that tick with this prose and these notes on every laptop.
 fn expect_agreement(authors: [Str], steps: [Str], tick: Int, prose: Str, notes: Str = "") {
@@ -137,7 +200,7 @@ fn expect_agreement(authors: [Str], steps: [Str], tick: Int, prose: Str, notes: 
     == CommandResult { stdout: "tick {tick}: the copies agree\n{copies}" }
 }
 
-test "an edit at the end of a full answer isn't split by what a coauthor appends" with scenarios {
+test "an edit at the end of a full answer isn't split by what a coauthor appends" {
   with_tool(() => {
     filler = "ann append \"{"x".repeat(8190)}\""
     steps = [
@@ -155,8 +218,7 @@ test "an edit at the end of a full answer isn't split by what a coauthor appends
   })
 }
 
-test "an edit that's longer than an answer is passed on whole, even after a restart"
-    with scenarios {
+test "an edit that's longer than an answer is passed on whole, even after a restart" {
   with_tool(() => {
     chapter = "ann append \"{"x".repeat(16_380)}Ishmael.\""
     steps = [
@@ -178,7 +240,7 @@ test "an edit that's longer than an answer is passed on whole, even after a rest
   })
 }
 
-test "a replaced full stop stays before what a coauthor appends" with scenarios {
+test "a replaced full stop stays before what a coauthor appends" {
   with_tool(() => {
     steps = [
       `ann append "She left."`,
@@ -193,7 +255,7 @@ test "a replaced full stop stays before what a coauthor appends" with scenarios 
   })
 }
 
-test "words stay on their side of a replaced letter, even after a restart" with scenarios {
+test "words stay on their side of a replaced letter, even after a restart" {
   with_tool(() => {
     steps = [
       `ann append "I saw a cat"`,
@@ -213,7 +275,7 @@ test "words stay on their side of a replaced letter, even after a restart" with 
   })
 }
 
-test "two replacements keep their order, and both go before a plain insertion" with scenarios {
+test "two replacements keep their order, and both go before a plain insertion" {
   with_tool(() => {
     steps = [
       `ann append "She left."`,
@@ -229,7 +291,7 @@ test "two replacements keep their order, and both go before a plain insertion" w
   })
 }
 
-test "a replacement that had to wait for its anchor still goes first" with scenarios {
+test "a replacement that had to wait for its anchor still goes first" {
   with_tool(() => {
     script = [
       "authors ann bo cy dee",
@@ -266,8 +328,7 @@ test "a replacement that had to wait for its anchor still goes first" with scena
   })
 }
 
-test "a replacement goes before what a coauthor adds after the passage's first character"
-    with scenarios {
+test "a replacement goes before what a coauthor adds after the passage's first character" {
   with_tool(() => {
     steps = [
       `ann append "I see a cat"`,
@@ -282,7 +343,7 @@ test "a replacement goes before what a coauthor adds after the passage's first c
   })
 }
 
-test "replacing an empty range is a plain insertion" with scenarios {
+test "replacing an empty range is a plain insertion" {
   with_tool(() => {
     steps = [
       `ann append "a cat"`,
@@ -296,8 +357,7 @@ test "replacing an empty range is a plain insertion" with scenarios {
   })
 }
 
-test "edits that touch clash, two deletions don't, and mending by hand clears nothing"
-    with scenarios {
+test "edits that touch clash, two deletions don't, and mending by hand clears nothing" {
   with_tool(() => {
     script = [
       "authors ann bo",
@@ -339,7 +399,7 @@ test "edits that touch clash, two deletions don't, and mending by hand clears no
   })
 }
 
-test "an edit isn't in a clash until all of it has taken effect" with scenarios {
+test "an edit isn't in a clash until all of it has taken effect" {
   with_tool(() => {
     script = [
       "authors ann bo cy",
@@ -381,7 +441,7 @@ test "an edit isn't in a clash until all of it has taken effect" with scenarios 
   })
 }
 
-test "two replacements of one word clash, until one author resolves them" with scenarios {
+test "two replacements of one word clash, until one author resolves them" {
   with_tool(() => {
     script = [
       "authors ann bo",
@@ -421,7 +481,7 @@ test "two replacements of one word clash, until one author resolves them" with s
   })
 }
 
-test "clashes are listed in order, and numbered afresh after each resolve" with scenarios {
+test "clashes are listed in order, and numbered afresh after each resolve" {
   with_tool(() => {
     script = [
       "authors ann bo cy",
@@ -467,8 +527,7 @@ test "clashes are listed in order, and numbered afresh after each resolve" with 
   })
 }
 
-test "accepting the prose is one operation, which works offline and survives a crash"
-    with scenarios {
+test "accepting the prose is one operation, which works offline and survives a crash" {
   with_tool(() => {
     script = [
       "authors ann bo cy",
@@ -505,7 +564,7 @@ test "accepting the prose is one operation, which works offline and survives a c
   })
 }
 
-test "two resolves of one clash can clash in turn" with scenarios {
+test "two resolves of one clash can clash in turn" {
   with_tool(() => {
     script = [
       "authors ann bo",
@@ -536,7 +595,7 @@ test "two resolves of one clash can clash in turn" with scenarios {
   })
 }
 
-test "a latecomer's edit collides with edits that were resolved without it" with scenarios {
+test "a latecomer's edit collides with edits that were resolved without it" {
   with_tool(() => {
     script = [
       "authors ann bo cy",
@@ -575,7 +634,7 @@ test "a latecomer's edit collides with edits that were resolved without it" with
   })
 }
 
-test "resolving a clash that isn't there stops the script" with scenarios {
+test "resolving a clash that isn't there stops the script" {
   with_tool(() => {
     script = [
       "authors ann bo",
@@ -605,7 +664,7 @@ test "resolving a clash that isn't there stops the script" with scenarios {
   })
 }
 
-test "a new laptop starts blank, and gets its author's own edits back" with scenarios {
+test "a new laptop starts blank, and gets its author's own edits back" {
   with_tool(() => {
     script = [
       "authors ann bo",
@@ -631,7 +690,7 @@ test "a new laptop starts blank, and gets its author's own edits back" with scen
   })
 }
 
-test "what was only on the old laptop is lost, and its author stays offline" with scenarios {
+test "what was only on the old laptop is lost, and its author stays offline" {
   with_tool(() => {
     script = [
       "authors ann bo",
@@ -660,7 +719,7 @@ test "what was only on the old laptop is lost, and its author stays offline" wit
   })
 }
 
-test "a new laptop edits, restarts and clashes as its author" with scenarios {
+test "a new laptop edits, restarts and clashes as its author" {
   with_tool(() => {
     script = [
       "authors ann bo",
@@ -691,7 +750,7 @@ test "a new laptop edits, restarts and clashes as its author" with scenarios {
   })
 }
 
-test "a new laptop is running, and has no power cut coming" with scenarios {
+test "a new laptop is running, and has no power cut coming" {
   with_tool(() => {
     script = [
       "authors ann bo",
@@ -717,8 +776,7 @@ test "a new laptop is running, and has no power cut coming" with scenarios {
   })
 }
 
-test "messages from the old laptop still arrive, and those to its author go to the new one"
-    with scenarios {
+test "messages from the old laptop still arrive, and those to its author go to the new one" {
   with_tool(() => {
     script = [
       "authors ann bo",
@@ -748,7 +806,7 @@ test "messages from the old laptop still arrive, and those to its author go to t
   })
 }
 
-test "a new laptop's links stay cut, and it gets back the clashes and the resolves" with scenarios {
+test "a new laptop's links stay cut, and it gets back the clashes and the resolves" {
   with_tool(() => {
     script = [
       "authors ann bo cy",
@@ -789,7 +847,7 @@ test "a new laptop's links stay cut, and it gets back the clashes and the resolv
   })
 }
 
-test "a new laptop can edit before it has caught up" with scenarios {
+test "a new laptop can edit before it has caught up" {
   with_tool(() => {
     script = [
       "authors ann bo",
@@ -818,63 +876,64 @@ test "a new laptop can edit before it has caught up" with scenarios {
   })
 }
 
-test "an author's laptops can clash, and the earlier one's edit is listed first" with scenarios {
-  with_tool(() => {
-    steps = [
-      `ann append "Draft"`,
-      "ann delete 0..5",
-      `ann append "Old."`,
-      "ann new laptop",
-      `ann append "New."`,
-      "settle",
-      "ann clashes",
-      `ann resolve 1 with "Both."`,
-      "settle",
-    ]
+test "an author's laptops can clash, and the earlier one's edit is listed first" {
+  script = `
+    authors ann bo
+    ann append "Draft"
+    ann delete 0..5
+    ann append "Old."
+    ann new laptop
+    ann append "New."
+    settle
+    ann clashes
+    ann resolve 1 with "Both."
+    settle
+    `
 
-    expect play(steps).stdout == lines([
-      "tick 12: ann has 1 clash",
-      `  1 at 0..8: "" "Old.New." ""`,
-      `    ann inserted "Draft"`,
-      `    ann deleted "Draft"`,
-      `    ann inserted "Old."`,
-      `    ann inserted "New."`,
-      "tick 13: the copies agree",
-      `  ann  "Both."`,
-      `  bo   "Both."`,
-    ])
-  })
+  shown = `
+    tick 12: ann has 1 clash
+      1 at 0..8: "" "Old.New." ""
+        ann inserted "Draft"
+        ann deleted "Draft"
+        ann inserted "Old."
+        ann inserted "New."
+    tick 13: the copies agree
+      ann  "Both."
+      bo   "Both."
+    `
+
+  expect play(script) == printing(shown)
 }
 
-test "a tie goes by the order of authors, and only then by whose laptop is newer" with scenarios {
-  with_tool(() => {
-    steps = [
-      `bo append "b"`,
-      `ann append "1"`,
-      "ann new laptop",
-      `ann append "2"`,
-      "ann new laptop",
-      `ann append "3"`,
-      "settle",
-      "bo clashes",
-    ]
+test "a tie goes by the order of authors, and only then by whose laptop is newer" {
+  script = `
+    authors ann bo
+    bo append "b"
+    ann append "1"
+    ann new laptop
+    ann append "2"
+    ann new laptop
+    ann append "3"
+    settle
+    bo clashes
+    `
 
-    expect play(steps).stdout == lines([
-      "tick 12: bo has 1 clash",
-      `  1 at 0..4: "" "b321" ""`,
-      `    ann inserted "1"`,
-      `    ann inserted "2"`,
-      `    ann inserted "3"`,
-      `    bo inserted "b"`,
-      "tick 12: the copies agree",
-      `  ann  "b321"  (1 clash)`,
-      `  bo   "b321"  (1 clash)`,
-    ])
-  })
+  shown = `
+    tick 12: bo has 1 clash
+      1 at 0..4: "" "b321" ""
+        ann inserted "1"
+        ann inserted "2"
+        ann inserted "3"
+        bo inserted "b"
+    tick 12: the copies agree
+      ann  "b321"  (1 clash)
+      bo   "b321"  (1 clash)
+    `
+
+  expect play(script) == printing(shown)
 }
 
-test "a new laptop that seems caught up doesn't displace words that only an absent coauthor has"
-    with scenarios {
+test "a new laptop that seems caught up doesn't displace words that only an absent coauthor has" {
   with_tool(() => {
     steps = [
       `ann append "One."`,
@@ -898,39 +957,41 @@ test "a new laptop that seems caught up doesn't displace words that only an abse
   })
 }
 
-test "words that follow a lost character wait for good, and settling still ends" with scenarios {
-  with_tool(() => {
-    steps = [
-      "ann offline",
-      `ann append "a"`,
-      "ann online",
-      `ann append "b"`,
-      "ann new laptop",
-      "ann offline",
-      `ann append "cd"`,
-      "ann online",
-      `ann append "ef"`,
-      "ann new laptop",
-      `ann append "Again"`,
-      "settle",
-    ]
+test "words that follow a lost character wait for good, and settling still ends" {
+  script = `
+    authors ann bo
+    ann offline
+    ann append "a"
+    ann online
+    ann append "b"
+    ann new laptop
+    ann offline
+    ann append "cd"
+    ann online
+    ann append "ef"
+    ann new laptop
+    ann append "Again"
+    settle
+    `
 
-    waiting = [
-      "       waiting for ann:1, to apply 1 insertion",
-      `         after ann:1: "b"`,
-      "       waiting for ann:2, to apply 2 insertions",
-      `         after ann:2: "ef"`,
-    ]
+  shown = `
+    tick 12: the copies agree
+      ann  "Again"
+           waiting for ann:1, to apply 1 insertion
+             after ann:1: "b"
+           waiting for ann:2, to apply 2 insertions
+             after ann:2: "ef"
+      bo   "Again"
+           waiting for ann:1, to apply 1 insertion
+             after ann:1: "b"
+           waiting for ann:2, to apply 2 insertions
+             after ann:2: "ef"
+    `
 
-    expect play(steps).stdout
-      == lines(["tick 12: the copies agree", `  ann  "Again"`])
-        + lines(waiting)
-        + lines([`  bo   "Again"`])
-        + lines(waiting)
-  })
+  expect play(script) == printing(shown)
 }
 
-test "chapters that follow a lost space are quoted" with scenarios {
+test "chapters that follow a lost space are quoted" {
   with_tool(() => {
     script = [
       "authors ann bo",
@@ -960,7 +1021,7 @@ test "chapters that follow a lost space are quoted" with scenarios {
   })
 }
 
-test "a replacement whose anchor was lost is quoted" with scenarios {
+test "a replacement whose anchor was lost is quoted" {
   with_tool(() => {
     script = [
       "authors ann bo",
@@ -989,8 +1050,7 @@ test "a replacement whose anchor was lost is quoted" with scenarios {
   })
 }
 
-test "waiting words are quoted as they were edited, with no line where none are left"
-    with scenarios {
+test "waiting words are quoted as they were edited, with no line where none are left" {
   with_tool(() => {
     script = [
       "authors ann bo",
@@ -1026,7 +1086,7 @@ test "waiting words are quoted as they were edited, with no line where none are 
   })
 }
 
-test "a note on a blank laptop leaves the book's other clashes as they were" with scenarios {
+test "a note on a blank laptop leaves the book's other clashes as they were" {
   with_tool(() => {
     script = [
       "authors ann bo",
@@ -1067,7 +1127,7 @@ test "a note on a blank laptop leaves the book's other clashes as they were" wit
   })
 }
 
-test "an offline insertion doesn't take in the clashes inside a coauthor's text" with scenarios {
+test "an offline insertion doesn't take in the clashes inside a coauthor's text" {
   with_tool(() => {
     script = [
       "authors ann bo cy",
@@ -1103,7 +1163,7 @@ test "an offline insertion doesn't take in the clashes inside a coauthor's text"
   })
 }
 
-test "a clash beside a lost character is listed, and can be resolved" with scenarios {
+test "a clash beside a lost character is listed, and can be resolved" {
   with_tool(() => {
     script = [
       "authors ann bo",
@@ -1136,7 +1196,7 @@ test "a clash beside a lost character is listed, and can be resolved" with scena
   })
 }
 
-test "two authors accept a clash as it comes back, every tick, on a slow network" with scenarios {
+test "two authors accept a clash as it comes back, every tick, on a slow network" {
   set_time_limit(120s)
   with_tool(() => {
     var steps: List<Str> = ["network delay 100"]
@@ -1149,17 +1209,4 @@ test "two authors accept a clash as it comes back, every tick, on a slow network
     prose = "b ".repeat(100) + "a b ".repeat(200) + "a ".repeat(100)
     expect_agreement(["ann", "bo"], steps, 400, prose, "  (1 clash)")
   })
-}
-
-const examples = embed "../examples/"
-
-// Each example checks its own prose with `expect`.
-test "every example ends with the prose that it expects" (seed: u64) with scenarios {
-  with_tool(
-    () => for (_, example) in examples {
-      write_file("example", example)
-      result = run_command("example --seed {seed}")
-      expect result.exit_code == 0 and result.stderr == ""
-    }
-  )
 }
