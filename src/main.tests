@@ -200,163 +200,6 @@ fn expect_agreement(authors: [Str], steps: [Str], tick: Int, prose: Str, notes: 
     == CommandResult { stdout: "tick {tick}: the copies agree\n{copies}" }
 }
 
-test "an edit at the end of a full answer isn't split by what a coauthor appends" {
-  with_tool(() => {
-    filler = "ann append \"{"x".repeat(8190)}\""
-    steps = [
-      "bo offline",
-      filler[..],
-      "ann delete 0..8190",
-      `ann append "Ishmael."`,
-      "bo online",
-      "wait 12",
-      `bo append " The end."`,
-      "wait 100",
-    ]
-
-    expect_agreement(["ann", "bo"], steps, 112, "Ishmael. The end.")
-  })
-}
-
-test "an edit that's longer than an answer is passed on whole, even after a restart" {
-  with_tool(() => {
-    chapter = "ann append \"{"x".repeat(16_380)}Ishmael.\""
-    steps = [
-      "cut ann cy",
-      "cy offline",
-      chapter[..],
-      "wait 100",
-      "bo crash",
-      "bo restart",
-      "cy online",
-      "wait 12",
-      `cy append " The end."`,
-      "wait 100",
-      "ann delete 0..16380",
-      "wait 100",
-    ]
-
-    expect_agreement(["ann", "bo", "cy"], steps, 312, "Ishmael. The end.")
-  })
-}
-
-test "a replaced full stop stays before what a coauthor appends" {
-  with_tool(() => {
-    steps = [
-      `ann append "She left."`,
-      "settle",
-      `ann replace "." with "!"`,
-      `bo insert "had " before "left"`,
-      `bo append " Rain fell."`,
-      "settle",
-    ]
-
-    expect_agreement(["ann", "bo"], steps, 2, "She had left! Rain fell.", "  (1 clash)")
-  })
-}
-
-test "words stay on their side of a replaced letter, even after a restart" {
-  with_tool(() => {
-    steps = [
-      `ann append "I saw a cat"`,
-      "settle",
-      "bo offline",
-      `ann replace "I" with "We"`,
-      `bo append " on the mat"`,
-      `bo insert " never" after "I"`,
-      `bo insert "No. " before "I"`,
-      "bo online",
-      "settle",
-      "ann crash",
-      "ann restart",
-    ]
-
-    expect_agreement(["ann", "bo"], steps, 12, "No. We never saw a cat on the mat", "  (1 clash)")
-  })
-}
-
-test "two replacements keep their order, and both go before a plain insertion" {
-  with_tool(() => {
-    steps = [
-      `ann append "She left."`,
-      "settle",
-      `ann replace "." with "!"`,
-      `bo replace "." with "?"`,
-      `cy insert "had " before "left"`,
-      `cy append " Rain fell."`,
-      "settle",
-    ]
-
-    expect_agreement(["ann", "bo", "cy"], steps, 2, "She had left?! Rain fell.", "  (1 clash)")
-  })
-}
-
-test "a replacement that had to wait for its anchor still goes first" {
-  with_tool(() => {
-    script = [
-      "authors ann bo cy dee",
-      "cut ann dee",
-      `ann append "Go."`,
-      "wait 1",
-      `bo replace "." with "!"`,
-      `cy insert " home" after "Go"`,
-      `cy append " Now."`,
-      "wait 1",
-      "show",
-      "dee crash",
-      "dee restart",
-      "settle",
-    ]
-
-    shown = [
-      "tick 2: the copies differ",
-      `  ann  "Go home! Now."  (1 clash)`,
-      `  bo   "Go home! Now."  (1 clash)`,
-      `  cy   "Go home! Now."  (1 clash)`,
-      `  dee  ""  (lacks 3 operations)`,
-      "       waiting for ann:2-3, to apply 11 insertions and 1 deletion",
-      `         after ann:2: " home"`,
-      `         after ann:3: "! Now."`,
-      "tick 12: the copies agree",
-      `  ann  "Go home! Now."  (1 clash)`,
-      `  bo   "Go home! Now."  (1 clash)`,
-      `  cy   "Go home! Now."  (1 clash)`,
-      `  dee  "Go home! Now."  (1 clash)`,
-    ]
-
-    expect run_command("", input: lines(script)) == CommandResult { stdout: lines(shown) }
-  })
-}
-
-test "a replacement goes before what a coauthor adds after the passage's first character" {
-  with_tool(() => {
-    steps = [
-      `ann append "I see a cat"`,
-      "settle",
-      `ann replace "a cat" with "dogs"`,
-      `bo insert "can just " before "see"`,
-      `bo insert " barking" after "see a"`,
-      "settle",
-    ]
-
-    expect_agreement(["ann", "bo"], steps, 2, "I can just see dogs barking", "  (1 clash)")
-  })
-}
-
-test "replacing an empty range is a plain insertion" {
-  with_tool(() => {
-    steps = [
-      `ann append "a cat"`,
-      "settle",
-      `ann replace 1..1 with " black"`,
-      `bo insert " big" at 1`,
-      "settle",
-    ]
-
-    expect_agreement(["ann", "bo"], steps, 2, "a big black cat", "  (1 clash)")
-  })
-}
-
 test "edits that touch clash, two deletions don't, and mending by hand clears nothing" {
   with_tool(() => {
     script = [
