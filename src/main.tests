@@ -72,6 +72,39 @@ test "a trace says what happens to each message" {
   expect play(script, "--trace") == printing(shown)
 }
 
+test "a trace of a script in a file goes on until the laptops have caught up" {
+  script = `
+    authors ann bo
+    network loss 100%
+    ann append "Fog"
+    network loss 0% repeat 100% delay 2
+    ann append "."
+    wait 2
+    network repeat 0% delay 1
+    bo offline
+    bo append "?"
+    bo online
+    settle
+    `
+
+  shown = `
+    tick 0: ann -> bo: 3 operations lost
+    tick 0: ann -> bo: 1 operation repeated
+    tick 2: ann -> bo: 1 operation delivered
+    tick 2: ann -> bo: 1 operation delivered
+    tick 2: bo -> ann: 1 operation unreachable
+    tick 11: ann -> bo: summary delivered
+    tick 11: bo -> ann: summary delivered
+    tick 12: bo -> ann: 1 operation delivered
+    tick 12: ann -> bo: 3 operations delivered
+    tick 12: the copies agree
+      ann  "?Fog."  (1 clash)
+      bo   "?Fog."  (1 clash)
+    `
+
+  expect play("", "night.txt --trace --seed 9", [("night.txt", script.bytes)]) == printing(shown)
+}
+
 test "a trace says when summaries pause, and tracing changes nothing else" {
   shown = `
     tick 10: nothing can be exchanged, so summaries pause until tick 5000
@@ -154,11 +187,62 @@ test "a step that can't be done stops the script, shows the copies and exits wit
   expect play(script) == stopping("line 4: {message}", shown)
 }
 
+test "an expect that fails shows the copies, with who is crashed or offline" {
+  script = `
+    authors ann bo cy
+    bo crash while saving
+    cy offline
+    ann append "Rain."
+    settle
+    cy expect "Rain."
+    cy online
+    settle
+    `
+
+  shown = `
+    tick 1: bo lost power while saving
+    tick 1: the copies differ
+      ann  "Rain."
+      bo   (crashed)
+      cy   ""  (offline, lacks 5 operations)
+    `
+
+  expect play(script) == stopping(`line 6: expected cy to have "Rain.", but found ""`, shown)
+}
+
 test "a script that can't be read plays nothing and exits with 2" {
   expect play("authors ann bo\nshow\nann dance")
     == refusing("line 3: can't read this action: dance")
   expect play("", "x") == refusing(`"x": no such file or folder`)
   expect play("", "binary", [("binary", [u8(255)])]) == refusing("the script isn't UTF-8")
+}
+
+test "a mistake on the last line stops an earlier show from printing" {
+  script = `
+    authors ann bo
+    ann append "Hi"
+    show
+    bo delete 2..1
+    `
+
+  expect play(script) == refusing("line 4: expected a range that runs forward, but found: 2..1")
+}
+
+test "a script can mix line ends, and have any characters in its names and its text" {
+  script = `authors zoë maximilian # two`
+    + "\r\n"
+    + `zoë append "a\ud83d\ude42b # \u001b"`
+    + "\rwait 4294967295\n"
+    + `maximilian insert "\t" at 2`
+    + "\rsettle\r"
+
+  shown = `
+    tick 4294967296: the copies agree
+      zoë         "a🙂\tb # \u001b"
+      maximilian  "a🙂\tb # \u001b"
+    `
+
+  expect play(script) == printing(shown)
 }
 
 test "a comment ends at a carriage return, so the steps after it are played" {

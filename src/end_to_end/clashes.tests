@@ -244,3 +244,31 @@ test "a tie goes by the order of authors, and only then by whose laptop is newer
 
   expect play(script) == printing(shown)
 }
+
+test "an offline insertion clashes with each of a coauthor's before the same character" {
+  script = `
+    authors ann bo
+    ann append "Go."
+    settle
+    bo offline
+    ann insert " on" before "."
+    ann insert " now" before "."
+    bo insert " home" before "."
+    bo online
+    settle
+    ann clashes
+    `
+
+  shown = `
+    tick 12: ann has 1 clash
+      1 at 2..14: "Go" " home on now" "."
+        ann inserted " on"
+        ann inserted " now"
+        bo inserted " home"
+    tick 12: the copies agree
+      ann  "Go home on now."  (1 clash)
+      bo   "Go home on now."  (1 clash)
+    `
+
+  expect play(script) == printing(shown)
+}

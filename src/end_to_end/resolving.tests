@@ -229,3 +229,74 @@ test "two authors accept a clash as it comes back, every tick, on a slow network
 
   expect play(script + "settle") == printing(shown)
 }
+
+test "a resolve clears its clash while one of its deletions is still waiting" {
+  script = `
+    authors ann bo
+    ann append "a cat"
+    settle
+    ann insert "big " before "cat"
+    bo insert "old " before "cat"
+    settle
+    ann offline
+    ann insert "x" after "old"
+    ann online
+    ann resolve 1 with "fat "
+    wait 1
+    bo clashes
+    show
+    settle
+    `
+
+  shown = `
+    tick 3: bo has 0 clashes
+    tick 3: the copies agree
+      ann  "a fat cat"
+      bo   "a fat cat"  (lacks 1 operation)
+           waiting for ann:10, to apply 1 deletion
+    tick 12: the copies agree
+      ann  "a fat cat"
+      bo   "a fat cat"
+    `
+
+  expect play(script) == printing(shown)
+}
+
+test "a clash whose stretch was deleted by hand is still listed, and can be resolved" {
+  script = `
+    authors ann bo cy
+    ann append "one five six"
+    settle
+    bo insert "two four " before "five"
+    settle
+    cy insert "three " before "four"
+    settle
+    ann delete "two three four "
+    bo replace "f" with "F"
+    cy replace "ix" with "even"
+    settle
+    cy clashes
+    ann delete "F"
+    settle
+    bo clashes
+    bo resolve 1 with ""
+    settle
+    `
+
+  shown = `
+    tick 4: cy has 1 clash
+      1 at 4..5: "one " "F" "five seven"
+        ann deleted "two three four "
+        bo replaced "f" with "F"
+    tick 5: bo has 1 clash
+      1 at 4..4: "one " "" "five seven"
+        ann deleted "two three four "
+        bo replaced "f" with "F"
+    tick 6: the copies agree
+      ann  "one five seven"
+      bo   "one five seven"
+      cy   "one five seven"
+    `
+
+  expect play(script) == printing(shown)
+}

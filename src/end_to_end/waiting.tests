@@ -126,3 +126,48 @@ test "words that follow a lost character wait for good, and settling still ends"
 
   expect play(script) == printing(shown)
 }
+
+test "each of an author's laptops has its own waiting lines, the earlier one's first" {
+  script = `
+    authors ann bo cy
+    cut ann cy
+    cut bo cy
+    bo append "xy"
+    wait 1
+    ann append "a"
+    mend bo cy
+    wait 1
+    bo append "1"
+    bo delete "xy"
+    wait 1
+    ann new laptop
+    ann offline
+    ann append "c"
+    ann online
+    mend ann cy
+    ann append "2"
+    wait 1
+    show
+    settle
+    `
+
+  shown = `
+    tick 4: the copies differ
+      ann  "c2"  (lacks 6 operations)
+      bo   "a1"  (lacks 1 operation)
+           waiting for ann:1, to apply 1 insertion
+             after ann:1: "2"
+      cy   ""  (lacks 4 operations)
+           waiting for ann:3, to apply 1 insertion
+             after ann:3: "1"
+           waiting for ann:1, to apply 1 insertion
+             after ann:1: "2"
+           waiting for bo:1-2, to apply 2 deletions
+    tick 12: the copies agree
+      ann  "a1c2"  (1 clash)
+      bo   "a1c2"  (1 clash)
+      cy   "a1c2"  (1 clash)
+    `
+
+  expect play(script) == printing(shown)
+}
