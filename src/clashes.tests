@@ -1,8 +1,9 @@
-import graph
 import random
 import ./identity { Author }
+import ./models {
+  Entry, in_effect, model_clashes, model_order, model_waiting_words, spelled, without_removed,
+}
 import ./network { Delay }
-import ./replica { character_of }
 import ./report { describe, describe_clashes }
 import ./simulator { Simulator }
 import ./editing { Edit, draft }
@@ -62,7 +63,7 @@ fn apart(first: (Size, Size, Str), second: (Size, Size, Str)) -> List<Text> {
   desk.listed(cy)
 }
 
-test "edits collide if they overlap or touch, and one of them types" {
+test "edits collide if they share a neighbor or a character, and one of them types" {
   expect apart((0, 0, "x"), (0, 0, "y")) == ["0..2 [1, 2]"]
   expect apart((6, 6, "x"), (6, 6, "y")) == ["6..8 [1, 2]"]
   expect apart((1, 3, "x"), (3, 5, "")) == ["1..2 [1, 2]"]
@@ -218,96 +219,10 @@ test "a resolve that changes no prose collides with nothing" {
   expect desk.made[number].size == 1 and desk.listed(ann) == []
 }
 
-// What an author saw and did, noted at the time and without reading any heading. No symbol is typed
-// twice, so a symbol stands for its character. Other edits go by their places in the diary.
-data Entry {
-  author: Author,
-  operations: List<Operation>,
-  before: Char?,
-  after: Char?,
-  removed: Text,
-  typed: Text,
-  seen: List<Int>,
-  resolves: List<Int>,
-}
-
-data ModelClash { first: Int, from: Size, to: Size, members: List<Int> }
-
 const names: List<Text> = ["ann", "bo", "cy", "dee", "eve"]
 
 // The authors type code points from here up, which no report has otherwise.
 const first_symbol = 0x4e00
-
-// Every character that has appeared after this anchor, hidden or not, in the textbook's order.
-fn model_order(replica: Replica, anchor: Id? = none) -> List<Char> {
-  rivals =
-    replica.held.filter_map((_, each) => character_of(each)).filter(each => each.anchor == anchor)
-  ranked = rivals.sorted_by(each => {
-    origin = each.id.origin
-    (not each.is_replacement, -each.id.clock, -Int(origin.author), -Int(origin.laptop))
-  })
-
-  var order = List<Char>()
-  for rival in ranked {
-    order.push(rival.symbol)
-    order.append(model_order(replica, rival.id))
-  }
-
-  order
-}
-
-fn Entry.is_held(self, replica: Replica) -> Bool {
-  @operations.all(operation => replica.held.has(operation.id))
-}
-
-// Returns the edits to the prose that have wholly taken effect.
-fn in_effect(diary: [Entry], replica: Replica, order: [Char]) -> List<Int> {
-  List<Int>.filled_by(diary.size, number => number).filter(number => {
-    entry = diary[number]
-    touched = (entry.removed + entry.typed).char_list()
-    entry.is_held(replica) and touched.size > 0 and touched.all(symbol => order.has(symbol))
-  })
-}
-
-fn index_in(order: [Char], symbol: Char) -> Int { order.find(symbol) else panic("it has appeared") }
-
-fn removes_from(a: Entry, b: Entry) -> Bool {
-  a.removed.char_list()
-    .any(symbol => b.removed.char_list().has(symbol) or symbol == b.before or symbol == b.after)
-}
-
-// The ticket's definition, tried on every pair of edits.
-fn model_clashes(diary: [Entry], replica: Replica) -> List<ModelClash> {
-  (order, prose) = (model_order(replica), replica.text().char_list())
-  resolves = diary.filter(entry => entry.is_held(replica)).map(entry => entry.resolves)
-  counted = in_effect(diary, replica, order)
-  var found = List<ModelClash>()
-  for number in counted {
-    joined = graph.reachable([number], i => counted.filter(j => {
-      (a, b) = (diary[i], diary[j])
-      not a.seen.has(j)
-        and not b.seen.has(i)
-        and (a.before == b.before or a.after == b.after or removes_from(a, b) or removes_from(b, a))
-        and a.typed + b.typed != ""
-        and not resolves.any(members => members.has(i) and members.has(j))
-    }))
-
-    members = joined.keys().sorted_by(i => (diary[i].author, i))
-    if members.size == 1 or members[0] != number { continue }
-    touched = members.flat_map(i => (diary[i].removed + diary[i].typed).char_list())
-    indexes = touched.map(symbol => index_in(order, symbol)).sorted()
-    found.push(ModelClash {
-      first: indexes[0],
-      from: order[..indexes[0]].count(symbol => prose.has(symbol)),
-      to: order[..indexes[indexes.size - 1] + 1].count(symbol => prose.has(symbol)),
-      members,
-    })
-  }
-
-  found.sorted_by(clash => (clash.first, diary[clash.members[0]].author, clash.members[0]))
-}
-
-fn spelled(symbols: [Char]) -> Text { symbols.map(symbol => "{symbol}").join("") }
 
 fn model_listing(diary: [Entry], replica: Replica) -> List<Text> {
   prose = replica.text().char_list()
@@ -320,26 +235,17 @@ fn model_listing(diary: [Entry], replica: Replica) -> List<Text> {
     for number in clash.members {
       entry = diary[number]
       lines.push(
-        "    {names[entry.author]} " + match (entry.removed[..], entry.typed[..]) {
-          ("", typed) => "inserted \"{typed}\""
-          (removed, "") => "deleted \"{removed}\""
-          (removed, typed) => "replaced \"{removed}\" with \"{typed}\""
-        }
+        "    {names[entry.author]} "
+          + match (spelled(entry.removed)[..], spelled(entry.typed)[..]) {
+            ("", typed) => "inserted \"{typed}\""
+            (removed, "") => "deleted \"{removed}\""
+            (removed, typed) => "replaced \"{removed}\" with \"{typed}\""
+          }
       )
     }
   }
 
   lines
-}
-
-// For each character that hasn't arrived, what the manuscript would have after it if it had.
-fn model_waiting_words(replica: Replica, removed: [Char]) -> List<Text> {
-  anchors = Set.of(replica.held.filter_map((_, each) => character_of(each)?.anchor))
-  missing = anchors.keys().filter(id => not replica.held.has(id))
-  missing.sorted_by(id => (id.origin, id.clock)).filter_map(id => {
-    words = spelled(model_order(replica, id).filter(symbol => not removed.has(symbol)))
-    if words == "" { none } else { "after {names[id.origin.author]}:{id.clock}: \"{words}\"" }
-  })
 }
 
 // Returns what `show` prints for this author's laptop.
@@ -398,9 +304,9 @@ fn Session.random_edit(edit self, author: Author) {
     operations,
     before: prose[..from].last(),
     after: prose[to..].first(),
-    removed: spelled(prose[from..to]),
-    typed,
-    seen: in_effect(@diary, replica, model_order(replica)),
+    removed: prose[from..to],
+    typed: typed.char_list(),
+    seen: in_effect(@diary, replica),
     resolves,
   })
 }
@@ -424,30 +330,28 @@ fn Session.check(self, author: Author) {
   @check_typed_over(node.replica)
   expect describe_clashes(@simulator, author, names)[1..] == model_listing(@diary, node.replica)
 
-  // A character is gone only if an author who saw it removed it.
-  held = @diary.filter(entry => entry.is_held(node.replica))
-  removed = held.flat_map(entry => entry.removed.char_list())
   expect node.replica.text().char_list()
-    == model_order(node.replica).filter(symbol => not removed.has(symbol))
+    == without_removed(model_order(node.replica), @diary, node.replica)
 
   // Every other character that the laptop holds can be read once, even if it has to wait.
   lines = lines_about(@simulator, author)
-  typed = held.flat_map(entry => entry.typed.char_list())
+  typed = @diary.filter(entry => entry.is_held(node.replica)).flat_map(entry => entry.typed)
   expect lines.join("").char_list().filter(symbol => Int(symbol) >= first_symbol).sorted()
-    == typed.filter(symbol => not removed.has(symbol)).sorted()
+    == without_removed(typed, @diary, node.replica).sorted()
   expect lines.filter(line => line.starts_with("after "))
-    == model_waiting_words(node.replica, removed)
+    == model_waiting_words(@diary, node.replica)
+      .map(((id, words)) => "after {names[id.origin.author]}:{id.clock}: \"{words}\"")
 }
 
 // Two authors who typed over one character are told, until a resolve has named both edits.
 fn Session.check_typed_over(self, replica: Replica) {
   found = clashes_in(replica)
   resolves = @diary.filter(entry => entry.is_held(replica)).map(entry => entry.resolves)
-  typing = in_effect(@diary, replica, model_order(replica)).filter(i => @diary[i].typed != "")
+  typing = in_effect(@diary, replica).filter(i => @diary[i].typed.size > 0)
   for i in typing {
     for j in typing.filter(each => each < i) {
       (a, b) = (@diary[i], @diary[j])
-      if a.removed.char_list().any(symbol => b.removed.char_list().has(symbol)) {
+      if a.removed.any(symbol => b.removed.has(symbol)) {
         expect resolves.any(members => members.has(i) and members.has(j))
           or found.any(clash => [a, b].all(entry => clash.edits.has(entry.operations[0].id)))
       }
