@@ -1,6 +1,7 @@
-import ./editing { Span }
+import ./models { Entry }
 import ./network { Delay, Fate, Percent }
 import ./operation { Operation }
+import ./session { Habits, Session }
 
 const ann = 0
 const bo = 1
@@ -186,45 +187,23 @@ test "a crashed laptop can't edit or crash, and a running one can't restart" {
   expect simulator.restart(bo) fails :is_running(bo)
 }
 
-// What the authors saw and did, kept without any of the merge rules. No symbol is typed twice, so a
-// symbol stands for its character.
-type Witness {
-  typed_count: Int = 0,
-  saved: List<SavedEdit> = [],
-  texts_seen: List<List<Char>> = [],
-}
-
-// `anchor` is the symbol that its text has to wait for.
-data SavedEdit { first: Id, anchor: Char?, removed: List<Char>, typed: List<Char> }
-
-fn Witness.fresh_text(edit self, size: Size) -> Text {
-  var text = ""
-  for _ in 0..size {
-    text.push_char(Char.of(u32(0x4e00 + @typed_count)) else panic("no session types this much"))
-    @typed_count += 1
-  }
-
-  text
-}
-
 data Outcome { symbols: Set<Char>, is_waiting: Bool }
 
-// Returns what all should end with. An edit may only be lost if its laptop is gone, and no other
-// holds it.
-fn Witness.outcome(self, nodes: [Node]) -> Outcome {
+// Returns what all should end with, without any of the merge rules. An edit may only be lost if its
+// laptop is gone, and no other holds it.
+fn outcome_of(diary: [Entry], nodes: [Node]) -> Outcome {
   var typed = Set<Char>(), removed = Set<Char>(), is_waiting = false
-  for made in @saved {
-    if nodes.all(
-      node => node.origin != made.first.origin and not node.replica.held.has(made.first)
-    ) {
+  for entry in diary {
+    first = entry.operations[0].id
+    if nodes.all(node => node.origin != first.origin and not node.replica.held.has(first)) {
       continue
     }
 
-    removed.extend(made.removed)
-    if made.anchor is some(anchor) and not typed.has(anchor) {
+    removed.extend(entry.removed)
+    if entry.anchor() is some(anchor) and not typed.has(anchor) {
       is_waiting = true
     } else {
-      typed.extend(made.typed)
+      typed.extend(entry.typed)
     }
   }
 
@@ -303,105 +282,6 @@ fn Mailroom.audit(edit self, simulator: Simulator) {
   }
 }
 
-// Authors who edit at random, while their network and their laptops fail at random.
-type Session {
-  simulator: Simulator,
-  rng: random.Rng,
-  // The most characters that one edit types, and the most that it deletes.
-  longest_edit: Size,
-  loses_laptops: Bool,
-  witness: Witness = Witness {},
-}
-
-fn Session.new(
-  seed: u64,
-  author_count: Size,
-  longest_edit: Size,
-  loses_laptops: Bool = false,
-) -> Session {
-  var rng = random.new(seed)
-  var simulator = Simulator.new(author_count, rng.next())
-  (simulator.network.loss, simulator.network.repeat) = (rng.below(60), rng.below(50))
-  simulator.network.delay = Delay { shortest: 1, longest: u32(rng.between(1, 12)) }
-  Session { simulator, rng, longest_edit, loses_laptops }
-}
-
-fn Session.random_edit(edit self, author: Author) {
-  before = @simulator.text(author).char_list()
-  from = if @rng.below(3) == 0 { 0 } else { @rng.between(0, before.size) }
-  furthest = min(from + @longest_edit, before.size)
-  to = if @rng.below(2) == 0 { from } else { @rng.between(from, furthest) }
-  text = @witness.fresh_text(@rng.between(0, @longest_edit))
-
-  after = before[..from] + text.char_list() + before[to..]
-  node = @simulator.running_node(author)
-  first = Id { clock: node.replica.clock + 1, origin: node.origin }
-  @simulator.make(author, Edit { place: :span(Span { from, to }), text })
-  if @simulator.laptops[author].node is none {
-    // The power failed, so the edit may be lost, but only as a whole.
-    @simulator.restart(author)
-    if @simulator.text(author).char_list() == before { return }
-  }
-
-  expect @simulator.text(author).char_list() == after
-  @witness.texts_seen.push(after)
-  if after == before { return }
-  anchor = before.get(if from < to { from } else { from - 1 })
-  @witness.saved.push(SavedEdit {
-    first,
-    anchor,
-    removed: before[from..to],
-    typed: text.char_list(),
-  })
-}
-
-fn Session.random_step(edit self) {
-  author = @rng.below(@simulator.laptops.size)
-  if @loses_laptops and @rng.below(12) == 0 {
-    @simulator.replace_laptop(author)
-    expect @simulator.running_node(author).replica.held.is_empty()
-    return
-  }
-
-  if @simulator.laptops[author].node is none {
-    if @rng.below(2) == 0 { @simulator.restart(author) }
-    return
-  }
-
-  match @rng.below(12) {
-    0 => @simulator.network.set_online(author, @rng.below(2) == 0)
-    1 => {
-      other = @rng.below(@simulator.laptops.size)
-      @simulator.network.set_link(author, other, @rng.below(2) == 0)
-    }
-    2 => @simulator.crash(author)
-    3 => @simulator.crash_during_next_save(author)
-    4 => {
-      before = @simulator.text(author)
-      @simulator.crash(author)
-      @simulator.restart(author)
-      expect @simulator.text(author) == before
-    }
-    5 | 6 => @simulator.wait(u32(@rng.below(15)))
-    7 if @rng.below(4) == 0 => @settle()
-    else => @random_edit(author)
-  }
-}
-
-// Settling has to work while some laptops are crashed or cut off, and not only once all is well.
-fn Session.settle(edit self) {
-  @simulator.settle()
-  if @simulator.network.loss == 100 { return }  // Nobody can reach anybody.
-  nodes = @simulator.laptops.filter_map(laptop => laptop.node)
-  for one in nodes {
-    for other in nodes.filter(
-      each => @simulator.network.connects(one.origin.author, each.origin.author)
-    ) {
-      expect one.replica.held == other.replica.held
-    }
-  }
-}
-
 // Leaves every laptop running, and connected only to the authors who are listed beside its own.
 fn heal(edit simulator: Simulator) {
   for author in 0..simulator.laptops.size {
@@ -420,7 +300,8 @@ fn heal(edit simulator: Simulator) {
 
 // Whatever fails, all have to end with the saved words that nobody deleted, in the order seen.
 fn play_session(seed: u64, author_count: Size, longest_edit: Size, steps: Size) {
-  var session = Session.new(seed, author_count, longest_edit, loses_laptops: each(false, true))
+  loses_laptops = each(false, true)
+  var session = Session.new(seed, Habits { author_count, longest_edit, loses_laptops })
   var ledger = Ledger {}, mailroom = Mailroom {}
   for _ in 0..steps {
     session.random_step()
@@ -431,12 +312,12 @@ fn play_session(seed: u64, author_count: Size, longest_edit: Size, steps: Size) 
   heal(edit session.simulator)
   ledger.audit(session.simulator)
 
-  Session { simulator, witness, loses_laptops, .. } = session
+  simulator = session.simulator
   text = simulator.text(ann).char_list()
-  outcome = witness.outcome(simulator.laptops.filter_map(laptop => laptop.node))
+  outcome = outcome_of(session.diary, simulator.laptops.filter_map(laptop => laptop.node))
   expect text.sorted() == outcome.symbols.keys().sorted()
   expect loses_laptops or not outcome.is_waiting
-  for seen in witness.texts_seen { expect shared_with(seen, text) == shared_with(text, seen) }
+  for seen in session.texts_seen { expect shared_with(seen, text) == shared_with(text, seen) }
   for author in 0..author_count {
     expect simulator.text(author) == simulator.text(ann)
     expect simulator.running_node(author).replica.waiting.is_empty() == not outcome.is_waiting
@@ -467,8 +348,7 @@ fn Session.change_network(edit self) {
 
 test "however many ticks a step spans, it takes a bounded number of messages" (seed: u64)
     with Traffic = Meter {} {
-  var session =
-    Session.new(seed, author_count: 3, longest_edit: 4, loses_laptops: each(false, true))
+  var session = Session.new(seed, Habits { author_count: 3, loses_laptops: each(false, true) })
   var ledger = Ledger {}
   for _ in 0..40 {
     Traffic.count = 0
@@ -491,9 +371,8 @@ test "however many ticks a step spans, it takes a bounded number of messages" (s
 // Waits of one tick are too short to skip anything. This network leaves nothing to luck, so the
 // summaries that a long wait doesn't send can't change the fate of later messages.
 test "a long wait ends just as if every tick had been played" (seed: u64) with Traffic = Meter {} {
-  loses_laptops = each(false, true)
-  var quick = Session.new(seed, author_count: 3, longest_edit: 4, loses_laptops)
-  var slow = Session.new(seed, author_count: 3, longest_edit: 4, loses_laptops)
+  habits = Habits { author_count: 3, loses_laptops: each(false, true) }
+  var quick = Session.new(seed, habits), slow = Session.new(seed, habits)
   var rng = random.new(seed)
   for _ in 0..8 {
     // An edit may go out on a slow network, and land in the middle of a later wait.
