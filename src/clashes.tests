@@ -1,10 +1,9 @@
-import random
 import ./identity { Author }
 import ./models {
   Entry, in_effect, model_clashes, model_order, model_waiting_words, spelled, without_removed,
 }
-import ./network { Delay }
 import ./report { describe, describe_clashes }
+import ./session { Session, check_each_turn, first_symbol }
 import ./simulator { Simulator }
 import ./editing { Edit, draft }
 
@@ -221,9 +220,6 @@ test "a resolve that changes no prose collides with nothing" {
 
 const names: List<Text> = ["ann", "bo", "cy", "dee", "eve"]
 
-// The authors type code points from here up, which no report has otherwise.
-const first_symbol = 0x4e00
-
 fn model_listing(diary: [Entry], replica: Replica) -> List<Text> {
   prose = replica.text().char_list()
   var lines = List<Text>()
@@ -256,77 +252,8 @@ fn lines_about(simulator: Simulator, author: Author) -> List<Text> {
   lines[starts[author]..end].map(line => "{line.trim()}")
 }
 
-// Authors who edit and resolve at random, while their network and their laptops fail at random.
-type Session {
-  simulator: Simulator,
-  rng: random.Rng,
-  loses_laptops: Bool,
-  diary: List<Entry> = [],
-  typed_count: Int = 0,
-}
-
-fn Session.fresh_text(edit self) -> Text {
-  var text = ""
-  for _ in 0..@rng.below(4) {
-    text.push_char(
-      Char.of(u32(first_symbol + @typed_count)) else panic("no session types this much")
-    )
-    @typed_count += 1
-  }
-
-  text
-}
-
-fn Session.random_edit(edit self, author: Author) {
-  replica = copy @simulator.running_node(author).replica
-  (prose, listed) = (replica.text().char_list(), model_clashes(@diary, replica))
-  var from = @rng.between(0, prose.size), typed = @fresh_text(), resolves = List<Int>()
-  var to = min(from + @rng.below(2) * @rng.below(4), prose.size)
-  var request = Edit { place: :span(Span { from, to }), text: typed }
-  if listed.size > 0 and @rng.below(3) == 0 {
-    (index, accepts) = (@rng.below(listed.size), @rng.below(2) == 0)
-    request = resolution(replica, index + 1, if accepts { none } else { typed })
-    (from, to, resolves) = (listed[index].from, listed[index].to, listed[index].members)
-    if accepts { (to, typed) = (from, "") }
-  }
-
-  @simulator.make(author, request)
-  lost_power = @simulator.laptops[author].node is none
-  if lost_power { @simulator.restart(author) }
-  edited = @simulator.running_node(author).replica
-  operations = edited.held.values().filter(operation => not replica.held.has(operation.id))
-  if lost_power and operations.is_empty() { return }
-  expect edited.text().char_list() == prose[..from] + typed.char_list() + prose[to..]
-  expect operations.size == to - from + typed.char_count() + min(resolves.size, 1)
-  if operations.is_empty() { return }
-  @diary.push(Entry {
-    author,
-    operations,
-    before: prose[..from].last(),
-    after: prose[to..].first(),
-    removed: prose[from..to],
-    typed: typed.char_list(),
-    seen: in_effect(@diary, replica),
-    resolves,
-  })
-}
-
-fn Session.random_step(edit self, author: Author) {
-  if @simulator.laptops[author].node is none { @simulator.restart(author) }
-  other = @rng.below(@simulator.laptops.size)
-  match @rng.below(16) {
-    0 => @simulator.network.set_online(author, @rng.below(2) == 0)
-    1 | 2 => @simulator.network.set_link(author, other, @rng.below(2) == 0)
-    3 => @simulator.crash(author)
-    4 => @simulator.crash_during_next_save(author)
-    5..=8 => @simulator.wait(u32(@rng.below(5)))
-    9 if @loses_laptops => @simulator.replace_laptop(author)
-    else => @random_edit(author)
-  }
-}
-
 fn Session.check(self, author: Author) {
-  node = @simulator.laptops[author].node else return
+  node = @simulator.running_node(author)
   @check_typed_over(node.replica)
   expect describe_clashes(@simulator, author, names)[1..] == model_listing(@diary, node.replica)
 
@@ -361,17 +288,5 @@ fn Session.check_typed_over(self, replica: Replica) {
 
 test "in random sessions, every laptop has the model's clashes and waiting words" (seed: u64) {
   set_time_limit(120s)
-  var rng = random.new(seed), author_count = each(2, 3, 5)
-  var simulator = Simulator.new(author_count, rng.next())
-  (simulator.network.loss, simulator.network.repeat) = (rng.below(50), rng.below(50))
-  simulator.network.delay = Delay { shortest: 1, longest: u32(rng.between(1, 6)) }
-  var session = Session { simulator, rng, loses_laptops: each(false, true) }
-  for _ in 0..70 {
-    author = session.rng.below(author_count)
-    session.random_step(author)
-    session.check(author)
-  }
-
-  session.simulator.settle()
-  for author in 0..author_count { session.check(author) }
+  check_each_turn(seed, (session, author) => session.check(author))
 }

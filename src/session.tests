@@ -16,6 +16,8 @@ pub data Habits {
   author_count: Size,
   // The most characters that one edit types, and the most that it deletes, unless it's a resolve.
   longest_edit: Size = 4,
+  // With short waits, more edits cross and more words have to wait.
+  longest_wait: Size = 14,
   loses_laptops: Bool,
   // This takes the model of clashes, which is too slow for long edits.
   resolves_clashes: Bool = false,
@@ -37,6 +39,28 @@ pub fn Session.new(seed: u64, habits: Habits) -> Session {
   (simulator.network.loss, simulator.network.repeat) = (rng.below(60), rng.below(50))
   simulator.network.delay = Delay { shortest: 1, longest: u32(rng.between(1, 12)) }
   Session { simulator, rng, habits }
+}
+
+// Plays a session with resolves. An author's laptop is checked after each of their turns, and
+// everyone's once they've settled, unless it's crashed.
+pub fn check_each_turn(seed: u64, check: fn(Session, Author)) {
+  habits = Habits {
+    author_count: each(2, 3, 5),
+    longest_wait: 7,
+    loses_laptops: each(false, true),
+    resolves_clashes: true,
+  }
+
+  var session = Session.new(seed, habits)
+  for _ in 0..120 {
+    author = session.random_step()
+    if session.simulator.laptops[author].node is not none { check(session, author) }
+  }
+
+  session.settle()
+  for author, laptop in session.simulator.laptops {
+    if laptop.node is not none { check(session, author) }
+  }
 }
 
 // Returns whose turn it was.
@@ -62,7 +86,7 @@ pub fn Session.random_step(edit self) -> ignorable Author {
     2 => @simulator.crash(author)
     3 => @simulator.crash_during_next_save(author)
     4 => @crash_and_restart(author)
-    5 | 6 => @simulator.wait(u32(@rng.below(15)))
+    5 | 6 => @simulator.wait(u32(@rng.between(0, @habits.longest_wait)))
     7 if @rng.below(4) == 0 => @settle()
     else => @random_edit(author)
   }
