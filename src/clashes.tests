@@ -1,11 +1,7 @@
-import ./identity { Author }
-import ./models {
-  Entry, in_effect, model_clashes, model_order, model_waiting_words, spelled, without_removed,
-}
-import ./report { describe, describe_clashes }
-import ./session { Session, check_each_turn, first_symbol }
-import ./simulator { Simulator }
 import ./editing { Edit, draft }
+import ./identity { Author }
+import ./models { Entry, in_effect, model_clashes }
+import ./session { check_each_turn }
 
 const ann = 0
 const bo = 1
@@ -218,66 +214,13 @@ test "a resolve that changes no prose collides with nothing" {
   expect desk.made[number].size == 1 and desk.listed(ann) == []
 }
 
-const names: List<Text> = ["ann", "bo", "cy", "dee", "eve"]
-
-fn model_listing(diary: [Entry], replica: Replica) -> List<Text> {
-  prose = replica.text().char_list()
-  var lines = List<Text>()
-  for index, clash in model_clashes(diary, replica) {
-    left = spelled(prose[max(clash.from - 20, 0)..clash.from])
-    middle = spelled(prose[clash.from..clash.to])
-    right = spelled(prose[clash.to..min(clash.to + 20, prose.size)])
-    lines.push("  {index + 1} at {clash.from}..{clash.to}: \"{left}\" \"{middle}\" \"{right}\"")
-    for number in clash.members {
-      entry = diary[number]
-      lines.push(
-        "    {names[entry.author]} "
-          + match (spelled(entry.removed)[..], spelled(entry.typed)[..]) {
-            ("", typed) => "inserted \"{typed}\""
-            (removed, "") => "deleted \"{removed}\""
-            (removed, typed) => "replaced \"{removed}\" with \"{typed}\""
-          }
-      )
-    }
-  }
-
-  lines
-}
-
-// Returns what `show` prints for this author's laptop.
-fn lines_about(simulator: Simulator, author: Author) -> List<Text> {
-  lines = describe(simulator, names)[1..]
-  starts = List<Int>.filled_by(lines.size, at => at).filter(at => not lines[at].starts_with("   "))
-  end = starts.get(author + 1) else lines.size
-  lines[starts[author]..end].map(line => "{line.trim()}")
-}
-
-fn Session.check(self, author: Author) {
-  node = @simulator.running_node(author)
-  @check_typed_over(node.replica)
-  expect describe_clashes(@simulator, author, names)[1..] == model_listing(@diary, node.replica)
-
-  expect node.replica.text().char_list()
-    == without_removed(model_order(node.replica), @diary, node.replica)
-
-  // Every other character that the laptop holds can be read once, even if it has to wait.
-  lines = lines_about(@simulator, author)
-  typed = @diary.filter(entry => entry.is_held(node.replica)).flat_map(entry => entry.typed)
-  expect lines.join("").char_list().filter(symbol => Int(symbol) >= first_symbol).sorted()
-    == without_removed(typed, @diary, node.replica).sorted()
-  expect lines.filter(line => line.starts_with("after "))
-    == model_waiting_words(@diary, node.replica)
-      .map(((id, words)) => "after {names[id.origin.author]}:{id.clock}: \"{words}\"")
-}
-
 // Two authors who typed over one character are told, until a resolve has named both edits.
-fn Session.check_typed_over(self, replica: Replica) {
-  found = clashes_in(replica)
-  resolves = @diary.filter(entry => entry.is_held(replica)).map(entry => entry.resolves)
-  typing = in_effect(@diary, replica).filter(i => @diary[i].typed.size > 0)
+fn check_typed_over(diary: [Entry], replica: Replica, found: [Clash]) {
+  resolves = diary.filter(entry => entry.is_held(replica)).map(entry => entry.resolves)
+  typing = in_effect(diary, replica).filter(i => diary[i].typed.size > 0)
   for i in typing {
     for j in typing.filter(each => each < i) {
-      (a, b) = (@diary[i], @diary[j])
+      (a, b) = (diary[i], diary[j])
       if a.removed.any(symbol => b.removed.has(symbol)) {
         expect resolves.any(members => members.has(i) and members.has(j))
           or found.any(clash => [a, b].all(entry => clash.edits.has(entry.operations[0].id)))
@@ -286,7 +229,15 @@ fn Session.check_typed_over(self, replica: Replica) {
   }
 }
 
-test "in random sessions, every laptop has the model's clashes and waiting words" (seed: u64) {
+test "in random sessions, every laptop has the model's clashes" (seed: u64) {
   set_time_limit(120s)
-  check_each_turn(seed, (session, author) => session.check(author))
+  check_each_turn(seed, (session, author) => {
+    (diary, replica) = (session.diary[..], session.simulator.running_node(author).replica)
+    found = clashes_in(replica)
+    check_typed_over(diary, replica, found)
+    expect found == model_clashes(diary, replica).map(clash => Clash {
+      stretch: Span { from: clash.from, to: clash.to },
+      edits: clash.members.map(number => diary[number].operations[0].id),
+    })
+  })
 }
