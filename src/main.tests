@@ -272,3 +272,17 @@ test "every example ends with the prose that it expects" (seed: u64) {
     expect result.exit_code == 0 and result.stderr == ""
   }
 }
+
+const readme: Str = embed "../README.md"
+const readme_script: Str = embed "../examples/clash.txt"
+
+fn as_code_block(text: Str) -> Text {
+  "\n\n" + text.lines().map(line => if line == "" { "" } else { "    {line}" }).join("\n") + "\n\n"
+}
+
+test "the script in README.md runs as shown" {
+  result = play(readme_script)
+  expect result.exit_code == 0
+  expect readme.contains(as_code_block(readme_script))
+    and readme.contains(as_code_block(result.stdout))
+}
