@@ -124,12 +124,7 @@ fn Draft.delete(edit self, passage: [Character]) {
   spec start = old @operations.size
   claim (old @operations).is_prefix_of(@operations) and are_deleting(@operations[start..], passage)
 
-  for at, character in passage {
-    invariant (old @operations).is_prefix_of(@operations)
-      and are_deleting(@operations[start..], passage[..at])
-
-    @add(:delete(character.id))
-  }
+  for character in passage { @add(:delete(character.id)) }
 }
 
 spec fn are_deleting(operations: [Operation], passage: [Character]) -> Bool {
@@ -145,9 +140,9 @@ fn Draft.type_text(edit self, text: Str, first: Spot) {
   var spot = first
   spec var typed = List<Int>()
   for symbol in text.chars {
-    invariant (old @operations).is_prefix_of(@operations)
-    invariant typed + utf8_chars(_rest) == utf8_chars(text)
+    // What's been added so far types the part of the text that's been read.
     invariant are_typing(@operations[start..], typed, first.anchor(), first is :over(_))
+    invariant typed + utf8_chars(_rest) == utf8_chars(text)
     invariant spot
       == if typed.is_empty() { first } else { :after(@operations[@operations.size - 1].id) }
 

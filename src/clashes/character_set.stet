@@ -45,6 +45,7 @@ pub fn CharacterSet.has_any(self, other: CharacterSet) -> Bool {
   (ours, theirs) = (@streaks[..], other.streaks[..])
   var i: Size = 0, j: Size = 0
   while i < ours.size and j < theirs.size {
+    // A streak that has been passed meets none on the other side.
     invariant every k, a in ours {
       every l, b in theirs { (k >= i and l >= j) or not a.meets(b) }
     }

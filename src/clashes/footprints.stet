@@ -40,6 +40,7 @@ pub fn footprints(
   resolves: ResolveIndex,
   starts: [Operation],
 ) -> List<Footprint> {
+  // These promise nothing themselves. They let `same_footprints` go one edit at a time.
   claim every start in starts { footprint(replica, layout, resolves, start) returns _ }
   claim result == starts.filter_map(start => footprint(replica, layout, resolves, start))
 
